@@ -1,0 +1,47 @@
+// What the nodes say to each other. Any message may be lost, repeated, or overtaken by later ones.
+import ./parts { Part, Place, Write }
+
+// One try at a move. A desk never uses a serial number twice.
+pub data MoveId { desk: Text, serial: Int }
+
+// A write that a store has promised to make if its move commits. A store never gives out a ticket
+// twice, so if a late message has it mark the same write again, the old commit won't match.
+pub data Marker { move: MoveId, write: Write, ticket: Int }
+
+// One question from a desk to a store. The reply repeats it, so that a late one can be told apart.
+pub data Query { desk: Text, serial: Int, place: Place }
+
+pub type Answer =
+  | found(Part)
+  | missing
+  | wait        // The part may be moving, so ask again.
+  | see(Place)  // Ask this shard.
+
+pub type ToStore =
+  | look_up(Query, number: Text)
+  | mark(MoveId, Write)
+  | commit(Marker)
+  | release(Marker)  // This marker's write will never be made.
+
+pub type ToDesk =
+  | answer(Query, Answer)
+  | marked(Marker)
+  | conflict(MoveId, Write)  // The store doesn't hold what this write would replace.
+  | applied(Marker)
+  | inquire(Marker)  // This marker is getting old. What became of its move?
+
+pub fn ToStore.place(self) -> Place {
+  match self {
+    :look_up(query, _) => query.place
+    :mark(_, write) => write.place
+    :commit(marker) | :release(marker) => marker.write.place
+  }
+}
+
+pub fn ToDesk.desk(self) -> Str {
+  match self {
+    :answer(query, _) => query.desk
+    :conflict(move, _) => move.desk
+    :marked(marker) | :applied(marker) | :inquire(marker) => marker.move.desk
+  }
+}

@@ -1,0 +1,82 @@
+// The rules of a shard or an index node. A store saves each change before it replies, so all that
+// a crash costs it is the messages that it misses.
+import ./messages { Answer, Marker, MoveId, ToDesk, ToStore }
+import ./parts { Entry, Place, Write }
+
+pub type Store {
+  pub readonly place: Place,
+  pub readonly entries: Map<Text, Entry> = Map(),
+  // While a number has a marker, its entry may be out of date, and nobody else may read or mark it.
+  pub readonly markers: Map<Text, Marker> = Map(),
+  pub readonly next_ticket: Int = 0,
+  // Markers with a lower ticket were already here at the last sweep.
+  first_young_ticket: Int = 0,
+}
+
+pub type Reaction = reply(ToDesk) | cleared(Marker) | nothing
+
+pub fn Store.new(place: Place) -> Store { Store { place } }
+
+pub fn Store.receive(edit self, message: ToStore) -> Reaction {
+  require message.place() == @place
+
+  match message {
+    :look_up(query, number) => :reply(:answer(query, @look_up(number)))
+    :mark(move, write) => @mark(move, write)
+    :commit(marker) => @commit(marker)
+    :release(marker) => @release(marker)
+  }
+}
+
+// Asks about each marker that has lasted since the sweep before. A store never drops a marker on
+// its own, however old, since its move may have committed.
+pub fn Store.sweep(edit self) -> List<ToDesk> {
+  old_markers = @markers.values().filter(marker => marker.ticket < @first_young_ticket)
+  @first_young_ticket = @next_ticket
+  old_markers.map(marker => ToDesk.inquire(marker))
+}
+
+pub fn Store.holds(self, marker: Marker) -> Bool { @markers.get(marker.write.number) == marker }
+
+pub fn Store.look_up(self, number: Str) -> Answer {
+  if @markers.has(number) { return :wait }
+  match @entries.get(number) {
+    some(:row(part)) => :found(part)
+    some(:pointer(shard)) => :see(shard)
+    // Only the index can say that a part is missing. It may have left a shard a moment ago.
+    none => if @place is :index(_) { :missing } else { :wait }
+  }
+}
+
+// If another move has the number, there's no reply, and the desk will ask again.
+fn Store.mark(edit self, move: MoveId, write: Write) -> Reaction {
+  if @markers.get(write.number) is some(marker) {
+    return if marker.move == move { :reply(:marked(marker)) } else { :nothing }
+  }
+
+  if @entries.get(write.number) != write.before { return :reply(:conflict(move, write)) }
+
+  marker = Marker { move, write, ticket: @next_ticket }
+  @next_ticket += 1
+  @markers[write.number] = marker
+  :reply(:marked(marker))
+}
+
+fn Store.commit(edit self, marker: Marker) -> Reaction {
+  if @holds(marker) {
+    number = marker.write.number
+    @markers.swap_remove(number)
+    match marker.write.after {
+      some(entry) => @entries[number] = entry
+      none => { @entries.swap_remove(number) }
+    }
+  }
+
+  :reply(:applied(marker))
+}
+
+fn Store.release(edit self, marker: Marker) -> Reaction {
+  if not @holds(marker) { return :nothing }
+  @markers.swap_remove(marker.write.number)
+  :cleared(marker)
+}

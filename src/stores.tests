@@ -1,0 +1,69 @@
+import ./parts { Part }
+
+const bolt = Part { number: "B-1", supplier: "acme", description: "bolt" }
+const add_bolt = Write { place: :shard(1), number: "B-1", before: none, after: Entry.row(bolt) }
+const remove_bolt = Write { ..add_bolt, before: Entry.row(bolt), after: none }
+
+fn move(serial: Int) -> MoveId { MoveId { desk: "ann", serial } }
+
+fn Store.marked(edit self, serial: Int, write: Write) -> Marker {
+  :reply(:marked(marker)) = @receive(:mark(move(serial), write)) else panic("it wasn't marked")
+  marker
+}
+
+fn Store.written(edit self, serial: Int, write: Write) -> Marker {
+  marker = @marked(serial, write)
+  expect @receive(:commit(marker)) == :reply(:applied(marker))
+  marker
+}
+
+test "only an index node with no marker says that a part is missing" {
+  expect Store(:shard(1)).look_up("B-1") == :wait
+
+  var index = Store(:index(1))
+  expect index.look_up("B-1") == :missing
+  marker = index.marked(1, Write { ..add_bolt, place: :index(1), after: Entry.pointer(:shard(2)) })
+  expect index.look_up("B-1") == :wait
+  _ = index.receive(:commit(marker))
+  expect index.look_up("B-1") == :see(:shard(2))
+}
+
+test "a marked row is hidden, and a release leaves it as it was" {
+  var shard = Store(:shard(1))
+  _ = shard.written(1, add_bolt)
+  marker = shard.marked(2, remove_bolt)
+  expect shard.look_up("B-1") == :wait
+  expect shard.receive(:release(marker)) == :cleared(marker)
+  expect shard.receive(:release(marker)) == :nothing
+  expect shard.look_up("B-1") == :found(bolt)
+}
+
+test "a number has one marker at a time" {
+  var shard = Store(:shard(1))
+  marker = shard.marked(1, add_bolt)
+  expect shard.marked(1, add_bolt) == marker
+  expect shard.receive(:mark(move(2), add_bolt)) == :nothing
+}
+
+test "a write that expects something else is a conflict" {
+  var shard = Store(:shard(1))
+  expect shard.receive(:mark(move(1), remove_bolt)) == :reply(:conflict(move(1), remove_bolt))
+  expect shard.markers.is_empty()
+}
+
+test "replaying an old mark and its commit doesn't bring back a row that has left" {
+  var shard = Store(:shard(1))
+  first = shard.written(1, add_bolt)
+  _ = shard.written(2, remove_bolt)
+  stray = shard.marked(1, add_bolt)
+  _ = shard.receive(:commit(first))
+  expect shard.entries.is_empty() and shard.holds(stray)
+}
+
+test "a sweep asks only about markers that the sweep before it saw" {
+  var shard = Store(:shard(1))
+  marker = shard.marked(1, add_bolt)
+  expect shard.sweep().is_empty()
+  expect shard.sweep() == [:inquire(marker)]
+  expect shard.holds(marker)
+}
