@@ -1,0 +1,78 @@
+// Makes all of a move's writes or none of them, by two-phase commit. The writes are marked one at
+// a time, and the move commits in the step that saves its markers in `decided`. Nothing is saved
+// about a move that doesn't commit, so a marker that's unknown here is one to release.
+import ./messages { Marker, MoveId, ToStore }
+import ./parts { Layout, Move, Write }
+
+// A move that's collecting its markers. `held` has one for each of the first writes.
+pub data OpenMove { move: Move, writes: List<Write>, held: List<Marker> }
+
+pub type Coordinator {
+  pub readonly desk: Text,
+  pub readonly layout: Layout,
+  // Saved. This is the open move's serial number, or else the next one's. Earlier moves are over.
+  pub readonly serial: Int = 1,
+  // Saved. These markers' moves have committed, and their stores haven't confirmed the writes yet.
+  pub readonly decided: List<Marker> = [],
+  // Lost in a crash.
+  pub readonly open: OpenMove? = none,
+}
+
+pub fn Coordinator.new(desk: Str, layout: Layout) -> Coordinator { Coordinator { desk, layout } }
+
+pub fn Coordinator.move_id(self) -> MoveId { MoveId { desk: @desk, serial: @serial } }
+
+pub fn Coordinator.begin(edit self, move: Move) {
+  require @open is none
+
+  @open = OpenMove { move, writes: @layout.plan(move), held: [] }
+}
+
+// The request for the next marker that the open move needs.
+pub fn Coordinator.next_mark(self) -> ToStore? {
+  open = try @open
+  ToStore.mark(@move_id(), open.writes[open.held.size])
+}
+
+pub fn Coordinator.awaits(self, move: MoveId, write: Write) -> Bool {
+  @next_mark() == ToStore.mark(move, write)
+}
+
+// Returns the move if this was its last marker, in which case it has now committed.
+pub fn Coordinator.accept(edit self, marker: Marker) -> Move? {
+  require @awaits(marker.move, marker.write)
+
+  var open = @open.take() else panic("only an open move awaits a marker")
+  open.held.push(marker)
+  if open.held.size < open.writes.size {
+    @open = open
+    return none
+  }
+
+  @decided.extend(open.held)
+  @serial += 1
+  open.move
+}
+
+// Ends the open move without making it, and returns the messages that free its markers.
+pub fn Coordinator.abandon(edit self) -> List<ToStore> {
+  open = @open.take() else return []
+  @serial += 1
+  open.held.map(marker => ToStore.release(marker))
+}
+
+// A restarted node can't know whether a move was open, so it always skips that serial number.
+pub fn Coordinator.restart(edit self) {
+  @open = none
+  @serial += 1
+}
+
+// What a store should do with one of this desk's markers, or none if that isn't settled yet.
+pub fn Coordinator.verdict(self, marker: Marker) -> ToStore? {
+  if @decided.has(marker) { return ToStore.commit(marker) }
+  if marker.move.serial < @serial { ToStore.release(marker) } else { none }
+}
+
+pub fn Coordinator.commits(self) -> List<ToStore> { @decided.map(marker => ToStore.commit(marker)) }
+
+pub fn Coordinator.confirm(edit self, marker: Marker) { @decided.retain(other => other != marker) }
