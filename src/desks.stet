@@ -1,0 +1,201 @@
+// The rules of a desk, which is the node that serves one buyer. It takes requests in order. Each
+// begins with a lookup, and one that changes a part goes on to a move.
+import ./coordinators { Coordinator }
+import ./messages { Answer, Marker, MoveId, Query, ToDesk, ToStore }
+import ./parts { Layout, Move, Part, Place, Write }
+import ./requests { Outcome, Request }
+
+// How many times the timer may fire with no new marker before a move's first try is abandoned.
+const first_patience = 4
+
+pub type Cause = crashed | timed_out | outdated
+
+pub type News =
+  | answered(Request, Outcome)
+  | told_to_wait(number: Text)
+  | abandoned(MoveId, Move, Cause)
+
+// What one step of a desk sends and reports.
+pub data Output { sent: List<ToStore> = [], news: List<News> = [], committed: Move? = none }
+
+// How far the first request has got. A crash loses this, and the request starts again.
+data Attempt {
+  shard: Place? = none,  // Where the index said to look.
+  has_waited: Bool = false,
+  stalls: Int = 0,
+  patience: Int = first_patience,
+}
+
+pub type Desk {
+  pub readonly coordinator: Coordinator,
+  // Saved. A request leaves in the same step that commits its move, so it can't be made twice.
+  requests: Deque<Request> = Deque(),
+  // Saved. It goes up with each new question, so replies to earlier ones are ignored.
+  query_serial: Int = 0,
+  attempt: Attempt = Attempt {},
+}
+
+pub fn Desk.new(name: Str, layout: Layout) -> Desk {
+  Desk { coordinator: Coordinator(name, layout) }
+}
+
+pub fn Desk.is_idle(self) -> Bool { @requests.is_empty() and @coordinator.decided.is_empty() }
+
+pub fn Desk.submit(edit self, request: Request) -> Output {
+  var output = Output {}
+  @requests.push_back(request)
+  if @requests.size == 1 { @ask(edit output) }
+  output
+}
+
+pub fn Desk.receive(edit self, message: ToDesk) -> Output {
+  require message.desk() == @coordinator.desk
+
+  var output = Output {}
+  match message {
+    :answer(query, answer) => if query == @query() { @hear_answer(answer, edit output) }
+    :marked(marker) => if @coordinator.awaits(marker.move, marker.write) {
+      @hear_marked(marker, edit output)
+    }
+    :conflict(move, write) => if @coordinator.awaits(move, write) {
+      @hear_conflict(write, edit output)
+    }
+    :applied(marker) => @coordinator.confirm(marker)
+    :inquire(marker) => if @coordinator.verdict(marker) is some(verdict) {
+      output.sent.push(verdict)
+    }
+  }
+
+  output
+}
+
+// Repeats whatever hasn't been answered. A move that's stuck is abandoned, so that its markers
+// don't keep lookups waiting, and the next try is given twice as long.
+pub fn Desk.on_timer(edit self) -> Output {
+  var output = Output { sent: @coordinator.commits() }
+  if @coordinator.open is not none {
+    @attempt.stalls += 1
+    if @attempt.stalls > @attempt.patience {
+      @attempt.patience *= 2
+      @abandon(:timed_out, edit output)
+    }
+  }
+
+  @ask(edit output)
+  output
+}
+
+// Loses all that wasn't saved. Nobody is told, so an open move's markers are left behind.
+pub fn Desk.crash(edit self) -> Output {
+  var output = Output {}
+  @report_abandoned(:crashed, edit output)
+  @coordinator.restart()
+  @attempt = Attempt {}
+  @next_query(none)
+  output
+}
+
+// The number that the first request has to look up.
+fn Desk.number(self) -> Str? {
+  match try @requests.first() {
+    :look_up(number) | :change(number, _) => number
+    :add(part) => part.number
+  }
+}
+
+// The question that this desk is waiting to have answered, if any.
+fn Desk.query(self) -> Query? {
+  if @coordinator.open is not none { return none }
+  place = @attempt.shard else @coordinator.layout.index_of(try @number())
+  Query { desk: @coordinator.desk, serial: @query_serial, place }
+}
+
+fn Desk.next_query(edit self, shard: Place?) {
+  @query_serial += 1
+  @attempt.shard = shard
+}
+
+// Sends the message that the first request needs next.
+fn Desk.ask(self, edit output: Output) {
+  if @coordinator.next_mark() is some(mark) { output.sent.push(mark) }
+  if @query() is some(query) and @number() is some(number) {
+    output.sent.push(:look_up(query, number))
+  }
+}
+
+fn Desk.hear_answer(edit self, answer: Answer, edit output: Output) {
+  match answer {
+    :found(part) => @act_on(part, edit output)
+    :missing => @act_on(none, edit output)
+    :see(shard) => @next_query(shard)
+    :wait => {
+      if not @attempt.has_waited and @requests[0] is :look_up(number) {
+        output.news.push(:told_to_wait(number))
+      }
+
+      @attempt.has_waited = true
+      @next_query(none)
+      return  // The timer asks again.
+    }
+  }
+
+  @ask(edit output)
+}
+
+// Goes on with the first request, now that its lookup has ended.
+fn Desk.act_on(edit self, current: Part?, edit output: Output) {
+  match (@requests[0], current) {
+    (:look_up(_), some(part)) => @finish(:found(part), edit output)
+    (:look_up(_) | :change(_, _), none) => @finish(:missing, edit output)
+    (:add(_), some(part)) => @finish(:collision(part.number), edit output)
+    (:add(part), none) => @begin(Move { before: none, after: part })
+    (:change(_, change), some(part)) => @begin(Move { before: part, after: change.apply(part) })
+  }
+}
+
+fn Desk.begin(edit self, move: Move) {
+  @coordinator.begin(move)
+  @attempt.stalls = 0
+  @next_query(none)
+}
+
+fn Desk.hear_marked(edit self, marker: Marker, edit output: Output) {
+  @attempt.stalls = 0
+  if @coordinator.accept(marker) is some(move) {
+    output.committed = move
+    output.sent.extend(@coordinator.commits())
+    @finish(:done(move), edit output)
+  }
+
+  @ask(edit output)
+}
+
+fn Desk.hear_conflict(edit self, write: Write, edit output: Output) {
+  if write.takes_number() {
+    output.sent.extend(@coordinator.abandon())
+    @finish(:collision(write.number), edit output)
+  } else {
+    // Someone else changed the part after it was looked up, so it's looked up again.
+    @abandon(:outdated, edit output)
+  }
+
+  @ask(edit output)
+}
+
+fn Desk.abandon(edit self, cause: Cause, edit output: Output) {
+  @report_abandoned(cause, edit output)
+  output.sent.extend(@coordinator.abandon())
+}
+
+fn Desk.report_abandoned(self, cause: Cause, edit output: Output) {
+  if @coordinator.open is some(open) {
+    output.news.push(:abandoned(@coordinator.move_id(), open.move, cause))
+  }
+}
+
+fn Desk.finish(edit self, outcome: Outcome, edit output: Output) {
+  request = @requests.pop_front() else panic("a desk only asks on behalf of a request")
+  output.news.push(:answered(request, outcome))
+  @attempt = Attempt {}
+  @next_query(none)
+}

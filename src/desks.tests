@@ -1,0 +1,74 @@
+// These tests play the stores' side by hand.
+import ./requests { Change }
+
+const layout = Layout { shards: 3, indexes: 2 }
+const bolt = Part { number: "B-1", supplier: "acme", description: "bolt" }
+const renumber = Request.change("B-1", Change { number: "B-2" })
+const renumbering = Move { before: bolt, after: Part { ..bolt, number: "B-2" } }
+
+fn Desk.reply(edit self, asked: Output, answer: Answer) -> Output {
+  some(:look_up(query, _)) = asked.sent.last() else panic("it didn't send a lookup")
+  @receive(:answer(query, answer))
+}
+
+fn marker_for(asked: Output) -> Marker {
+  some(:mark(move, write)) = asked.sent.last() else panic("it didn't ask for a marker")
+  Marker { move, write, ticket: 0 }
+}
+
+// Returns a desk that has asked to mark the bolt's row.
+fn start_renumbering() -> (Desk, Output) {
+  var desk = Desk("ann", layout)
+  at_index = desk.submit(renumber)
+  at_shard = desk.reply(at_index, :see(:shard(3)))
+  output = desk.reply(at_shard, :found(bolt))
+  (desk, output)
+}
+
+test "a lookup that's told to wait starts again at the index, and ignores late answers" {
+  var desk = Desk("ann", layout)
+  at_index = desk.submit(:look_up("B-1"))
+  at_shard = desk.reply(at_index, :see(:shard(3)))
+  expect at_shard.sent.map(message => message.place()) == [:shard(3)]
+  expect desk.reply(at_shard, :wait) == Output { news: [:told_to_wait("B-1")] }
+  expect desk.reply(at_index, :missing) == Output {}
+
+  again = desk.on_timer()
+  expect again.sent.map(message => message.place()) == [:index(2)]
+  expect desk.reply(again, :missing).news == [:answered(:look_up("B-1"), :missing)]
+}
+
+test "an edit is answered when it commits, and a crash doesn't repeat it" {
+  var (desk, output) = start_renumbering()
+  for _ in 0..4 { output = desk.receive(:marked(marker_for(output))) }
+  expect output.committed == renumbering
+  expect output.news == [:answered(renumber, :done(renumbering))]
+  expect desk.crash() == Output {}
+  expect desk.on_timer().sent == output.sent
+}
+
+test "a number that's taken refuses the edit, and releases the original" {
+  var (desk, output) = start_renumbering()
+  row = marker_for(output)
+  number = marker_for(desk.receive(:marked(row)))
+  expect desk.receive(:conflict(number.move, number.write))
+    == Output { sent: [:release(row)], news: [:answered(renumber, :collision("B-2"))] }
+}
+
+test "a part that changed after its lookup is looked up again" {
+  var (desk, output) = start_renumbering()
+  row = marker_for(output)
+  output = desk.receive(:conflict(row.move, row.write))
+  expect output.news == [:abandoned(row.move, renumbering, :outdated)]
+  expect output.sent is [:look_up(_, "B-1")]
+}
+
+test "a move that's stuck is abandoned" {
+  var (desk, output) = start_renumbering()
+  row = marker_for(output)
+  _ = desk.receive(:marked(row))
+  for _ in 0..first_patience { expect desk.on_timer().news.is_empty() }
+  output = desk.on_timer()
+  expect output.news == [:abandoned(row.move, renumbering, :timed_out)]
+  expect output.sent is [:release(_), :look_up(_, "B-1")]
+}
