@@ -1,0 +1,79 @@
+import ./requests { Change, Outcome }
+
+const bolt = Part { number: "B-1", supplier: "acme", description: "bolt" }
+const nut = Part { number: "B-2", supplier: "crane", description: "nut" }
+const to_bolton = Request.change("B-1", Change { supplier: "bolton", number: "B-4" })
+const moved_bolt = Part { ..bolt, supplier: "bolton", number: "B-4" }
+
+fn Cluster.deliver_oldest(edit self) -> Report {
+  packet = @in_flight.keys().min() else panic("nothing is in flight")
+  report = @deliver(packet)
+  @drop_packet(packet)
+  report
+}
+
+// Runs the cluster on a perfect network until it's quiet, and returns the requests' outcomes.
+fn Cluster.settle(edit self) -> List<Outcome> {
+  var outcomes = List<Outcome>()
+  loop {
+    while not @in_flight.is_empty() {
+      for news in @deliver_oldest().news {
+        if news is :answered(_, outcome) { outcomes.push(outcome) }
+      }
+    }
+
+    if @is_settled() { return outcomes }
+    for node in @nodes() { _ = @fire_timer(node) }
+  }
+}
+
+fn stocked() -> Cluster {
+  var cluster = Cluster(Layout { shards: 3, indexes: 2 }, ["ann", "bob"])
+  for part in [bolt, nut] { _ = cluster.submit("ann", :add(part)) }
+  _ = cluster.settle()
+  cluster
+}
+
+test "a part that changes supplier changes shard, and is found there" {
+  var cluster = stocked()
+  expect cluster.rows() == [(bolt, :shard(3)), (nut, :shard(1))]
+  _ = cluster.submit("ann", to_bolton)
+  for number in ["B-1", "B-4"] { _ = cluster.submit("ann", :look_up(number)) }
+  expect cluster.settle()
+    == [:done(Move { before: bolt, after: moved_bolt }), :missing, :found(moved_bolt)]
+  expect cluster.rows() == [(nut, :shard(1)), (moved_bolt, :shard(2))]
+}
+
+test "of two renumberings that race for a number, one is refused with its part intact" {
+  var cluster = stocked()
+  _ = cluster.submit("ann", to_bolton)
+  _ = cluster.submit("bob", :change("B-2", Change { number: "B-4", supplier: "acme" }))
+  expect cluster.settle() == [:done(Move { before: bolt, after: moved_bolt }), :collision("B-4")]
+  expect cluster.rows() == [(nut, :shard(1)), (moved_bolt, :shard(2))]
+}
+
+test "two parts can't trade numbers" {
+  var cluster = stocked()
+  _ = cluster.submit("ann", :change("B-1", Change { number: "B-2" }))
+  _ = cluster.submit("bob", :change("B-2", Change { number: "B-1" }))
+  expect cluster.settle() == [:collision("B-2"), :collision("B-1")]
+  expect cluster.rows() == stocked().rows()
+}
+
+test "a crash at any point of a move leaves it made exactly once" {
+  var cluster = stocked(), outcomes = List<Outcome>()
+  _ = cluster.submit("ann", to_bolton)
+
+  // The move takes 20 messages: two questions, four marks and four commits, each with a reply.
+  for _ in 0..each(0..=20) {
+    if cluster.deliver_oldest().news is [:answered(_, outcome)] { outcomes.push(outcome) }
+  }
+
+  _ = cluster.crash(:desk("ann"))
+  if each(false, true) {
+    for packet in cluster.in_flight.keys() { cluster.drop_packet(packet) }
+  }
+
+  expect outcomes + cluster.settle() == [:done(Move { before: bolt, after: moved_bolt })]
+  expect cluster.rows() == [(nut, :shard(1)), (moved_bolt, :shard(2))]
+}
