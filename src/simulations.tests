@@ -1,0 +1,69 @@
+import ./parts { Move, Part }
+import ./requests { Change }
+
+const layout = Layout { shards: 3, indexes: 2 }
+const bolt = Part { number: "B-1", supplier: "acme", description: "bolt" }
+const to_bolton = Request.change("B-1", Change { supplier: "bolton" })
+const moved_bolt = Part { ..bolt, supplier: "bolton" }
+const stormy = Faults { loss: 30, repeats: 30, max_delay: 5, crashes: 20 }
+
+fn stocked(faults: Faults, seed: Int) -> Simulation {
+  var simulation = Simulation(layout, ["ann", "bob"], faults, seed)
+  simulation.submit("ann", :add(bolt))
+  simulation.settle()
+  _ = simulation.take_log()
+  simulation
+}
+
+fn move_bolt(faults: Faults, seed: Int) -> (List<Record>, Simulation) {
+  var simulation = stocked(faults, seed)
+  simulation.submit("ann", to_bolton)
+  simulation.finish()
+  log = simulation.take_log()
+  (log, simulation)
+}
+
+test "a move gets through a storm, once" (seed: Int) {
+  (log, simulation) = move_bolt(stormy, seed)
+  expect simulation.cluster.rows() == [(moved_bolt, :shard(2))]
+  expect log.count(record => record.event is :news(:answered(_, _))) == 1
+}
+
+test "a seed decides the whole run, and a storm has every kind of fault" {
+  (log, simulation) = move_bolt(stormy, 1)
+  expect log == move_bolt(stormy, 1).0 and log != move_bolt(stormy, 2).0
+  expect simulation.traffic.lost > 0 and simulation.traffic.repeated > 0
+  expect log.any(record => record.event is :crashed)
+}
+
+test "a lookup waits for a move whose desk has crashed, and the markers are then cleared" {
+  var simulation = stocked(Faults {}, 1)
+  simulation.submit("ann", to_bolton)
+  simulation.advance(7)  // By now the row and the index entry are marked.
+  simulation.crash(:desk("ann"), 50)
+  simulation.submit("bob", :look_up("B-1"))
+  simulation.advance(49)
+  expect simulation.cluster.rows() == [(bolt, :shard(3))]
+  expect simulation.take_log().last()?.event == :news(:told_to_wait("B-1"))
+
+  simulation.finish()
+  log = simulation.take_log()
+  cleared = log.filter(record => record.event is :cleared(_)).map(record => record.node.name())
+  expect cleared.sorted() == ["index-2", "shard-3"]
+  expect log.any(record => record.event is :news(:answered(:look_up(_), :found(_))))
+  expect log.last()?.event
+    == :news(:answered(to_bolton, :done(Move { before: bolt, after: moved_bolt })))
+}
+
+test "a move to a shard that's down doesn't keep its part hidden" {
+  var simulation = stocked(Faults {}, 1)
+  simulation.crash(:store(:shard(2)), 1000)
+  simulation.submit("ann", to_bolton)
+  simulation.advance(8)
+  simulation.submit("bob", :look_up("B-1"))
+  simulation.advance(900)
+  expect simulation.take_log()
+    .any(record => record.event == :news(:answered(:look_up("B-1"), :found(bolt))))
+  simulation.finish()
+  expect simulation.cluster.rows() == [(moved_bolt, :shard(2))]
+}
