@@ -24,6 +24,7 @@ data Attempt {
   has_waited: Bool = false,
   stalls: Int = 0,
   patience: Int = first_patience,
+  rest: Int = 0,  // How many more times the timer fires before the next try.
 }
 
 pub type Desk {
@@ -69,19 +70,21 @@ pub fn Desk.receive(edit self, message: ToDesk) -> Output {
   output
 }
 
-// Repeats whatever hasn't been answered. A move that's stuck is abandoned, so that its markers
-// don't keep lookups waiting, and the next try is given twice as long.
+// Repeats whatever hasn't been answered. A move that's stuck is abandoned, and the desk rests for
+// as long as it had waited, so that others can reach the part. The next try is given twice as long.
 pub fn Desk.on_timer(edit self) -> Output {
   var output = Output { sent: @coordinator.commits() }
+  if @attempt.rest > 0 { @attempt.rest -= 1 }
   if @coordinator.open is not none {
     @attempt.stalls += 1
     if @attempt.stalls > @attempt.patience {
+      @attempt.rest = @attempt.patience
       @attempt.patience *= 2
       @abandon(:timed_out, edit output)
     }
   }
 
-  @ask(edit output)
+  if @attempt.rest == 0 { @ask(edit output) }
   output
 }
 

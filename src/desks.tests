@@ -63,12 +63,14 @@ test "a part that changed after its lookup is looked up again" {
   expect output.sent is [:look_up(_, "B-1")]
 }
 
-test "a move that's stuck is abandoned" {
+test "a move that's stuck is abandoned, and tried again after a rest" {
   var (desk, output) = start_renumbering()
   row = marker_for(output)
   _ = desk.receive(:marked(row))
   for _ in 0..first_patience { expect desk.on_timer().news.is_empty() }
   output = desk.on_timer()
   expect output.news == [:abandoned(row.move, renumbering, :timed_out)]
-  expect output.sent is [:release(_), :look_up(_, "B-1")]
+  expect output.sent == [:release(row)]
+  for _ in 1..first_patience { expect desk.on_timer() == Output {} }
+  expect desk.on_timer().sent is [:look_up(_, "B-1")]
 }

@@ -55,11 +55,11 @@ test "a lookup waits for a move whose desk has crashed, and the markers are then
     == :news(:answered(to_bolton, :done(Move { before: bolt, after: moved_bolt })))
 }
 
-test "a move to a shard that's down doesn't keep its part hidden" {
-  var simulation = stocked(Faults {}, 1)
+test "a move to a shard that's down doesn't keep its part hidden" (seed: Int) {
+  var simulation = stocked(Faults { max_delay: 3 }, seed)
   simulation.crash(:store(:shard(2)), 1000)
   simulation.submit("ann", to_bolton)
-  simulation.advance(8)
+  simulation.advance(24)
   simulation.submit("bob", :look_up("B-1"))
   simulation.advance(900)
   expect simulation.take_log()
