@@ -1,0 +1,114 @@
+// Reads a script, which has one step on each line. README.md describes the language.
+import ./clusters { Node }
+import ./parts { Layout, Part }
+import ./requests { Change, Request }
+import ./simulations { Ticks }
+
+pub type Step = submit(desk: Text, Request) | crash(Node, downtime: Ticks) | advance(Ticks) | settle
+
+pub data Script { desk_names: List<Text>, steps: List<Step> }
+
+pub table Problem | message: LogLine {
+  not_text        | "the line isn't UTF-8, or has a control character"
+  unknown_step    | "expected BUYER: REQUEST, crash or wait"
+  bad_buyer       | "a buyer's name can't be empty, or be that of another kind of node"
+  unknown_request | "expected lookup, add or edit after the buyer's name"
+  bad_lookup      | "expected lookup NUMBER"
+  bad_add         | "expected add NUMBER SUPPLIER [DESCRIPTION]"
+  bad_edit        | "expected edit NUMBER and some of supplier=NAME number=NUMBER description=TEXT"
+  bad_crash       | "expected crash NODE TICKS"
+  unknown_node    | "there's no such node"
+  bad_ticks       | "expected a number of ticks from 1 to 1000000"
+}
+
+pub data BadLine { line_number: Int, problem: Problem }
+
+pub fn parse(input: [u8], layout: Layout) -> Script {
+  var desk_names = Set<Text>(), numbered_steps = List<(Int, Step)>()
+  for index, line in input.split('\n').list() {
+    parsed = parse_line(line, layout) catch problem {
+      fail BadLine { line_number: index + 1, problem }
+    }
+
+    step = parsed else continue
+    if step is :submit(desk, _) { desk_names.add(desk) }
+    numbered_steps.push((index + 1, step))
+  }
+
+  // A desk may crash before its first request, so this waits until all of them are known.
+  for (line_number, step) in numbered_steps {
+    if step is :crash(:desk(name), _) and not desk_names.has(name) {
+      fail BadLine { line_number, problem: :unknown_node }
+    }
+  }
+
+  Script { desk_names: desk_names.keys(), steps: numbered_steps.map(((_, step)) => step) }
+}
+
+// Returns none for a blank line or a comment.
+fn parse_line(line: [u8], layout: Layout) -> Step? {
+  text = line.trim().utf8() else fail Problem.not_text
+  if text.is_empty() or text.starts_with("#") { return none }
+  if text.char_list().any(c => c != '\t' and c.is_unsafe_to_print()) { fail Problem.not_text }
+
+  match text.words().list() {
+    ["wait"] => Step.settle
+    ["wait", ticks] => Step.advance(parse_ticks(ticks))
+    ["wait", ..] => fail Problem.bad_ticks
+    ["crash", node, ticks] => Step.crash(parse_node(node, layout), parse_ticks(ticks))
+    ["crash", ..] => fail Problem.bad_crash
+    words => Step.submit(parse_buyer(words[0]), parse_request(words[1..]))
+  }
+}
+
+fn parse_ticks(word: Str) -> Ticks {
+  ticks = word.to_int() else fail Problem.bad_ticks
+  Ticks.of(ticks) else fail Problem.bad_ticks
+}
+
+fn parse_node(name: Str, layout: Layout) -> Node {
+  places = layout.places()
+  if places.first_where(place => place.name() == name) is some(place) { return :store(place) }
+  :desk(name)
+}
+
+fn parse_buyer(word: Str) -> Text {
+  name = word.strip_suffix(":") else fail Problem.unknown_step
+  if name.is_empty() or name.starts_with("shard-") or name.starts_with("index-") {
+    fail Problem.bad_buyer
+  }
+
+  name
+}
+
+fn parse_request(words: [Str]) -> Request {
+  match words {
+    ["lookup", number] => :look_up(number)
+    ["lookup", ..] => fail Problem.bad_lookup
+    ["add", number, supplier, ..] =>
+      :add(Part { number, supplier, description: words[3..].join(" ") })
+    ["add", ..] => fail Problem.bad_add
+    ["edit", number, _, ..] => :change(number, parse_change(words[2..]))
+    ["edit", ..] => fail Problem.bad_edit
+    else => fail Problem.unknown_request
+  }
+}
+
+// A description takes the rest of the line.
+fn parse_change(words: [Str]) -> Change {
+  var change = Change {}
+  for at, word in words {
+    (field, some(value)) = word.cut('=') else fail Problem.bad_edit
+    match field {
+      "supplier" if change.supplier is none and not value.is_empty() => change.supplier = value
+      "number" if change.number is none and not value.is_empty() => change.number = value
+      "description" => {
+        change.description = words[at..].join(" ").trim_prefix("description=").trim()
+        break
+      }
+      else => fail Problem.bad_edit
+    }
+  }
+
+  change
+}

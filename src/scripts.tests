@@ -1,0 +1,69 @@
+const layout = Layout { shards: 3, indexes: 2 }
+
+test "every kind of step is read" {
+  text = """
+    # A comment, and then a blank line.
+
+    crash bob 5
+    ann: add B-1 acme hex  bolt\r
+      bob:\tlookup B-1
+    ann: edit B-1 number=B-2 supplier=bolton description=size=M8 bolt
+    wait 7
+    crash index-2 1000000
+    wait
+    """
+  expect parse(text, layout) == Script {
+    desk_names: ["ann", "bob"],
+    steps: [
+      :crash(:desk("bob"), 5),
+      :submit("ann", :add(Part { number: "B-1", supplier: "acme", description: "hex bolt" })),
+      :submit("bob", :look_up("B-1")),
+      :submit("ann", :change("B-1", Change {
+        number: "B-2",
+        supplier: "bolton",
+        description: "size=M8 bolt",
+      })),
+      :advance(7),
+      :crash(:store(:index(2)), 1_000_000),
+      :settle,
+    ],
+  }
+}
+
+fn problem_of(line: Str) -> Problem? {
+  _ = parse("wait\n{line}\nwait", layout) catch bad {
+    expect bad.line_number == 2
+    return bad.problem
+  }
+
+  none
+}
+
+test problem_of {
+  "ann: add B-1 acme"                   => none
+  "ann: edit B-1 description="          => none
+  "ann: add B-1 acme \u{1b}[2J"         => :not_text
+  "lookup B-1"                          => :unknown_step
+  ": lookup B-1"                        => :bad_buyer
+  "shard-1: lookup B-1"                 => :bad_buyer
+  "ann:"                                => :unknown_request
+  "ann: lookup B-1 B-2"                 => :bad_lookup
+  "ann: add B-1"                        => :bad_add
+  "ann: edit B-1"                       => :bad_edit
+  "ann: edit B-1 color=red"             => :bad_edit
+  "ann: edit B-1 number="               => :bad_edit
+  "ann: edit B-1 number=B-2 number=B-3" => :bad_edit
+  "crash shard-1"                       => :bad_crash
+  "crash shard-4 5"                     => :unknown_node
+  "crash ann 5"                         => :unknown_node
+  "wait 0"                              => :bad_ticks
+  "wait 1000001"                        => :bad_ticks
+  "wait 1 2"                            => :bad_ticks
+}
+
+test "damaged input is read or refused, and never panics" (position: u16, new_byte: u8?) {
+  var input = copy "a: add B s d\na: edit B number=C description=e\ncrash a 5\nwait 3\n".bytes
+  index = Int(position) % input.size
+  if new_byte is some(byte) { input[index] = byte } else { input.truncate(index) }
+  _ = parse(input, layout) catch bad { expect 1 <= bad.line_number <= 5 }
+}
