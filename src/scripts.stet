@@ -2,9 +2,18 @@
 import ./clusters { Node }
 import ./parts { Layout, Part }
 import ./requests { Change, Request }
-import ./simulations { Ticks }
+import ./simulations { Simulation, Ticks }
 
 pub type Step = submit(desk: Text, Request) | crash(Node, downtime: Ticks) | advance(Ticks) | settle
+
+pub fn Step.run(self, edit simulation: Simulation) {
+  match self {
+    :submit(desk, request) => simulation.submit(desk, request)
+    :crash(node, downtime) => simulation.crash(node, downtime)
+    :advance(ticks) => simulation.advance(ticks)
+    :settle => simulation.settle()
+  }
+}
 
 pub data Script { desk_names: List<Text>, steps: List<Step> }
 

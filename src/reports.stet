@@ -1,0 +1,108 @@
+// Words the events of a run, and its end, for a person to read.
+import unicode
+import ./desks { Cause, News }
+import ./parts { Layout, Move, Part }
+import ./requests { Outcome, Request }
+import ./simulations { Event, Record, Simulation }
+
+// Returns none for an event that isn't worth a line.
+pub fn line(record: Record, layout: Layout) -> Text? {
+  text = match record.event {
+    :submitted(_) => return none
+    :news(news) => describe_news(news, layout)
+    :cleared(marker) => "cleanup: cleared the marker on {marker.write.number} from {marker.move.desk}'s move {marker.move.serial}"
+    :crashed => "crashed"
+    :restarted => "restarted"
+  }
+
+  tick = "{record.tick}"
+  "{tick.pad_start(6)}  {record.node.name().pad_end(8)} {text}"
+}
+
+fn describe_news(news: News, layout: Layout) -> Text {
+  match news {
+    :answered(request, outcome) =>
+      "{describe_request(request)}: {describe_outcome(outcome, layout)}"
+    :told_to_wait(number) => "lookup {number}: wait"
+    :abandoned(id, move, cause) =>
+      "abandoned move {id.serial} of {(move.before else move.after).number}: {reason(cause)}"
+  }
+}
+
+table reason(cause: Cause) -> Str {
+  :crashed   => "lost in the crash"
+  :timed_out => "it was stuck"
+  :outdated  => "the part had changed"
+}
+
+fn describe_request(request: Request) -> Text {
+  match request {
+    :look_up(number) => "lookup {number}"
+    :add(part) => "add {part.number}"
+    :change(number, _) => "edit {number}"
+  }
+}
+
+fn describe_outcome(outcome: Outcome, layout: Layout) -> Text {
+  match outcome {
+    :found(part) => "found {locate(part, layout)}, \"{part.description}\""
+    :missing => "missing"
+    :done(move) => "done, {describe_move(move, layout)}"
+    :collision(number) => "refused, {number} is taken"
+  }
+}
+
+fn describe_move(move: Move, layout: Layout) -> Text {
+  after = locate(move.after, layout)
+  before = locate(move.before else return after, layout)
+  if before == after { after } else { "{before} -> {after}" }
+}
+
+fn locate(part: Part, layout: Layout) -> Text {
+  "{part.number} ({part.supplier}, {layout.shard_of(part.supplier).name()})"
+}
+
+// The rows as the shards really hold them.
+pub fn catalog(simulation: Simulation) -> Text {
+  var rows: List<List<Text>> = [["NUMBER", "SUPPLIER", "SHARD", "DESCRIPTION"]]
+  for (part, place) in simulation.cluster.rows() {
+    rows.push([part.number, part.supplier, place.name(), part.description])
+  }
+
+  unicode.format_table(rows, [])
+}
+
+pub type Tally {
+  requests: Int = 0,
+  waits: Int = 0,
+  collisions: Int = 0,
+  crashes: Int = 0,
+  abandoned: Int = 0,
+  cleared: Int = 0,
+}
+
+pub fn Tally.new() -> Tally { Tally {} }
+
+pub fn Tally.count(edit self, event: Event) {
+  match event {
+    :submitted(_) => @requests += 1
+    :news(:told_to_wait(_)) => @waits += 1
+    :news(:answered(_, :collision(_))) => @collisions += 1
+    :news(:abandoned(_, _, _)) => @abandoned += 1
+    :cleared(_) => @cleared += 1
+    :crashed => @crashes += 1
+    :news(_) | :restarted => {}
+  }
+}
+
+pub fn Tally.summary(self, simulation: Simulation) -> Text {
+  traffic = simulation.traffic
+  markers = simulation.cluster.stores.map((_, store) => store.markers.size).sum()
+  """
+    ticks: {simulation.now}, crashes: {@crashes}
+    messages delivered: {traffic.delivered}, lost: {traffic.lost}, repeated: {traffic.repeated}
+    requests: {@requests}, lookups told to wait: {@waits}, collisions refused: {@collisions}
+    moves abandoned: {@abandoned}, markers cleared: {@cleared}, markers left: {markers}
+    live parts: {simulation.cluster.rows().size}
+    """
+}
