@@ -1,5 +1,6 @@
 // The rules of a desk, which is the node that serves one buyer. It takes requests in order. Each
-// begins with a lookup, and one that changes a part goes on to a move.
+// begins with a lookup, and one that changes a part goes on to a move. A merger does that for each
+// of its supplier's parts, until the shard lists none.
 import ./coordinators { Coordinator }
 import ./messages { Answer, Marker, MoveId, Query, ToDesk, ToStore }
 import ./parts { Layout, Move, Part, Place, Write }
@@ -13,6 +14,7 @@ pub type Cause = crashed | timed_out | outdated
 pub type News =
   | answered(Request, Outcome)
   | told_to_wait(number: Text)
+  | moved(Move)  // One part of a merger.
   | abandoned(MoveId, Move, Cause)
 
 // What one step of a desk sends and reports.
@@ -27,12 +29,17 @@ data Attempt {
   rest: Int = 0,  // How many more times the timer fires before the next try.
 }
 
+// How far a merger has got.
+data Merger { to_move: Deque<Text> = Deque(), moved: Int = 0 }
+
 pub type Desk {
   pub readonly coordinator: Coordinator,
   // Saved. A request leaves in the same step that commits its move, so it can't be made twice.
   requests: Deque<Request> = Deque(),
   // Saved. It goes up with each new question, so replies to earlier ones are ignored.
   query_serial: Int = 0,
+  // Saved.
+  merger: Merger = Merger {},
   attempt: Attempt = Attempt {},
 }
 
@@ -55,6 +62,7 @@ pub fn Desk.receive(edit self, message: ToDesk) -> Output {
   var output = Output {}
   match message {
     :answer(query, answer) => if query == @query() { @hear_answer(answer, edit output) }
+    :listed(query, numbers) => if query == @query() { @hear_listed(numbers, edit output) }
     :marked(marker) => if @coordinator.awaits(marker.move, marker.write) {
       @hear_marked(marker, edit output)
     }
@@ -93,8 +101,7 @@ pub fn Desk.crash(edit self) -> Output {
   var output = Output {}
   @report_abandoned(:crashed, edit output)
   @coordinator.restart()
-  @attempt = Attempt {}
-  @next_query(none)
+  @start_afresh()
   output
 }
 
@@ -103,13 +110,27 @@ fn Desk.number(self) -> Str? {
   match try @requests.first() {
     :look_up(number) | :change(number, _) => number
     :add(part) => part.number
+    :merge(_, _) => try @merger.to_move.first()
+  }
+}
+
+// The supplier whose parts have to be listed before the first request can go on.
+fn Desk.supplier_to_list(self) -> Str? {
+  if @requests.first() is some(:merge(from, _)) and @merger.to_move.is_empty() {
+    from
+  } else {
+    none
   }
 }
 
 // The question that this desk is waiting to have answered, if any.
 fn Desk.query(self) -> Query? {
   if @coordinator.open is not none { return none }
-  place = @attempt.shard else @coordinator.layout.index_of(try @number())
+  place = match @supplier_to_list() {
+    some(supplier) => @coordinator.layout.shard_of(supplier)
+    none => @attempt.shard else @coordinator.layout.index_of(try @number())
+  }
+
   Query { desk: @coordinator.desk, serial: @query_serial, place }
 }
 
@@ -121,9 +142,9 @@ fn Desk.next_query(edit self, shard: Place?) {
 // Sends the message that the first request needs next.
 fn Desk.ask(self, edit output: Output) {
   if @coordinator.next_mark() is some(mark) { output.sent.push(mark) }
-  if @query() is some(query) and @number() is some(number) {
-    output.sent.push(:look_up(query, number))
-  }
+  query = @query() else return
+  if @number() is some(number) { output.sent.push(:look_up(query, number)) }
+  if @supplier_to_list() is some(supplier) { output.sent.push(:list(query, supplier)) }
 }
 
 fn Desk.hear_answer(edit self, answer: Answer, edit output: Output) {
@@ -145,6 +166,17 @@ fn Desk.hear_answer(edit self, answer: Answer, edit output: Output) {
   @ask(edit output)
 }
 
+fn Desk.hear_listed(edit self, numbers: [Text], edit output: Output) {
+  if numbers.is_empty() {
+    @finish(:merged(@merger.moved), edit output)
+  } else {
+    @merger.to_move = Deque.of(numbers)
+    @next_query(none)
+  }
+
+  @ask(edit output)
+}
+
 // Goes on with the first request, now that its lookup has ended.
 fn Desk.act_on(edit self, current: Part?, edit output: Output) {
   match (@requests[0], current) {
@@ -153,6 +185,10 @@ fn Desk.act_on(edit self, current: Part?, edit output: Output) {
     (:add(_), some(part)) => @finish(:collision(part.number), edit output)
     (:add(part), none) => @begin(Move { before: none, after: part })
     (:change(_, change), some(part)) => @begin(Move { before: part, after: change.apply(part) })
+    (:merge(from, into), some(part)) if part.supplier == from =>
+      @begin(Move { before: part, after: Part { ..part, supplier: into } })
+    // Someone else has moved or renumbered it. If it's still this supplier's, the next list has it.
+    (:merge(_, _), _) => @go_to_next_part()
   }
 }
 
@@ -167,7 +203,13 @@ fn Desk.hear_marked(edit self, marker: Marker, edit output: Output) {
   if @coordinator.accept(marker) is some(move) {
     output.committed = move
     output.sent.extend(@coordinator.commits())
-    @finish(:done(move), edit output)
+    if @requests[0] is :merge(_, _) {
+      output.news.push(:moved(move))
+      @merger.moved += 1
+      @go_to_next_part()
+    } else {
+      @finish(:done(move), edit output)
+    }
   }
 
   @ask(edit output)
@@ -196,9 +238,19 @@ fn Desk.report_abandoned(self, cause: Cause, edit output: Output) {
   }
 }
 
+fn Desk.go_to_next_part(edit self) {
+  @merger.to_move.pop_front()
+  @start_afresh()
+}
+
 fn Desk.finish(edit self, outcome: Outcome, edit output: Output) {
   request = @requests.pop_front() else panic("a desk only asks on behalf of a request")
   output.news.push(:answered(request, outcome))
+  @merger = Merger {}
+  @start_afresh()
+}
+
+fn Desk.start_afresh(edit self) {
   @attempt = Attempt {}
   @next_query(none)
 }

@@ -19,12 +19,14 @@ pub type Answer =
 
 pub type ToStore =
   | look_up(Query, number: Text)
+  | list(Query, supplier: Text)
   | mark(MoveId, Write)
   | commit(Marker)
   | release(Marker)  // This marker's write will never be made.
 
 pub type ToDesk =
   | answer(Query, Answer)
+  | listed(Query, numbers: List<Text>)
   | marked(Marker)
   | conflict(MoveId, Write)  // The store doesn't hold what this write would replace.
   | applied(Marker)
@@ -32,7 +34,7 @@ pub type ToDesk =
 
 pub fn ToStore.place(self) -> Place {
   match self {
-    :look_up(query, _) => query.place
+    :look_up(query, _) | :list(query, _) => query.place
     :mark(_, write) => write.place
     :commit(marker) | :release(marker) => marker.write.place
   }
@@ -40,7 +42,7 @@ pub fn ToStore.place(self) -> Place {
 
 pub fn ToDesk.desk(self) -> Str {
   match self {
-    :answer(query, _) => query.desk
+    :answer(query, _) | :listed(query, _) => query.desk
     :conflict(move, _) => move.desk
     :marked(marker) | :applied(marker) | :inquire(marker) => marker.move.desk
   }

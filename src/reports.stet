@@ -10,7 +10,7 @@ pub fn line(record: Record, layout: Layout) -> Text? {
   text = match record.event {
     :submitted(_) => return none
     :news(news) => describe_news(news, layout)
-    :cleared(marker) => "cleanup: cleared the marker on {marker.write.number} from {marker.move.desk}'s move {marker.move.serial}"
+    :cleared(marker) => "cleanup: cleared the marker on {marker.write.number} ({marker.move.desk}, move {marker.move.serial})"
     :crashed => "crashed"
     :restarted => "restarted"
   }
@@ -24,6 +24,7 @@ fn describe_news(news: News, layout: Layout) -> Text {
     :answered(request, outcome) =>
       "{describe_request(request)}: {describe_outcome(outcome, layout)}"
     :told_to_wait(number) => "lookup {number}: wait"
+    :moved(move) => "moved {describe_move(move, layout)}"
     :abandoned(id, move, cause) =>
       "abandoned move {id.serial} of {(move.before else move.after).number}: {reason(cause)}"
   }
@@ -40,6 +41,7 @@ fn describe_request(request: Request) -> Text {
     :look_up(number) => "lookup {number}"
     :add(part) => "add {part.number}"
     :change(number, _) => "edit {number}"
+    :merge(from, into) => "merge {from} into {into}"
   }
 }
 
@@ -49,6 +51,7 @@ fn describe_outcome(outcome: Outcome, layout: Layout) -> Text {
     :missing => "missing"
     :done(move) => "done, {describe_move(move, layout)}"
     :collision(number) => "refused, {number} is taken"
+    :merged(count) => "done, {count.with_noun("part", "parts")} moved"
   }
 }
 

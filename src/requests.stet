@@ -12,6 +12,15 @@ pub fn Change.apply(self, part: Part) -> Part {
   }
 }
 
-pub type Request = look_up(number: Text) | add(Part) | change(number: Text, Change)
+pub type Request =
+  | look_up(number: Text)
+  | add(Part)
+  | change(number: Text, Change)
+  | merge(from: Text, into: Text)
 
-pub type Outcome = found(Part) | missing | done(Move) | collision(number: Text)
+pub type Outcome =
+  | found(Part)
+  | missing
+  | done(Move)
+  | collision(number: Text)
+  | merged(part_count: Int)

@@ -4,6 +4,10 @@ import ./parts { Layout, Part }
 import ./requests { Change, Request }
 import ./simulations { Simulation, Ticks }
 
+// One desk takes every merger in turn. Two that ran at once could pass parts back and forth
+// forever.
+pub const merger_desk = "mergers"
+
 pub type Step = submit(desk: Text, Request) | crash(Node, downtime: Ticks) | advance(Ticks) | settle
 
 pub fn Step.run(self, edit simulation: Simulation) {
@@ -19,12 +23,13 @@ pub data Script { desk_names: List<Text>, steps: List<Step> }
 
 pub table Problem | message: LogLine {
   not_text        | "the line isn't UTF-8, or has a control character"
-  unknown_step    | "expected BUYER: REQUEST, crash or wait"
+  unknown_step    | "expected BUYER: REQUEST, merge, crash or wait"
   bad_buyer       | "a buyer's name can't be empty, or be that of another kind of node"
   unknown_request | "expected lookup, add or edit after the buyer's name"
   bad_lookup      | "expected lookup NUMBER"
   bad_add         | "expected add NUMBER SUPPLIER [DESCRIPTION]"
   bad_edit        | "expected edit NUMBER and some of supplier=NAME number=NUMBER description=TEXT"
+  bad_merge       | "expected merge FROM INTO, with two different suppliers"
   bad_crash       | "expected crash NODE TICKS"
   unknown_node    | "there's no such node"
   bad_ticks       | "expected a number of ticks from 1 to 1000000"
@@ -66,6 +71,8 @@ fn parse_line(line: [u8], layout: Layout) -> Step? {
     ["wait", ..] => fail Problem.bad_ticks
     ["crash", node, ticks] => Step.crash(parse_node(node, layout), parse_ticks(ticks))
     ["crash", ..] => fail Problem.bad_crash
+    ["merge", from, into] if from != into => Step.submit(merger_desk, :merge(from, into))
+    ["merge", ..] => fail Problem.bad_merge
     words => Step.submit(parse_buyer(words[0]), parse_request(words[1..]))
   }
 }
@@ -83,7 +90,10 @@ fn parse_node(name: Str, layout: Layout) -> Node {
 
 fn parse_buyer(word: Str) -> Text {
   name = word.strip_suffix(":") else fail Problem.unknown_step
-  if name.is_empty() or name.starts_with("shard-") or name.starts_with("index-") {
+  if name.is_empty()
+      or name == merger_desk
+      or name.starts_with("shard-")
+      or name.starts_with("index-") {
     fail Problem.bad_buyer
   }
 

@@ -8,12 +8,13 @@ test "every kind of step is read" {
     ann: add B-1 acme hex  bolt\r
       bob:\tlookup B-1
     ann: edit B-1 number=B-2 supplier=bolton description=size=M8 bolt
+    merge acme bolton
     wait 7
     crash index-2 1000000
     wait
     """
   expect parse(text, layout) == Script {
-    desk_names: ["ann", "bob"],
+    desk_names: ["ann", "bob", "mergers"],
     steps: [
       :crash(:desk("bob"), 5),
       :submit("ann", :add(Part { number: "B-1", supplier: "acme", description: "hex bolt" })),
@@ -23,6 +24,7 @@ test "every kind of step is read" {
         supplier: "bolton",
         description: "size=M8 bolt",
       })),
+      :submit("mergers", :merge("acme", "bolton")),
       :advance(7),
       :crash(:store(:index(2)), 1_000_000),
       :settle,
@@ -53,6 +55,9 @@ test problem_of {
   "ann: edit B-1 color=red"             => :bad_edit
   "ann: edit B-1 number="               => :bad_edit
   "ann: edit B-1 number=B-2 number=B-3" => :bad_edit
+  "mergers: lookup B-1"                 => :bad_buyer
+  "merge acme"                          => :bad_merge
+  "merge acme acme"                     => :bad_merge
   "crash shard-1"                       => :bad_crash
   "crash shard-4 5"                     => :unknown_node
   "crash ann 5"                         => :unknown_node

@@ -67,3 +67,25 @@ test "a move to a shard that's down doesn't keep its part hidden" (seed: Int) {
   simulation.finish()
   expect simulation.cluster.rows() == [(moved_bolt, :shard(2))]
 }
+
+test "a merger moves every part once, even those that are renumbered meanwhile" (seed: Int) {
+  var simulation = Simulation(layout, ["ann", "bob"], stormy, seed)
+  for n in 0..6 {
+    simulation.submit("ann", :add(Part { ..bolt, number: "B-{n}" }))
+  }
+
+  simulation.settle()
+
+  // Elgin shares a shard with Acme.
+  into = each("bolton", "elgin")
+  simulation.submit("ann", :merge("acme", into))
+  for n in reverse 0..6 {
+    simulation.submit("bob", :change("B-{n}", Change { number: "C-{n}" }))
+  }
+
+  simulation.finish()
+  expect simulation.cluster.rows().map(row => row.0)
+    == List.filled_by(6, n => Part { ..bolt, number: "C-{n}", supplier: into })
+  expect simulation.take_log()
+    .any(record => record.event == :news(:answered(:merge("acme", into), :merged(6))))
+}

@@ -22,6 +22,7 @@ pub fn Store.receive(edit self, message: ToStore) -> Reaction {
 
   match message {
     :look_up(query, number) => :reply(:answer(query, @look_up(number)))
+    :list(query, supplier) => :reply(:listed(query, @numbers_of(supplier)))
     :mark(move, write) => @mark(move, write)
     :commit(marker) => @commit(marker)
     :release(marker) => @release(marker)
@@ -46,6 +47,20 @@ pub fn Store.look_up(self, number: Str) -> Answer {
     // Only the index can say that a part is missing. It may have left a shard a moment ago.
     none => if @place is :index(_) { :missing } else { :wait }
   }
+}
+
+// A row that's still arriving is listed too, since its move may already have committed.
+pub fn Store.numbers_of(self, supplier: Str) -> List<Text> {
+  var numbers = List<Text>()
+  for number, entry in @entries {
+    if entry is :row(part) and part.supplier == supplier { numbers.push(number) }
+  }
+
+  for number, marker in @markers {
+    if marker.write.after is some(:row(part)) and part.supplier == supplier { numbers.push(number) }
+  }
+
+  numbers
 }
 
 // If another move has the number, there's no reply, and the desk will ask again.

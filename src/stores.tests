@@ -67,3 +67,12 @@ test "a sweep asks only about markers that the sweep before it saw" {
   expect shard.sweep() == [:inquire(marker)]
   expect shard.holds(marker)
 }
+
+test "a supplier's list has the rows that are arriving, and those that are leaving" {
+  var shard = Store(:shard(1))
+  marker = shard.marked(1, add_bolt)
+  expect shard.numbers_of("acme") == ["B-1"] and shard.numbers_of("bolton").is_empty()
+  _ = shard.receive(:commit(marker))
+  _ = shard.marked(2, remove_bolt)
+  expect shard.numbers_of("acme") == ["B-1"] and shard.numbers_of("bolton").is_empty()
+}
