@@ -1,0 +1,192 @@
+// Judges whole runs from the outside. Every answer has to be one that a single, plain catalog could
+// have given at some instant between the request and its answer (linearizability).
+import random
+import ./parts { Entry, Layout, Move, Part }
+import ./requests { Change, Outcome, Request }
+import ./scripts { Step, merger_desk }
+import ./simulations { Faults, Record, Simulation }
+
+// With so few names, requests often race. Acme and Elgin share one of three shards.
+const desk_names: List<Text> = ["ann", "bob", "cy", merger_desk]
+const numbers: List<Text> = ["B-1", "B-2", "B-3", "B-4"]
+const suppliers: List<Text> = ["acme", "bolton", "crane", "elgin"]
+
+fn pick(edit rng: random.Rng, names: [Text]) -> Text { names[rng.below(names.size)] }
+
+fn random_step(edit rng: random.Rng, description: Str) -> Step {
+  buyer = pick(edit rng, desk_names[..3])
+  number = pick(edit rng, numbers)
+  new_number = pick(edit rng, numbers)
+  supplier = pick(edit rng, suppliers)
+  match rng.below(20) {
+    // The last number is never added, so there's usually a free one to race for.
+    0..=2 =>
+      :submit(buyer, :add(Part { number: pick(edit rng, numbers[..3]), supplier, description }))
+    3..=6 => :submit(buyer, :look_up(number))
+    7..=8 => :submit(buyer, :change(number, Change { supplier }))
+    9..=11 => :submit(buyer, :change(number, Change { number: new_number }))
+    12..=13 => :submit(buyer, :change(number, Change { number: new_number, supplier, description }))
+    14 => :submit(buyer, :change(number, Change { description }))
+    15..=16 =>
+      :submit(merger_desk, :merge(supplier, pick(edit rng, suppliers.filter(s => s != supplier))))
+    17 => :crash(:desk(pick(edit rng, desk_names)), rng.between(1, 60))
+    else => :advance(rng.between(1, 60))
+  }
+}
+
+// A request's outcome, or one move of a merger, between two positions in the log.
+data Operation { request: Request, outcome: Outcome, start: Int, end: Int }
+
+// One desk's operations. This also checks that it answers all of its requests, in order.
+fn operations_of(desk: Str, log: [Record]) -> Deque<Operation> {
+  var operations = Deque<Operation>(), waiting = Deque<Request>(), start = 0, moved = 0
+  for at, record in log {
+    if record.node != :desk(desk) { continue }
+    match record.event {
+      :submitted(request) => {
+        if waiting.is_empty() { start = at }
+        waiting.push_back(request)
+      }
+      :news(:moved(move)) => {
+        operations.push_back(Operation {
+          request: waiting[0],
+          outcome: :done(move),
+          start,
+          end: at,
+        })
+
+        (start, moved) = (at, moved + 1)
+      }
+      :news(:answered(request, outcome)) => {
+        expect waiting.pop_front() == request
+        if outcome is :merged(count) { expect count == moved }
+        operations.push_back(Operation { request, outcome, start, end: at })
+        (start, moved) = (at, 0)
+      }
+      else => {}
+    }
+  }
+
+  expect waiting.is_empty()
+  operations
+}
+
+// The model: whether a plain catalog could give this outcome now.
+fn allows(catalog: Map<Text, Part>, request: Request, outcome: Outcome) -> Bool {
+  match request {
+    :look_up(number) => outcome
+      == if catalog.get(number) is some(part) { :found(part) } else { :missing }
+    :add(part) if catalog.has(part.number) => outcome == :collision(part.number)
+    :add(part) => outcome == :done(Move { before: none, after: part })
+    :change(number, change) => {
+      before = catalog.get(number) else return outcome == :missing
+      var after = copy before
+      if change.number is some(new_number) { after.number = new_number }
+      if change.supplier is some(supplier) { after.supplier = supplier }
+      if change.description is some(description) { after.description = description }
+      if after.number != number and catalog.has(after.number) {
+        return outcome == :collision(after.number)
+      }
+
+      outcome == :done(Move { before, after })
+    }
+    :merge(from, into) => {
+      theirs = catalog.values().filter(part => part.supplier == from)
+      if outcome is :merged(_) { return theirs.is_empty() }
+      theirs.any(
+        part => outcome == :done(Move { before: part, after: Part { ..part, supplier: into } })
+      )
+    }
+  }
+}
+
+// How many of each desk's operations have been put in order, and the parts that they left.
+data Progress { done: List<Int>, parts: List<Part> }
+
+// Searches for an order of the remaining operations that the model allows, and that leaves `rows`.
+fn can_order(
+  desks: [Deque<Operation>],
+  now: Progress,
+  rows: [Part],
+  edit tried: Set<Progress>,
+) -> Bool {
+  if tried.has(now) { return false }
+  tried.add(now)
+  next = List.filled_by(desks.size, desk => copy desks[desk].get(now.done[desk]))
+  first_end = next.filter_map(operation => operation?.end).min() else return now.parts == rows
+  for desk, candidate in next {
+    operation = candidate else continue
+    var catalog = Map.of(now.parts, part => (part.number, part))
+    if operation.start > first_end or not allows(catalog, operation.request, operation.outcome) {
+      continue
+    }
+
+    if operation.outcome is :done(move) {
+      if move.before is some(before) { catalog.swap_remove(before.number) }
+      catalog[move.after.number] = move.after
+    }
+
+    var after = Progress {
+      done: now.done,
+      parts: catalog.values().sorted_by(part => part.number[..]),
+    }
+
+    after.done[desk] += 1
+    if can_order(desks, after, rows, edit tried) { return true }
+  }
+
+  false
+}
+
+fn is_linearizable(desks: [Deque<Operation>], rows: [Part]) -> Bool {
+  var tried = Set<Progress>()
+  can_order(desks, Progress { done: List.filled(desks.size, 0), parts: [] }, rows, edit tried)
+}
+
+fn check_run(layout: Layout, faults: Faults, seed: Int) {
+  var rng = random.stream(seed, 1), simulation = Simulation(layout, desk_names, faults, seed)
+  for n in 0..40 { random_step(edit rng, "version {n}").run(edit simulation) }
+  simulation.finish()
+  log = simulation.take_log()
+  rows = simulation.cluster.rows()
+  expect is_linearizable(desk_names.map(desk => operations_of(desk, log)), rows.map(row => row.0))
+
+  // All that's left is each part's row on its supplier's shard, and a pointer to it.
+  stores = simulation.cluster.stores
+  for (part, place) in rows {
+    expect place == layout.shard_of(part.supplier)
+    expect stores[layout.index_of(part.number)].entries.get(part.number) == Entry.pointer(place)
+  }
+
+  expect stores.values().sum(store => store.entries.size + store.markers.size) == 2 * rows.size
+}
+
+table Weather | faults: Faults {
+  calm        | Faults {}
+  reordering  | Faults { max_delay: 9 }
+  echoing     | Faults { repeats: 80, max_delay: 2 }
+  stormy      | Faults { loss: 25, repeats: 25, max_delay: 4, crashes: 40 }
+}
+
+test "racing buyers and mergers see one plain catalog" (seed: Int, weather: Weather) {
+  check_run(Layout { shards: 3, indexes: 2 }, weather.faults, seed)
+}
+
+test "so they do when every write goes to one of two nodes" (seed: Int, weather: Weather) {
+  check_run(Layout { shards: 1, indexes: 1 }, weather.faults, seed)
+}
+
+test "the judge refuses a lookup that misses a part, unless it overlaps the add" {
+  bolt = Part { number: "B-1", supplier: "acme", description: "bolt" }
+  add = Operation {
+    request: :add(bolt),
+    outcome: :done(Move { before: none, after: bolt }),
+    start: 0,
+    end: 2,
+  }
+
+  miss = Operation { request: :look_up("B-1"), outcome: :missing, start: 3, end: 4 }
+  expect not is_linearizable([Deque.of([add]), Deque.of([miss])], [bolt])
+  expect is_linearizable([Deque.of([add]), Deque.of([Operation { ..miss, start: 1 }])], [bolt])
+  expect not is_linearizable([Deque.of([add])], [])
+}
