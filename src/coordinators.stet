@@ -1,7 +1,7 @@
 // Makes all of a move's writes or none of them, by two-phase commit. The writes are marked one at
 // a time, and the move commits in the step that saves its markers in `decided`. Nothing is saved
 // about a move that doesn't commit, so a marker that's unknown here is one to release.
-import ./messages { Marker, MoveId, ToStore }
+import ./messages { Marker, MoveId, ToDesk, ToStore }
 import ./parts { Layout, Move, Write }
 
 // A move that's collecting its markers. `held` has one for each of the first writes.
@@ -16,6 +16,60 @@ pub type Coordinator {
   pub readonly decided: List<Marker> = [],
   // Lost in a crash.
   pub readonly open: OpenMove? = none,
+}
+  claim every marker in @decided { marker.move.desk == @desk and marker.move.serial < @serial }
+  claim if @open is some(open) {
+    @layout.is_plan(open.move, open.writes)
+      and open.held.size < open.writes.size
+      and every at, marker in open.held {
+        marker.move == @move_id() and marker.write == open.writes[at]
+      }
+  }
+
+// Whether the open move is counting on this marker.
+pub spec fn Coordinator.counts_on(self, marker: Marker) -> Bool {
+  @open is some(open) and open.held.has(marker)
+}
+
+// All that one step of a desk can do to its coordinator.
+pub spec fn is_desk_step(
+  before: Coordinator,
+  after: Coordinator,
+  heard: ToDesk?,
+  committed: Move?,
+) -> Bool {
+  counts_on_replies = every marker: Marker {
+    if after.counts_on(marker) { before.counts_on(marker) or heard == ToDesk.marked(marker) }
+  }
+
+  decides_rightly = match committed {
+    none => every marker: Marker {
+      after.decided.has(marker) == (before.decided.has(marker) and heard != ToDesk.applied(marker))
+    }
+    some(move) => heard is some(:marked(last))
+      and before.open is some(open)
+      and open.move == move
+      and open.held.size + 1 == open.writes.size
+      and last.move == before.move_id()
+      and last.write == open.writes[open.held.size]
+      and after.decided == before.decided + open.held + [last]
+  }
+
+  after.desk == before.desk
+    and after.layout == before.layout
+    and after.serial >= before.serial
+    and counts_on_replies
+    and decides_rightly
+}
+
+// A desk commits only what it has decided, and releases only what it never will.
+pub spec fn Coordinator.may_send(self, message: ToStore) -> Bool {
+  match message {
+    :commit(marker) => @decided.has(marker)
+    :release(marker) =>
+      marker.move.desk == @desk and marker.move.serial < @serial and not @decided.has(marker)
+    :look_up(_, _) | :list(_, _) | :mark(_, _) => true
+  }
 }
 
 pub fn Coordinator.new(desk: Str, layout: Layout) -> Coordinator { Coordinator { desk, layout } }

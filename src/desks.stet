@@ -1,7 +1,7 @@
 // The rules of a desk, which is the node that serves one buyer. It takes requests in order. Each
 // begins with a lookup, and one that changes a part goes on to a move. A merger does that for each
 // of its supplier's parts, until the shard lists none.
-import ./coordinators { Coordinator }
+import ./coordinators { Coordinator, is_desk_step }
 import ./messages { Answer, Marker, MoveId, Query, ToDesk, ToStore }
 import ./parts { Layout, Move, Part, Place, Write }
 import ./requests { Outcome, Request }
@@ -50,6 +50,9 @@ pub fn Desk.new(name: Str, layout: Layout) -> Desk {
 pub fn Desk.is_idle(self) -> Bool { @requests.is_empty() and @coordinator.decided.is_empty() }
 
 pub fn Desk.submit(edit self, request: Request) -> Output {
+  claim is_desk_step(old @coordinator, @coordinator, none, result.committed)
+  claim every sent in result.sent { @coordinator.may_send(sent) }
+
   var output = Output {}
   @requests.push_back(request)
   if @requests.size == 1 { @ask(edit output) }
@@ -58,6 +61,8 @@ pub fn Desk.submit(edit self, request: Request) -> Output {
 
 pub fn Desk.receive(edit self, message: ToDesk) -> Output {
   require message.desk() == @coordinator.desk
+  claim is_desk_step(old @coordinator, @coordinator, message, result.committed)
+  claim every sent in result.sent { @coordinator.may_send(sent) }
 
   var output = Output {}
   match message {
@@ -81,6 +86,9 @@ pub fn Desk.receive(edit self, message: ToDesk) -> Output {
 // Repeats whatever hasn't been answered. A move that's stuck is abandoned, and the desk rests for
 // as long as it had waited, so that others can reach the part. The next try is given twice as long.
 pub fn Desk.on_timer(edit self) -> Output {
+  claim is_desk_step(old @coordinator, @coordinator, none, result.committed)
+  claim every sent in result.sent { @coordinator.may_send(sent) }
+
   var output = Output { sent: @coordinator.commits() }
   if @attempt.rest > 0 { @attempt.rest -= 1 }
   if @coordinator.open is not none {
@@ -98,6 +106,9 @@ pub fn Desk.on_timer(edit self) -> Output {
 
 // Loses all that wasn't saved. Nobody is told, so an open move's markers are left behind.
 pub fn Desk.crash(edit self) -> Output {
+  claim is_desk_step(old @coordinator, @coordinator, none, result.committed)
+  claim every sent in result.sent { @coordinator.may_send(sent) }
+
   var output = Output {}
   @report_abandoned(:crashed, edit output)
   @coordinator.restart()

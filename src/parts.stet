@@ -29,11 +29,31 @@ pub fn Layout.places(self) -> List<Place> {
     + List.filled_by(@indexes, n => Place.index(n + 1))
 }
 
+// What a place should keep under a number, given the part that has that number, if any.
+pub spec fn Layout.entry_for(self, place: Place, part: Part?) -> Entry? {
+  live = part else return none
+  if place == @shard_of(live.supplier) { return Entry.row(live) }
+  if place == @index_of(live.number) { Entry.pointer(@shard_of(live.supplier)) } else { none }
+}
+
 // Nodes are numbered from 1.
 fn bucket(key: Str, count: NodeCount) -> Int { Int(crc.crc32(0, key)) % count + 1 }
 
 // A change to one part. A new part has no `before`.
 pub data Move { before: Part?, after: Part }
+
+// Whether the part has this number before the move or after it.
+pub spec fn Move.touches(self, number: Text) -> Bool {
+  @after.number == number or (@before is some(part) and part.number == number)
+}
+
+pub spec fn Move.part_before(self, number: Text) -> Part? {
+  if @before is some(part) and part.number == number { part } else { none }
+}
+
+pub spec fn Move.part_after(self, number: Text) -> Part? {
+  if @after.number == number { @after } else { none }
+}
 
 // Replaces what one place keeps under one number, if that's still `before`.
 pub data Write { place: Place, number: Text, before: Entry?, after: Entry? }
@@ -41,10 +61,42 @@ pub data Write { place: Place, number: Text, before: Entry?, after: Entry? }
 // Whether this write takes a number that has to be free in the index.
 pub fn Write.takes_number(self) -> Bool { @place is :index(_) and @before is none }
 
+pub spec fn is_written(writes: [Write], place: Place, number: Text) -> Bool {
+  any write in writes { write.place == place and write.number == number }
+}
+
+// Whether these writes turn the entries of the part as it was into those of the part as it will be.
+pub spec fn Layout.is_plan(self, move: Move, writes: [Write]) -> Bool {
+  opaque
+
+  number = move.after.number
+  is_each_right = every write in writes {
+    move.touches(write.number)
+      and write.before == @entry_for(write.place, move.part_before(write.number))
+      and write.after == @entry_for(write.place, move.part_after(write.number))
+  }
+
+  home = @shard_of(move.after.supplier)
+  covers_new = is_written(writes, home, number)
+    and (is_written(writes, @index_of(number), number)
+      or (move.part_before(number) is some(part) and @shard_of(part.supplier) == home))
+
+  covers_old = if move.before is some(part) {
+    is_written(writes, @shard_of(part.supplier), part.number)
+      and (part.number == number or is_written(writes, @index_of(part.number), part.number))
+  } else {
+    true
+  }
+
+  is_each_right and covers_new and covers_old
+}
+
 // The writes that make a move, in the order in which they're marked. The original row comes first,
 // so that it's known to be current when a collision is found. The new number comes next, so that a
 // move which has got it never waits for another move that's waiting too.
 pub fn Layout.plan(self, move: Move) -> List<Write> {
+  claim @is_plan(move, result) and result.size > 0
+
   number = move.after.number
   home = @shard_of(move.after.supplier)
   index = @index_of(number)

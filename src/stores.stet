@@ -12,13 +12,48 @@ pub type Store {
   // Markers with a lower ticket were already here at the last sweep.
   first_young_ticket: Int = 0,
 }
+  claim every number, marker in @markers {
+    marker.write.place == @place and marker.write.number == number and marker.ticket < @next_ticket
+  }
+  // An entry doesn't change while it's marked.
+  claim every number, marker in @markers { @entries.get(number) == marker.write.before }
 
 pub type Reaction = reply(ToDesk) | cleared(Marker) | nothing
 
 pub fn Store.new(place: Place) -> Store { Store { place } }
 
+// All that a message can do to a store.
+pub spec fn is_store_step(before: Store, after: Store, message: ToStore) -> Bool {
+  markers_are_new = every marker: Marker {
+    if after.holds(marker) { before.holds(marker) or marker.ticket >= before.next_ticket }
+  }
+
+  markers_stay = every marker: Marker {
+    if before.holds(marker) {
+      after.holds(marker) != (message == :commit(marker) or message == :release(marker))
+    }
+  }
+
+  only_commits_write = every number: Text {
+    if message is :commit(marker) and before.holds(marker) and marker.write.number == number {
+      after.entries.get(number) == marker.write.after
+    } else {
+      after.entries.get(number) == before.entries.get(number)
+    }
+  }
+
+  after.place == before.place
+    and after.next_ticket >= before.next_ticket
+    and markers_are_new
+    and markers_stay
+    and only_commits_write
+}
+
 pub fn Store.receive(edit self, message: ToStore) -> Reaction {
   require message.place() == @place
+  claim is_store_step(old self, self, message)
+  claim if result is :reply(:marked(marker)) { @holds(marker) }
+  claim if result is :reply(:applied(marker)) { message == :commit(marker) and not @holds(marker) }
 
   match message {
     :look_up(query, number) => :reply(:answer(query, @look_up(number)))
@@ -65,6 +100,8 @@ pub fn Store.numbers_of(self, supplier: Str) -> List<Text> {
 
 // If another move has the number, there's no reply, and the desk will ask again.
 fn Store.mark(edit self, move: MoveId, write: Write) -> Reaction {
+  require write.place == @place
+
   if @markers.get(write.number) is some(marker) {
     return if marker.move == move { :reply(:marked(marker)) } else { :nothing }
   }
