@@ -38,7 +38,7 @@ pub type Cluster {
 
 pub fn Cluster.new(layout: Layout, desk_names: [Text]) -> Cluster {
   var stores = Map<Place, Store>(), desks = Map<Text, Desk>()
-  for place in layout.places() { stores[place] = Store(place) }
+  for place in layout.places() { stores[place] = Store(place, layout) }
   for name in desk_names { desks[name] = Desk(name, layout) }
   Cluster { layout, stores, desks }
 }

@@ -1,10 +1,11 @@
 // The rules of a shard or an index node. A store saves each change before it replies, so all that
 // a crash costs it is the messages that it misses.
 import ./messages { Answer, Marker, MoveId, ToDesk, ToStore }
-import ./parts { Entry, Place, Write }
+import ./parts { Entry, Layout, Place, Write }
 
 pub type Store {
   pub readonly place: Place,
+  pub readonly layout: Layout,
   pub readonly entries: Map<Text, Entry> = Map(),
   // While a number has a marker, its entry may be out of date, and nobody else may read or mark it.
   pub readonly markers: Map<Text, Marker> = Map(),
@@ -20,7 +21,7 @@ pub type Store {
 
 pub type Reaction = reply(ToDesk) | cleared(Marker) | nothing
 
-pub fn Store.new(place: Place) -> Store { Store { place } }
+pub fn Store.new(place: Place, layout: Layout) -> Store { Store { place, layout } }
 
 // All that a message can do to a store.
 pub spec fn is_store_step(before: Store, after: Store, message: ToStore) -> Bool {
@@ -43,6 +44,7 @@ pub spec fn is_store_step(before: Store, after: Store, message: ToStore) -> Bool
   }
 
   after.place == before.place
+    and after.layout == before.layout
     and after.next_ticket >= before.next_ticket
     and markers_are_new
     and markers_stay
@@ -79,8 +81,8 @@ pub fn Store.look_up(self, number: Str) -> Answer {
   match @entries.get(number) {
     some(:row(part)) => :found(part)
     some(:pointer(shard)) => :see(shard)
-    // Only the index can say that a part is missing. It may have left a shard a moment ago.
-    none => if @place is :index(_) { :missing } else { :wait }
+    // Only the number's own index node can say that it's missing. A shard may just have lost it.
+    none => if @place == @layout.index_of(number) { :missing } else { :wait }
   }
 }
 

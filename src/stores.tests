@@ -1,5 +1,6 @@
 import ./parts { Part }
 
+const layout = Layout { shards: 3, indexes: 2 }
 const bolt = Part { number: "B-1", supplier: "acme", description: "bolt" }
 const add_bolt = Write { place: :shard(1), number: "B-1", before: none, after: Entry.row(bolt) }
 const remove_bolt = Write { ..add_bolt, before: Entry.row(bolt), after: none }
@@ -17,19 +18,20 @@ fn Store.written(edit self, serial: Int, write: Write) -> Marker {
   marker
 }
 
-test "only an index node with no marker says that a part is missing" {
-  expect Store(:shard(1)).look_up("B-1") == :wait
+test "only a number's own index node, with no marker, says that it's missing" {
+  expect Store(:shard(1), layout).look_up("B-1") == :wait
+  expect Store(:index(1), layout).look_up("B-1") == :wait
 
-  var index = Store(:index(1))
+  var index = Store(:index(2), layout)
   expect index.look_up("B-1") == :missing
-  marker = index.marked(1, Write { ..add_bolt, place: :index(1), after: Entry.pointer(:shard(2)) })
+  marker = index.marked(1, Write { ..add_bolt, place: :index(2), after: Entry.pointer(:shard(2)) })
   expect index.look_up("B-1") == :wait
   _ = index.receive(:commit(marker))
   expect index.look_up("B-1") == :see(:shard(2))
 }
 
 test "a marked row is hidden, and a release leaves it as it was" {
-  var shard = Store(:shard(1))
+  var shard = Store(:shard(1), layout)
   _ = shard.written(1, add_bolt)
   marker = shard.marked(2, remove_bolt)
   expect shard.look_up("B-1") == :wait
@@ -39,20 +41,20 @@ test "a marked row is hidden, and a release leaves it as it was" {
 }
 
 test "a number has one marker at a time" {
-  var shard = Store(:shard(1))
+  var shard = Store(:shard(1), layout)
   marker = shard.marked(1, add_bolt)
   expect shard.marked(1, add_bolt) == marker
   expect shard.receive(:mark(move(2), add_bolt)) == :nothing
 }
 
 test "a write that expects something else is a conflict" {
-  var shard = Store(:shard(1))
+  var shard = Store(:shard(1), layout)
   expect shard.receive(:mark(move(1), remove_bolt)) == :reply(:conflict(move(1), remove_bolt))
   expect shard.markers.is_empty()
 }
 
 test "replaying an old mark and its commit doesn't bring back a row that has left" {
-  var shard = Store(:shard(1))
+  var shard = Store(:shard(1), layout)
   first = shard.written(1, add_bolt)
   _ = shard.written(2, remove_bolt)
   stray = shard.marked(1, add_bolt)
@@ -61,7 +63,7 @@ test "replaying an old mark and its commit doesn't bring back a row that has lef
 }
 
 test "a sweep asks only about markers that the sweep before it saw" {
-  var shard = Store(:shard(1))
+  var shard = Store(:shard(1), layout)
   marker = shard.marked(1, add_bolt)
   expect shard.sweep().is_empty()
   expect shard.sweep() == [:inquire(marker)]
@@ -69,7 +71,7 @@ test "a sweep asks only about markers that the sweep before it saw" {
 }
 
 test "a supplier's list has the rows that are arriving, and those that are leaving" {
-  var shard = Store(:shard(1))
+  var shard = Store(:shard(1), layout)
   marker = shard.marked(1, add_bolt)
   expect shard.numbers_of("acme") == ["B-1"] and shard.numbers_of("bolton").is_empty()
   _ = shard.receive(:commit(marker))
