@@ -1,28 +1,11 @@
 // All the nodes, and the messages on their way between them. Each method is one step of one node,
 // and whoever drives the cluster chooses the order of the steps.
-import ./desks { Desk, News, Output }
+import ./desks { Desk, News }
 import ./messages { Marker, ToDesk, ToStore }
+import ./networks { Network, Node }
 import ./parts { Layout, Move, Part, Place }
 import ./requests { Request }
 import ./stores { Store }
-
-pub type Node = store(Place) | desk(Text)
-
-pub fn Node.name(self) -> Text {
-  match self {
-    :store(place) => place.name()
-    :desk(name) => name
-  }
-}
-
-pub type Message = to_store(ToStore) | to_desk(ToDesk)
-
-pub fn Message.receiver(self) -> Node {
-  match self {
-    :to_store(message) => :store(message.place())
-    :to_desk(message) => :desk(message.desk())
-  }
-}
 
 // What happened in one step.
 pub data Report { news: List<News> = [], committed: Move? = none, cleared: Marker? = none }
@@ -31,9 +14,7 @@ pub type Cluster {
   pub readonly layout: Layout,
   pub readonly stores: Map<Place, Store>,
   pub readonly desks: Map<Text, Desk>,
-  // Packets are numbered in the order that they're sent.
-  pub readonly in_flight: Map<Int, Message> = Map(),
-  pub readonly next_packet: Int = 0,
+  pub readonly network: Network = Network(),
 }
 
 pub fn Cluster.new(layout: Layout, desk_names: [Text]) -> Cluster {
@@ -44,40 +25,25 @@ pub fn Cluster.new(layout: Layout, desk_names: [Text]) -> Cluster {
 }
 
 pub fn Cluster.submit(edit self, desk: Str, request: Request) -> Report {
-  output = @desks[desk].submit(request)
-  @send_output(output)
+  @step_desk(desk, :request(request))
 }
 
 // The packet stays in flight, so it can be delivered again until it's dropped.
 pub fn Cluster.deliver(edit self, packet: Int) -> Report {
-  match @in_flight[packet] {
-    :to_desk(message) => {
-      output = @desks[message.desk()].receive(message)
-      @send_output(output)
-    }
-    :to_store(message) => {
-      match @stores[message.place()].receive(message) {
-        :reply(reply) => @send(:to_desk(reply))
-        :cleared(marker) => return Report { cleared: marker }
-        :nothing => {}
-      }
-
-      Report {}
-    }
+  match copy @network.in_flight[packet] {
+    :to_desk(message) => @step_desk(message.desk(), :message(message))
+    :to_store(message) => @step_store(message)
   }
 }
 
-pub fn Cluster.drop_packet(edit self, packet: Int) { @in_flight.swap_remove(packet) }
+pub fn Cluster.drop_packet(edit self, packet: Int) { @network.drop_packet(packet) }
 
 pub fn Cluster.fire_timer(edit self, node: Node) -> Report {
   match node {
-    :desk(name) => {
-      output = @desks[name].on_timer()
-      @send_output(output)
-    }
+    :desk(name) => @step_desk(name, :timer)
     :store(place) => {
       inquiries = @stores[place].sweep()
-      for inquiry in inquiries { @send(:to_desk(inquiry)) }
+      @network.send_to_desks(inquiries)
       Report {}
     }
   }
@@ -86,8 +52,32 @@ pub fn Cluster.fire_timer(edit self, node: Node) -> Report {
 // Wipes a node's memory. A store has saved all that it knows, so it loses nothing.
 pub fn Cluster.crash(edit self, node: Node) -> Report {
   :desk(name) = node else return Report {}
-  output = @desks[name].crash()
-  @send_output(output)
+  @step_desk(name, :crash)
+}
+
+type Input = request(Request) | message(ToDesk) | timer | crash
+
+fn Cluster.step_desk(edit self, name: Str, input: Input) -> Report {
+  edit desk = @desks[name]
+  output = match input {
+    :request(request) => desk.submit(request)
+    :message(message) => desk.receive(message)
+    :timer => desk.on_timer()
+    :crash => desk.crash()
+  }
+
+  @network.send_to_stores(output.sent)
+  Report { news: output.news, committed: output.committed }
+}
+
+fn Cluster.step_store(edit self, message: ToStore) -> Report {
+  match @stores[message.place()].receive(message) {
+    :reply(reply) => @network.send(:to_desk(reply))
+    :cleared(marker) => return Report { cleared: marker }
+    :nothing => {}
+  }
+
+  Report {}
 }
 
 pub fn Cluster.nodes(self) -> List<Node> {
@@ -110,14 +100,4 @@ pub fn Cluster.rows(self) -> List<(Part, Place)> {
 
   rows.sort_by(row => row.0.number[..])
   rows
-}
-
-fn Cluster.send_output(edit self, output: Output) -> Report {
-  for message in output.sent { @send(:to_store(message)) }
-  Report { news: output.news, committed: output.committed }
-}
-
-fn Cluster.send(edit self, take message: Message) {
-  @in_flight[@next_packet] = message
-  @next_packet += 1
 }

@@ -6,7 +6,7 @@ const to_bolton = Request.change("B-1", Change { supplier: "bolton", number: "B-
 const moved_bolt = Part { ..bolt, supplier: "bolton", number: "B-4" }
 
 fn Cluster.deliver_oldest(edit self) -> Report {
-  packet = @in_flight.keys().min() else panic("nothing is in flight")
+  packet = @network.in_flight.keys().min() else panic("nothing is in flight")
   report = @deliver(packet)
   @drop_packet(packet)
   report
@@ -16,7 +16,7 @@ fn Cluster.deliver_oldest(edit self) -> Report {
 fn Cluster.settle(edit self) -> List<Outcome> {
   var outcomes = List<Outcome>()
   loop {
-    while not @in_flight.is_empty() {
+    while not @network.in_flight.is_empty() {
       for news in @deliver_oldest().news {
         if news is :answered(_, outcome) { outcomes.push(outcome) }
       }
@@ -71,7 +71,7 @@ test "a crash at any point of a move leaves it made exactly once" {
 
   _ = cluster.crash(:desk("ann"))
   if each(false, true) {
-    for packet in cluster.in_flight.keys() { cluster.drop_packet(packet) }
+    for packet in cluster.network.in_flight.keys() { cluster.drop_packet(packet) }
   }
 
   expect outcomes + cluster.settle() == [:done(Move { before: bolt, after: moved_bolt })]

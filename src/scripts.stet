@@ -1,5 +1,5 @@
 // Reads a script, which has one step on each line. README.md describes the language.
-import ./clusters { Node }
+import ./networks { Node }
 import ./parts { Layout, Part }
 import ./requests { Change, Request }
 import ./simulations { Simulation, Ticks }

@@ -1,9 +1,10 @@
 // Drives a cluster tick by tick, over a network that loses, delays and repeats messages, and
 // crashes its nodes. Every choice comes from one seed, so a run can be repeated.
 import random
-import ./clusters { Cluster, Node, Report }
+import ./clusters { Cluster, Report }
 import ./desks { News }
 import ./messages { Marker }
+import ./networks { Node }
 import ./parts { Layout }
 import ./requests { Request }
 
@@ -85,7 +86,7 @@ pub fn Simulation.settle(edit self) {
 
 // Runs until nothing is left to happen.
 pub fn Simulation.finish(edit self) {
-  while not (@cluster.in_flight.is_empty() and @cluster.is_settled()) { @tick() }
+  while not (@cluster.network.in_flight.is_empty() and @cluster.is_settled()) { @tick() }
 }
 
 // Longer than a round trip, so that a node seldom repeats itself while a reply is on its way.
@@ -125,7 +126,7 @@ fn Simulation.fire_timers(edit self) {
 }
 
 fn Simulation.arrive(edit self, packet: Int) {
-  node = @cluster.in_flight[packet].receiver()
+  node = @cluster.network.in_flight[packet].receiver()
   if @down_until.has(node) or @happens(@faults.loss) { return @lose(packet) }
 
   @traffic.delivered += 1
@@ -144,11 +145,11 @@ fn Simulation.finish_step(edit self, node: Node, report: Report) {
   for news in report.news { @record(node, :news(news)) }
   if report.cleared is some(marker) { @record(node, :cleared(marker)) }
 
-  for packet in @first_unscheduled_packet..@cluster.next_packet {
+  for packet in @first_unscheduled_packet..@cluster.network.next_packet {
     if @down_until.has(node) { @lose(packet) } else { @schedule(packet, @faults.max_delay) }
   }
 
-  @first_unscheduled_packet = @cluster.next_packet
+  @first_unscheduled_packet = @cluster.network.next_packet
 }
 
 fn Simulation.schedule(edit self, packet: Int, max_delay: Int) {
