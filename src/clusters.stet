@@ -1,6 +1,9 @@
 // All the nodes, and the messages on their way between them. Each method is one step of one node,
 // and whoever drives the cluster chooses the order of the steps.
 import ./desks { Desk, News }
+import ./invariants {
+  Catalog, after_move, can_make, is_by_number, is_reliable, nodes_keep, promises_are_kept,
+}
 import ./messages { Marker, ToDesk, ToStore }
 import ./networks { Network, Node }
 import ./parts { Layout, Move, Part, Place }
@@ -15,7 +18,17 @@ pub type Cluster {
   pub readonly stores: Map<Place, Store>,
   pub readonly desks: Map<Text, Desk>,
   pub readonly network: Network = Network(),
+  // The live parts, as if one machine kept them all. A move changes this at the instant it commits.
+  pub readonly live: ProofOnly<Catalog> = proof_only(SpecMap<Text, Part>()),
 }
+  claim every place, store in @stores { store.place == place and store.layout == @layout }
+  claim every name, desk in @desks {
+    desk.coordinator.desk == name and desk.coordinator.layout == @layout
+  }
+  claim is_by_number(@live)
+  claim nodes_keep(@layout, @stores, @desks, @live)
+  claim promises_are_kept(@stores, @desks)
+  claim every _, message in @network.in_flight { is_reliable(@stores, @desks, message) }
 
 pub fn Cluster.new(layout: Layout, desk_names: [Text]) -> Cluster {
   var stores = Map<Place, Store>(), desks = Map<Text, Desk>()
@@ -58,6 +71,10 @@ pub fn Cluster.crash(edit self, node: Node) -> Report {
 type Input = request(Request) | message(ToDesk) | timer | crash
 
 fn Cluster.step_desk(edit self, name: Str, input: Input) -> Report {
+  proved require if input is :message(message) { is_reliable(@stores, @desks, :to_desk(message)) }
+  claim @live == after_move(old @live, result.committed)
+  claim if result.committed is some(move) { can_make(old @live, move) }
+
   edit desk = @desks[name]
   output = match input {
     :request(request) => desk.submit(request)
@@ -66,11 +83,18 @@ fn Cluster.step_desk(edit self, name: Str, input: Input) -> Report {
     :crash => desk.crash()
   }
 
+  proof if output.committed is some(move) and input is :message(:marked(last)) {
+    invariants.commit_keeps(@layout, @stores, old @desks, @desks, @live, last, move)
+  }
+
   @network.send_to_stores(output.sent)
+  @live = proof_only(after_move(@live, output.committed))
   Report { news: output.news, committed: output.committed }
 }
 
 fn Cluster.step_store(edit self, message: ToStore) -> Report {
+  proved require is_reliable(@stores, @desks, :to_store(message))
+
   match @stores[message.place()].receive(message) {
     :reply(reply) => @network.send(:to_desk(reply))
     :cleared(marker) => return Report { cleared: marker }

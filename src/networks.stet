@@ -34,10 +34,18 @@ pub fn Network.send(edit self, take message: Message) {
 }
 
 pub fn Network.send_to_stores(edit self, messages: [ToStore]) {
+  claim every packet, message in @in_flight {
+    (old @in_flight).get(packet) == message or (message is :to_store(sent) and messages.has(sent))
+  }
+
   for message in messages { @send(:to_store(message)) }
 }
 
 pub fn Network.send_to_desks(edit self, messages: [ToDesk]) {
+  claim every packet, message in @in_flight {
+    (old @in_flight).get(packet) == message or (message is :to_desk(sent) and messages.has(sent))
+  }
+
   for message in messages { @send(:to_desk(message)) }
 }
 

@@ -69,6 +69,8 @@ pub fn Store.receive(edit self, message: ToStore) -> Reaction {
 // Asks about each marker that has lasted since the sweep before. A store never drops a marker on
 // its own, however old, since its move may have committed.
 pub fn Store.sweep(edit self) -> List<ToDesk> {
+  claim every message in result { message is :inquire(_) }
+
   old_markers = @markers.values().filter(marker => marker.ticket < @first_young_ticket)
   @first_young_ticket = @next_ticket
   old_markers.map(marker => ToDesk.inquire(marker))

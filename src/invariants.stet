@@ -1,0 +1,180 @@
+// What's true of the nodes taken together, though none of them can see it. Only proofs use this.
+import ./coordinators { is_desk_step }
+import ./desks { Desk }
+import ./messages { Marker, ToDesk }
+import ./networks { Message }
+import ./parts { Entry, Layout, Move, Part, Place, Write, is_written }
+import ./stores { Store }
+
+pub type Stores = Map<Place, Store>
+pub type Desks = Map<Text, Desk>
+
+// The live parts, by number.
+pub type Catalog = SpecMap<Text, Part>
+
+pub spec fn is_by_number(catalog: Catalog) -> Bool {
+  every number: Text {
+    if catalog.get(number) is some(part) { part.number == number }
+  }
+}
+
+// The move starts from the part as it is now, and takes no other part's number.
+pub spec fn can_make(catalog: Catalog, move: Move) -> Bool {
+  catalog.get(move.after.number) == move.part_before(move.after.number)
+    and if move.before is some(part) { catalog.get(part.number) == part }
+}
+
+pub spec fn after_move(catalog: Catalog, committed: Move?) -> Catalog {
+  move = committed else return catalog
+  rest = if move.before is some(part) { catalog.without(part.number) } else { catalog }
+  rest.with_entry(move.after.number, move.after)
+}
+
+pub spec fn is_held(stores: Stores, marker: Marker) -> Bool {
+  stores.get(marker.write.place) is some(store) and store.holds(marker)
+}
+
+// Its ticket has been used, so once this marker is gone, it can't come back.
+pub spec fn is_issued(stores: Stores, marker: Marker) -> Bool {
+  stores.get(marker.write.place) is some(store) and marker.ticket < store.next_ticket
+}
+
+pub spec fn is_counted_on(desks: Desks, marker: Marker) -> Bool {
+  desks.get(marker.move.desk) is some(desk) and desk.coordinator.counts_on(marker)
+}
+
+pub spec fn is_decided(desks: Desks, marker: Marker) -> Bool {
+  desks.get(marker.move.desk) is some(desk) and desk.coordinator.decided.has(marker)
+}
+
+// Its move has committed or been abandoned.
+pub spec fn is_over(desks: Desks, marker: Marker) -> Bool {
+  desks.get(marker.move.desk) is some(desk) and marker.move.serial < desk.coordinator.serial
+}
+
+// What a place keeps under a number, counting a write that has committed but hasn't been made yet.
+pub spec fn current_entry(stores: Stores, desks: Desks, place: Place, number: Text) -> Entry? {
+  store = stores.get(place) else return none
+  if store.markers.get(number) is some(marker) and is_decided(desks, marker) {
+    marker.write.after
+  } else {
+    store.entries.get(number)
+  }
+}
+
+// Each live part has one row, on its supplier's shard, and one pointer to it. There's nothing else.
+pub spec fn nodes_keep(layout: Layout, stores: Stores, desks: Desks, catalog: Catalog) -> Bool {
+  every place: Place {
+    every number: Text {
+      current_entry(stores, desks, place, number) == layout.entry_for(place, catalog.get(number))
+    }
+  }
+}
+
+// No store drops a marker that an open move is counting on, or later makes one that's decided.
+pub spec fn promises_are_kept(stores: Stores, desks: Desks) -> Bool {
+  every marker: Marker {
+    (not is_counted_on(desks, marker) or is_held(stores, marker))
+      and (not is_decided(desks, marker) or is_issued(stores, marker))
+  }
+}
+
+// What a message's receiver relies on. Each of these stays true for good, which is why it doesn't
+// matter how late a message comes, or how often.
+pub spec fn is_reliable(stores: Stores, desks: Desks, message: Message) -> Bool {
+  match message {
+    :to_desk(:marked(marker)) =>
+      is_issued(stores, marker) and (is_held(stores, marker) or is_over(desks, marker))
+    :to_desk(:applied(marker)) => is_issued(stores, marker) and not is_held(stores, marker)
+    :to_store(:commit(marker)) =>
+      is_issued(stores, marker) and (is_decided(desks, marker) or not is_held(stores, marker))
+    :to_store(:release(marker)) => is_over(desks, marker) and not is_decided(desks, marker)
+    else => true
+  }
+}
+
+// If every write of a plan finds what it expects, then the move is a valid one, and its writes
+// make just the changes that it calls for.
+pub proof fn plan_makes_move(layout: Layout, catalog: Catalog, move: Move, writes: [Write]) {
+  require layout.is_plan(move, writes), is_by_number(catalog)
+  require every write in writes {
+    write.before == layout.entry_for(write.place, catalog.get(write.number))
+  }
+
+  spec next = after_move(catalog, move)
+  claim can_make(catalog, move)
+  claim every write in writes {
+    write.after == layout.entry_for(write.place, next.get(write.number))
+  }
+
+  claim every place: Place {
+    every number: Text {
+      is_written(writes, place, number)
+        or layout.entry_for(place, next.get(number)) == layout.entry_for(place, catalog.get(number))
+    }
+  }
+}
+
+// When a move commits, all of its markers are in place, so its writes take effect together.
+pub proof fn commit_keeps(
+  layout: Layout,
+  stores: Stores,
+  before: Desks,
+  after: Desks,
+  catalog: Catalog,
+  last: Marker,
+  move: Move,
+) {
+  spec name = last.move.desk
+
+  require is_by_number(catalog), nodes_keep(layout, stores, before, catalog)
+  require promises_are_kept(stores, before), is_reliable(stores, before, :to_desk(:marked(last)))
+  require before.has(name), after.has(name), before[name].coordinator.layout == layout
+  require before[name].coordinator.desk == name,
+    every place, store in stores { store.place == place }
+  require is_desk_step(before[name].coordinator, after[name].coordinator, ToDesk.marked(last), move)
+  require every other: Text {
+    other == name or identical(after.get(other), before.get(other))
+  }
+
+  claim can_make(catalog, move)
+  claim nodes_keep(layout, stores, after, after_move(catalog, move))
+
+  if before[name].coordinator.open is some(open) {
+    markers = open.held + [last]
+    prove every at in 0..open.writes.size { markers[at].write == open.writes[at] }
+    prove every marker in markers { is_held(stores, marker) and not is_decided(before, marker) }
+    prove every marker: Marker {
+      is_decided(after, marker) == (is_decided(before, marker) or markers.has(marker))
+    }
+
+    prove every marker in markers {
+      current_entry(stores, before, marker.write.place, marker.write.number) == marker.write.before
+        and current_entry(stores, after, marker.write.place, marker.write.number)
+          == marker.write.after
+    }
+
+    prove every at, write in open.writes {
+      markers[at].write == write
+        and write.before == layout.entry_for(write.place, catalog.get(write.number))
+    }
+
+    prove every marker in markers {
+      is_written(open.writes, marker.write.place, marker.write.number)
+    }
+
+    plan_makes_move(layout, catalog, move, open.writes)
+    prove every at, write in open.writes {
+      markers[at].write == write
+        and current_entry(stores, after, write.place, write.number) == write.after
+    }
+
+    prove every place: Place {
+      every number: Text {
+        is_written(open.writes, place, number)
+          or current_entry(stores, after, place, number)
+            == current_entry(stores, before, place, number)
+      }
+    }
+  }
+}
