@@ -1,8 +1,9 @@
 // All the nodes, and the messages on their way between them. Each method is one step of one node,
 // and whoever drives the cluster chooses the order of the steps.
-import ./desks { Desk, News }
+import ./desks { Desk, News, reports_truly }
 import ./invariants {
-  Catalog, after_move, can_make, is_by_number, is_reliable, nodes_keep, promises_are_kept,
+  Catalog, after_move, can_make, current_entry, is_by_number, is_reliable, nodes_keep,
+  promises_are_kept,
 }
 import ./messages { Marker, ToDesk, ToStore }
 import ./networks { Network, Node }
@@ -38,11 +39,24 @@ pub fn Cluster.new(layout: Layout, desk_names: [Text]) -> Cluster {
 }
 
 pub fn Cluster.submit(edit self, desk: Str, request: Request) -> Report {
+  claim identical(@live, old @live)
+
   @step_desk(desk, :request(request))
 }
 
 // The packet stays in flight, so it can be delivered again until it's dropped.
 pub fn Cluster.deliver(edit self, packet: Int) -> Report {
+  // The live parts change only by a whole move, which starts from the current part and doesn't
+  // collide. So no other part is touched, and none is lost.
+  claim identical(@live, after_move(old @live, result.committed))
+  claim if result.committed is some(move) { can_make(old @live, move) }
+  claim @live.size()
+    == (old @live).size()
+      + if result.committed is some(move) and move.before is none { 1 } else { 0 }
+
+  // A move is reported as made just when it commits, and a step that refuses one changes no part.
+  claim reports_truly(result.news, result.committed)
+
   match copy @network.in_flight[packet] {
     :to_desk(message) => @step_desk(message.desk(), :message(message))
     :to_store(message) => @step_store(message)
@@ -52,6 +66,8 @@ pub fn Cluster.deliver(edit self, packet: Int) -> Report {
 pub fn Cluster.drop_packet(edit self, packet: Int) { @network.drop_packet(packet) }
 
 pub fn Cluster.fire_timer(edit self, node: Node) -> Report {
+  claim identical(@live, old @live)
+
   match node {
     :desk(name) => @step_desk(name, :timer)
     :store(place) => {
@@ -64,6 +80,8 @@ pub fn Cluster.fire_timer(edit self, node: Node) -> Report {
 
 // Wipes a node's memory. A store has saved all that it knows, so it loses nothing.
 pub fn Cluster.crash(edit self, node: Node) -> Report {
+  claim identical(@live, old @live)
+
   :desk(name) = node else return Report {}
   @step_desk(name, :crash)
 }
@@ -72,7 +90,9 @@ type Input = request(Request) | message(ToDesk) | timer | crash
 
 fn Cluster.step_desk(edit self, name: Str, input: Input) -> Report {
   proved require if input is :message(message) { is_reliable(@stores, @desks, :to_desk(message)) }
-  claim @live == after_move(old @live, result.committed)
+  claim identical(@live, after_move(old @live, result.committed))
+  claim reports_truly(result.news, result.committed)
+  claim input is :message(_) or result.committed is none
   claim if result.committed is some(move) { can_make(old @live, move) }
 
   edit desk = @desks[name]
@@ -124,4 +144,44 @@ pub fn Cluster.rows(self) -> List<(Part, Place)> {
 
   rows.sort_by(row => row.0.number[..])
   rows
+}
+
+// No two live parts share a number, wherever their rows are, and even if they're still arriving.
+pub proof fn numbers_are_unique(cluster: Cluster, a: (Place, Text), b: (Place, Text)) {
+  claim if current_entry(cluster.stores, cluster.desks, a.0, a.1) is some(:row(first))
+      and current_entry(cluster.stores, cluster.desks, b.0, b.1) is some(:row(second))
+      and first.number == second.number {
+    a == b
+  }
+}
+
+// Whichever store is asked, and whenever, it never gives a stale part or calls a live one missing.
+pub proof fn lookups_are_true(cluster: Cluster, place: Place, number: Text) {
+  require cluster.stores.has(place)
+
+  claim match cluster.stores[place].look_up(number) {
+    :found(part) => cluster.live.get(number) == part
+    :missing => cluster.live.get(number) is none
+    :wait | :see(_) => true
+  }
+}
+
+// A live part that has no markers is found, by asking its index node and then its shard.
+pub proof fn unmarked_parts_are_found(cluster: Cluster, part: Part) {
+  spec index = cluster.layout.index_of(part.number)
+  spec shard = cluster.layout.shard_of(part.supplier)
+
+  require cluster.live.get(part.number) == part
+  require every _, store in cluster.stores { not store.markers.has(part.number) }
+
+  claim cluster.stores.get(index) is some(store) and store.look_up(part.number) == :see(shard)
+  claim cluster.stores.get(shard) is some(store) and store.look_up(part.number) == :found(part)
+}
+
+// A supplier's shard lists all of its live parts, so an empty list means that it has none.
+pub proof fn lists_are_complete(cluster: Cluster, part: Part) {
+  require cluster.live.get(part.number) == part
+
+  claim cluster.stores.get(cluster.layout.shard_of(part.supplier)) is some(store)
+    and store.numbers_of(part.supplier).has(part.number)
 }

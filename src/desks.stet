@@ -20,6 +20,15 @@ pub type News =
 // What one step of a desk sends and reports.
 pub data Output { sent: List<ToStore> = [], news: List<News> = [], committed: Move? = none }
 
+// A move is reported as made if it commits in this step, and only then. Nothing is refused in a
+// step that commits.
+pub spec fn reports_truly(news: [News], committed: Move?) -> Bool {
+  match committed {
+    some(move) => news is [:answered(_, :done(made)) | :moved(made)] and made == move
+    none => every item in news { item is not (:answered(_, :done(_)) | :moved(_)) }
+  }
+}
+
 // How far the first request has got. A crash loses this, and the request starts again.
 data Attempt {
   shard: Place? = none,  // Where the index said to look.
@@ -51,6 +60,7 @@ pub fn Desk.is_idle(self) -> Bool { @requests.is_empty() and @coordinator.decide
 
 pub fn Desk.submit(edit self, request: Request) -> Output {
   claim is_desk_step(old @coordinator, @coordinator, none, result.committed)
+  claim reports_truly(result.news, result.committed)
   claim every sent in result.sent { @coordinator.may_send(sent) }
 
   var output = Output {}
@@ -61,7 +71,20 @@ pub fn Desk.submit(edit self, request: Request) -> Output {
 
 pub fn Desk.receive(edit self, message: ToDesk) -> Output {
   require message.desk() == @coordinator.desk
+
+  // What a buyer hears of a part, or of a merger's end, is a store's reply to the latest question.
+  claim every news in result.news {
+    match news {
+      :answered(_, :found(part)) =>
+        message is :answer(query, :found(found)) and found == part and query == old @query()
+      :answered(_, :missing) => message is :answer(query, :missing) and query == old @query()
+      :answered(_, :merged(_)) => message is :listed(query, []) and query == old @query()
+      else => true
+    }
+  }
+
   claim is_desk_step(old @coordinator, @coordinator, message, result.committed)
+  claim reports_truly(result.news, result.committed)
   claim every sent in result.sent { @coordinator.may_send(sent) }
 
   var output = Output {}
@@ -87,6 +110,7 @@ pub fn Desk.receive(edit self, message: ToDesk) -> Output {
 // as long as it had waited, so that others can reach the part. The next try is given twice as long.
 pub fn Desk.on_timer(edit self) -> Output {
   claim is_desk_step(old @coordinator, @coordinator, none, result.committed)
+  claim reports_truly(result.news, result.committed)
   claim every sent in result.sent { @coordinator.may_send(sent) }
 
   var output = Output { sent: @coordinator.commits() }
@@ -107,6 +131,7 @@ pub fn Desk.on_timer(edit self) -> Output {
 // Loses all that wasn't saved. Nobody is told, so an open move's markers are left behind.
 pub fn Desk.crash(edit self) -> Output {
   claim is_desk_step(old @coordinator, @coordinator, none, result.committed)
+  claim reports_truly(result.news, result.committed)
   claim every sent in result.sent { @coordinator.may_send(sent) }
 
   var output = Output {}

@@ -53,6 +53,14 @@ pub spec fn is_store_step(before: Store, after: Store, message: ToStore) -> Bool
 
 pub fn Store.receive(edit self, message: ToStore) -> Reaction {
   require message.place() == @place
+  claim if message is :look_up(query, number) {
+    result == :reply(:answer(query, (old self).look_up(number)))
+  }
+
+  claim if message is :list(query, supplier) {
+    result == :reply(:listed(query, (old self).numbers_of(supplier)))
+  }
+
   claim is_store_step(old self, self, message)
   claim if result is :reply(:marked(marker)) { @holds(marker) }
   claim if result is :reply(:applied(marker)) { message == :commit(marker) and not @holds(marker) }
@@ -90,6 +98,14 @@ pub fn Store.look_up(self, number: Str) -> Answer {
 
 // A row that's still arriving is listed too, since its move may already have committed.
 pub fn Store.numbers_of(self, supplier: Str) -> List<Text> {
+  claim every number, entry in @entries {
+    if entry is :row(part) and part.supplier == supplier { result.has(number) }
+  }
+
+  claim every number, marker in @markers {
+    if marker.write.after is some(:row(part)) and part.supplier == supplier { result.has(number) }
+  }
+
   var numbers = List<Text>()
   for number, entry in @entries {
     if entry is :row(part) and part.supplier == supplier { numbers.push(number) }
