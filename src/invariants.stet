@@ -159,10 +159,6 @@ pub proof fn commit_keeps(
         and write.before == layout.entry_for(write.place, catalog.get(write.number))
     }
 
-    prove every marker in markers {
-      is_written(open.writes, marker.write.place, marker.write.number)
-    }
-
     plan_makes_move(layout, catalog, move, open.writes)
     prove every at, write in open.writes {
       markers[at].write == write
