@@ -16,6 +16,25 @@ test "the tour prints lookups, a collision and a cleanup" with scenarios {
   })
 }
 
+test "the other outcomes are worded too" with scenarios {
+  script = """
+    ann: add B-1 acme bolt
+    ann: add B-1 crane nut
+    ann: lookup B-2
+    wait
+    ann: edit B-1 description=hex bolt
+    wait 2
+    bob: edit B-1 supplier=bolton
+    """
+  with_tool(() => {
+    output = run_command("", input: script).stdout
+    expect output.contains("add B-1: refused, B-1 is taken\n")
+    expect output.contains("lookup B-2: missing\n")
+    expect output.contains("edit B-1: done, B-1 (acme, shard-3)\n")
+    expect output.contains("B-1     bolton    shard-2  hex bolt\n")
+  })
+}
+
 test "--quiet prints only the totals" with scenarios {
   with_tool(() => {
     totals = run_command("tour -q").stdout
