@@ -21,3 +21,21 @@
 5. When a merger is done, the old supplier has no parts left.
 6. Markers are temporary. Once the nodes can talk again, every request is answered and every marker
    is gone, even those of abandoned moves.
+
+## Other rules
+- A request names a part by its number, and applies to whichever part has that number at the time.
+- Numbers, suppliers and buyers are single words, compared exactly, so `b-1` isn't `B-1`. Runs of
+  spaces in a description become one.
+- A move that's abandoned is tried again by its desk, so a request never fails because of a fault.
+- A move that's stuck, as when a shard is down, is abandoned so that lookups can reach the part. Each
+  new try waits, and then rests, twice as long as the one before.
+- While a desk is down, lookups of the part that it was moving wait for it. A request that's given
+  to a desk that's down is kept until it comes back.
+- A lookup prints "wait" only the first time that it's told to, and once more after each crash of
+  its desk.
+- A merger isn't atomic: its parts move one at a time, and it also takes those that arrive meanwhile.
+  Mergers run one after another, in the script's order. A supplier can't be merged into itself.
+- A cleanup line is printed for every marker that's dropped without its write, whether its move was
+  abandoned or refused, or a late copy of a message left it.
+- The whole script is checked before any of it runs. A `wait` or a `crash` lasts from 1 to 1,000,000
+  ticks, and a buyer can't be named `mergers` or have a name that starts with `shard-` or `index-`.
