@@ -52,13 +52,14 @@ A node's step is atomic in this simulation, so a crash comes between steps and n
 
 ## What's proved, and what's tested
 These are proved of the nodes' real code, for any layout, any order of steps, and any crashes and
-lost or repeated messages. The claims are in src/clusters.stet, and their terms in
+lost or repeated messages. The main claims are in src/clusters.stet, and their terms in
 src/invariants.stet.
 
 - Each live part has exactly one row, on its supplier's shard, and one index entry that points to
   it, counting writes that have committed and are still on their way. No two share a number.
 - When a store answers a lookup with a part, that's the current part. When it answers "missing", no
-  live part has that number. A part that has no markers is found.
+  live part has that number. If a part has no markers, its index node points to its shard, and
+  that shard returns it.
 - Parts change only by a whole move, which starts from the current part and takes no other part's
   number. No part is lost, and a move that doesn't commit changes none.
 - A move is reported as done just when it commits, and a step that refuses one changes no part.
@@ -70,6 +71,7 @@ These are only tested:
   refuses only real collisions. src/histories.tests checks that random racing runs give answers
   that one plain catalog could have given.
 - Every request is answered in the end, and every marker is cleared.
+- The hash that picks a supplier's shard and a number's index node.
 - The simulator, reading scripts, and the printed report.
 
 Overflow and out-of-range indexes that the compiler couldn't rule out are checked at run time.
