@@ -57,3 +57,39 @@ test "an empty script leaves an empty catalog" with scenarios {
     expect run_command("-q", input: "").stdout.ends_with("markers left: 0\nlive parts: 0\n")
   })
 }
+
+// The last lines that the command should print for the tour, worked out with none of main's code.
+fn tour_totals(layout: Layout, faults: Faults, seed: Int) -> Text {
+  script = scripts.parse(tour, layout)
+  var simulation = Simulation(layout, script.desk_names, faults, seed), tally = Tally()
+  for step in script.steps { step.run(edit simulation) }
+  simulation.finish()
+  for record in simulation.take_log() { tally.count(record.event) }
+  "{tally.summary(simulation)}\n"
+}
+
+test "each option sets its own part of the simulation" with scenarios {
+  layout = Layout { shards: 5, indexes: 4 }
+  faults = Faults { loss: 10, repeats: 30, max_delay: 6, crashes: 3 }
+  options = "--shards 5 --indexes 4 --loss 10 --repeats 30 --delay 6 --crashes 3 --seed 7"
+  with_tool(() => {
+    expect run_command("tour -q {options}").stdout == tour_totals(layout, faults, 7)
+  })
+}
+
+test "each option changes the run by itself" with scenarios {
+  option =
+    each("--shards 5", "--indexes 4", "--loss 10", "--repeats 30", "--delay 6", "--crashes 3")
+  with_tool(() => {
+    changed = run_command("tour {option}")
+    expect changed.exit_code == 0 and changed.stdout != tour_output.utf8_lossy()
+  })
+}
+
+test "the seed decides a faulty run, and is 1 by default" with scenarios {
+  with_tool(() => {
+    first = run_command("tour --loss 20 --seed 1")
+    expect run_command("tour --loss 20") == first
+    expect run_command("tour --loss 20 --seed 2").stdout != first.stdout
+  })
+}

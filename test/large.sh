@@ -18,3 +18,8 @@ awk '/^[PQ]-/ { print $1, $2, $4 }' out > catalog
 sort expected | cmp - catalog
 [ "$(grep -c ': found Q-' out)" = "$(wc -l < expected | tr -d ' ')" ]
 grep -q 'markers left: 0$' out
+
+# The faults really happened: a tenth of the messages were lost, and a tenth of the rest repeated.
+grep -q ' crashed$' out
+awk -F '[:,] ' '/^messages delivered/ { delivered = $2; lost = $4; repeated = $6 }
+  END { exit !(lost > 0.1 * (delivered + lost) && repeated > 0.09 * delivered) }' out

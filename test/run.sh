@@ -19,4 +19,17 @@ for seed in $(seq 1 50); do
     grep -q 'markers left: 0$' out &&
     grep -q '^live parts: 3$' out ||
     { echo "seed $seed went wrong:"; cat out; exit 1; }
+  cksum < out >> sums
+  cat out >> all
 done
+
+# The faults really happened, and each seed had its own.
+grep -q ' crashed$' all
+grep -q 'repeated: [1-9]' all
+[ "$(sort -u sums | wc -l)" -eq 50 ]
+
+# A crash loses messages and time too, so these two are tried alone. With no fault, nothing is lost
+# and the first add ends at tick 6.
+"$PROGRAM" race --loss 30 > out
+grep -q 'lost: [1-9]' out
+"$PROGRAM" race --delay 5 | awk 'NR == 1 { tick = $1 } END { exit !(tick > 6) }'
