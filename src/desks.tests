@@ -74,3 +74,58 @@ test "a move that's stuck is abandoned, and tried again after a rest" {
   for _ in 1..first_patience { expect desk.on_timer() == Output {} }
   expect desk.on_timer().sent is [:look_up(_, "B-1")]
 }
+
+// Fires the timer until the open move is abandoned, and then until the desk starts again. Returns
+// how many firings it waited through, how many it rested for, and the request for its next marker.
+fn Desk.sit_out_try(edit self) -> (Int, Int, Output) {
+  var waited = 0, rested = 1
+  while @on_timer().news.is_empty() { waited += 1 }
+
+  var output = @on_timer()
+  while output.sent.is_empty() {
+    rested += 1
+    output = @on_timer()
+  }
+
+  (waited, rested, @reply(output, :found(bolt)))
+}
+
+test "each try at a stuck move waits, and then rests, twice as long as the one before" {
+  var (desk, _) = start_renumbering()
+  for expected in [4, 8, 16, 32, 64] {
+    (waited, rested, _) = desk.sit_out_try()
+    expect waited == expected and rested == expected
+  }
+}
+
+test "a move that keeps getting its markers isn't stuck, however long it takes" {
+  var (desk, output) = start_renumbering()
+  for _ in 0..4 {
+    for _ in 0..first_patience { expect desk.on_timer().news.is_empty() }
+    output = desk.receive(:marked(marker_for(output)))
+  }
+
+  expect output.committed == renumbering
+}
+
+test "the next request starts with the first patience again" {
+  var (desk, _) = start_renumbering()
+  _ = desk.submit(renumber)
+  (_, _, asked) = desk.sit_out_try()
+  number = marker_for(desk.receive(:marked(marker_for(asked))))
+  refused = desk.receive(:conflict(number.move, number.write))
+  _ = desk.reply(refused, :found(bolt))
+  expect desk.sit_out_try().0 == first_patience
+}
+
+test "a lookup says to wait only once, and once more after a crash" {
+  var desk = Desk("ann", layout)
+  _ = desk.submit(:look_up("B-1"))
+  for _ in 0..2 {
+    first = desk.on_timer()
+    expect desk.reply(first, :wait).news == [:told_to_wait("B-1")]
+    second = desk.on_timer()
+    expect desk.reply(second, :wait).news.is_empty()
+    _ = desk.crash()
+  }
+}
