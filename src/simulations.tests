@@ -89,3 +89,68 @@ test "a merger moves every part once, even those that are renumbered meanwhile" 
   expect simulation.take_log()
     .any(record => record.event == :news(:answered(:merge("acme", into), :merged(6))))
 }
+
+const crowd: List<Text> = List.filled_by(200, n => "buyer{n}")
+
+// Everyone asks at once for a part that isn't there, which takes one round trip.
+fn crowd_asks(faults: Faults, seed: Int) -> Simulation {
+  var simulation = Simulation(layout, crowd, faults, seed)
+  for buyer in crowd { simulation.submit(buyer, :look_up("B-1")) }
+  _ = simulation.take_log()
+  simulation.finish()
+  simulation
+}
+
+test "delays vary up to their limit, so that messages overtake each other" {
+  var simulation = crowd_asks(Faults { max_delay: 3 }, 1)
+  answers = simulation.take_log()
+  expect Set.of(answers.map(record => record.tick)) == Set.of([2, 3, 4, 5, 6])
+  expect answers.map(record => record.node.name()) != crowd
+}
+
+test "the totals count what became of every message, and a repeat really arrives" (seed: Int) {
+  (_, simulation) = move_bolt(stormy, seed)
+  Traffic { delivered, lost, repeated } = simulation.traffic
+  expect delivered + lost == simulation.cluster.network.next_packet + repeated
+}
+
+test "messages are lost and repeated about as often as was asked" {
+  Traffic { delivered, lost, repeated } = crowd_asks(Faults { loss: 40, repeats: 20 }, 1).traffic
+  expect 36 <= 100 * lost / (delivered + lost) <= 44
+  expect 16 <= 100 * repeated / delivered <= 24
+}
+
+test "a repeat can come long after its message" {
+  var simulation = crowd_asks(Faults { repeats: 1 }, 1)
+  expect simulation.take_log().last()?.tick == 2 and simulation.now > 10
+}
+
+test "random crashes reach every node, and stop at their limit" {
+  var simulation = Simulation(layout, ["ann", "bob"], Faults { crashes: 100 }, 1)
+  simulation.advance(10_000)
+  crashed = simulation.take_log().filter(record => record.event is :crashed)
+  expect Set.of(crashed.map(record => record.node)) == Set.of(simulation.cluster.nodes())
+
+  // One that hits a node that's already down only keeps it down longer.
+  expect 80 <= crashed.size <= 100
+}
+
+test "a node that's crashed twice comes back once, at the later time" {
+  var simulation = stocked(Faults {}, 1)
+  start = simulation.now
+  for downtime in each([10, 30], [30, 10]) { simulation.crash(:desk("ann"), downtime) }
+  simulation.advance(50)
+  expect simulation.take_log().map(record => (record.tick - start, record.event))
+    == [(0, :crashed), (30, :restarted)]
+}
+
+test "a desk that's down keeps a request, and sends nothing until it's back" {
+  var simulation = Simulation(layout, ["ann"], Faults {}, 1)
+  simulation.crash(:desk("ann"), 20)
+  simulation.submit("ann", :look_up("B-1"))
+  simulation.advance(19)
+  expect simulation.traffic.delivered == 0
+
+  simulation.finish()
+  expect simulation.take_log().last()?.event == :news(:answered(:look_up("B-1"), :missing))
+}
