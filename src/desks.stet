@@ -44,12 +44,27 @@ data Merger { to_move: Deque<Text> = Deque(), moved: Int = 0 }
 pub type Desk {
   pub readonly coordinator: Coordinator,
   // Saved. A request leaves in the same step that commits its move, so it can't be made twice.
-  requests: Deque<Request> = Deque(),
+  pub readonly requests: Deque<Request> = Deque(),
+  // Saved. It tells the first request from an earlier one that was just like it.
+  pub readonly answer_count: Int = 0,
   // Saved. It goes up with each new question, so replies to earlier ones are ignored.
   query_serial: Int = 0,
   // Saved.
   merger: Merger = Merger {},
   attempt: Attempt = Attempt {},
+}
+
+// A request joins the end of the queue, and leaves its front just when it's answered. So each is
+// answered at most once, in order, and none is dropped.
+pub spec fn keeps_queue(before: Desk, after: Desk, submitted: [Request], news: [News]) -> Bool {
+  if news is [:answered(request, _)] {
+    before.requests.items() + submitted == [request] + after.requests.items()
+      and after.answer_count == before.answer_count + 1
+  } else {
+    before.requests.items() + submitted == after.requests.items()
+      and after.answer_count == before.answer_count
+      and every item in news { item is not :answered(_, _) }
+  }
 }
 
 pub fn Desk.new(name: Str, layout: Layout) -> Desk {
@@ -59,6 +74,7 @@ pub fn Desk.new(name: Str, layout: Layout) -> Desk {
 pub fn Desk.is_idle(self) -> Bool { @requests.is_empty() and @coordinator.decided.is_empty() }
 
 pub fn Desk.submit(edit self, request: Request) -> Output {
+  claim keeps_queue(old self, self, [request], result.news)
   claim is_desk_step(old @coordinator, @coordinator, none, result.committed)
   claim reports_truly(result.news, result.committed)
   claim every sent in result.sent { @coordinator.may_send(sent) }
@@ -83,6 +99,7 @@ pub fn Desk.receive(edit self, message: ToDesk) -> Output {
     }
   }
 
+  claim keeps_queue(old self, self, [], result.news)
   claim is_desk_step(old @coordinator, @coordinator, message, result.committed)
   claim reports_truly(result.news, result.committed)
   claim every sent in result.sent { @coordinator.may_send(sent) }
@@ -109,6 +126,7 @@ pub fn Desk.receive(edit self, message: ToDesk) -> Output {
 // Repeats whatever hasn't been answered. A move that's stuck is abandoned, and the desk rests for
 // as long as it had waited, so that others can reach the part. The next try is given twice as long.
 pub fn Desk.on_timer(edit self) -> Output {
+  claim keeps_queue(old self, self, [], result.news)
   claim is_desk_step(old @coordinator, @coordinator, none, result.committed)
   claim reports_truly(result.news, result.committed)
   claim every sent in result.sent { @coordinator.may_send(sent) }
@@ -130,6 +148,7 @@ pub fn Desk.on_timer(edit self) -> Output {
 
 // Loses all that wasn't saved. Nobody is told, so an open move's markers are left behind.
 pub fn Desk.crash(edit self) -> Output {
+  claim keeps_queue(old self, self, [], result.news)
   claim is_desk_step(old @coordinator, @coordinator, none, result.committed)
   claim reports_truly(result.news, result.committed)
   claim every sent in result.sent { @coordinator.may_send(sent) }
@@ -282,6 +301,7 @@ fn Desk.go_to_next_part(edit self) {
 fn Desk.finish(edit self, outcome: Outcome, edit output: Output) {
   request = @requests.pop_front() else panic("a desk only asks on behalf of a request")
   output.news.push(:answered(request, outcome))
+  @answer_count += 1
   @merger = Merger {}
   @start_afresh()
 }
