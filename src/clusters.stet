@@ -1,5 +1,6 @@
 // All the nodes, and the messages on their way between them. Each method is one step of one node,
 // and whoever drives the cluster chooses the order of the steps.
+import ./answers { Snapshot, are_right, ends_with, has_no_parts, is_apt }
 import ./desks { Desk, News, reports_truly }
 import ./invariants {
   Catalog, after_move, can_make, current_entry, is_by_number, is_reliable, nodes_keep,
@@ -21,6 +22,8 @@ pub type Cluster {
   pub readonly network: Network = Network(),
   // The live parts, as if one machine kept them all. A move changes this at the instant it commits.
   pub readonly live: ProofOnly<Catalog> = proof_only(SpecMap<Text, Part>()),
+  // How things stood just before each delivery.
+  pub readonly past: ProofOnly<List<Snapshot>> = proof_only([]),
 }
   claim every place, store in @stores { store.place == place and store.layout == @layout }
   claim every name, desk in @desks {
@@ -30,6 +33,12 @@ pub type Cluster {
   claim nodes_keep(@layout, @stores, @desks, @live)
   claim promises_are_kept(@stores, @desks)
   claim every _, message in @network.in_flight { is_reliable(@stores, @desks, message) }
+  claim every _, message in @network.in_flight { is_apt(@past, @desks, message) }
+  // The past is never rewritten or made up.
+  claim every method {
+    identical(@past, old @past)
+      or identical(@past, old @past + [Snapshot { live: old @live, desks: old @desks }])
+  }
 
 pub fn Cluster.new(layout: Layout, desk_names: [Text]) -> Cluster {
   var stores = Map<Place, Store>(), desks = Map<Text, Desk>()
@@ -56,6 +65,17 @@ pub fn Cluster.deliver(edit self, packet: Int) -> Report {
 
   // A move is reported as made just when it commits, and a step that refuses one changes no part.
   claim reports_truly(result.news, result.committed)
+
+  // What a buyer is told is what one plain catalog would have said, at some instant of the request.
+  claim if (old @network).in_flight[packet] is :to_desk(message) {
+    are_right(@past, (old @desks)[message.desk()], result.news)
+  } else {
+    result.news.is_empty()
+  }
+
+  spec now = Snapshot { live: @live, desks: @desks }
+  proof answers.time_keeps_apt(@past, now)
+  @past = proof_only(@past + [now])
 
   match copy @network.in_flight[packet] {
     :to_desk(message) => @step_desk(message.desk(), :message(message))
@@ -90,6 +110,11 @@ type Input = request(Request) | message(ToDesk) | timer | crash
 
 fn Cluster.step_desk(edit self, name: Str, input: Input) -> Report {
   proved require if input is :message(message) { is_reliable(@stores, @desks, :to_desk(message)) }
+  proved require if input is :message(message) {
+    is_apt(@past, @desks, :to_desk(message)) and ends_with(@past, @live, @desks)
+  }
+
+  claim are_right(@past, (old @desks)[name], result.news)
   claim identical(@live, after_move(old @live, result.committed))
   claim reports_truly(result.news, result.committed)
   claim input is :message(_) or result.committed is none
@@ -107,6 +132,12 @@ fn Cluster.step_desk(edit self, name: Str, input: Input) -> Report {
     invariants.commit_keeps(@layout, @stores, old @desks, @desks, @live, last, move)
   }
 
+  spec heard: ToDesk? = if input is :message(message) { message } else { none }
+  proof answers.desk_keeps_apt(@past, old @desks, @desks, name, heard, output)
+  proof if heard is some(message) {
+    answers.tells_rightly(@past, @live, old @desks, message, output.news)
+  }
+
   @network.send_to_stores(output.sent)
   @live = proof_only(after_move(@live, output.committed))
   Report { news: output.news, committed: output.committed }
@@ -114,9 +145,14 @@ fn Cluster.step_desk(edit self, name: Str, input: Input) -> Report {
 
 fn Cluster.step_store(edit self, message: ToStore) -> Report {
   proved require is_reliable(@stores, @desks, :to_store(message))
+  proved require is_apt(@past, @desks, :to_store(message)), ends_with(@past, @live, @desks)
 
+  proof if message is :list(_, supplier) { empty_lists_are_true(self, supplier) }
   match @stores[message.place()].receive(message) {
-    :reply(reply) => @network.send(:to_desk(reply))
+    :reply(reply) => {
+      proof answers.reply_is_apt(@layout, @past, @live, @desks, message, reply)
+      @network.send(:to_desk(reply))
+    }
     :cleared(marker) => return Report { cleared: marker }
     :nothing => {}
   }
@@ -184,4 +220,17 @@ pub proof fn lists_are_complete(cluster: Cluster, part: Part) {
 
   claim cluster.stores.get(cluster.layout.shard_of(part.supplier)) is some(store)
     and store.numbers_of(part.supplier).has(part.number)
+}
+
+proof fn empty_lists_are_true(cluster: Cluster, supplier: Text) {
+  claim if cluster.stores.get(cluster.layout.shard_of(supplier)) is some(store) {
+    store.numbers_of(supplier).size > 0 or has_no_parts(cluster.live, supplier)
+  }
+
+  prove every number: Text {
+    if cluster.live.get(number) is some(part) and part.supplier == supplier {
+      cluster.stores.get(cluster.layout.shard_of(supplier)) is some(store)
+        and store.numbers_of(supplier).has(number)
+    }
+  }
 }

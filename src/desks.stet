@@ -48,7 +48,7 @@ pub type Desk {
   // Saved. It tells the first request from an earlier one that was just like it.
   pub readonly answer_count: Int = 0,
   // Saved. It goes up with each new question, so replies to earlier ones are ignored.
-  query_serial: Int = 0,
+  pub readonly query_serial: Int = 0,
   // Saved.
   merger: Merger = Merger {},
   attempt: Attempt = Attempt {},
@@ -67,6 +67,63 @@ pub spec fn keeps_queue(before: Desk, after: Desk, submitted: [Request], news: [
   }
 }
 
+// One request's time at the front of its desk's queue, which lies between its submission and its
+// answer.
+pub data Turn { desk: Text, earlier_answers: Int, request: Request }
+
+pub spec fn Desk.turn(self) -> Turn? {
+  request = @requests.first() else return none
+  Turn { desk: @coordinator.desk, earlier_answers: @answer_count, request }
+}
+
+// What a desk wants to know never changes without a new serial number.
+pub spec fn keeps_question(before: Desk, after: Desk) -> Bool {
+  is_same = after.turn() == before.turn()
+    and after.number() == before.number()
+    and after.supplier_to_list() == before.supplier_to_list()
+
+  after.query_serial > before.query_serial
+    or (after.query_serial == before.query_serial and (before.turn() is none or is_same))
+}
+
+// A desk asks only for what it wants to know now.
+pub spec fn Desk.may_ask(self, message: ToStore) -> Bool {
+  match message {
+    :look_up(query, number) =>
+      query.desk == @coordinator.desk and query.serial == @query_serial and @number() == number
+    :list(query, supplier) => query.place == @coordinator.layout.shard_of(supplier)
+      and query.desk == @coordinator.desk
+      and query.serial == @query_serial
+      and @supplier_to_list() == supplier
+    :mark(_, _) | :commit(_) | :release(_) => true
+  }
+}
+
+// What a buyer hears of a part, or of a merger's end, is a store's reply to the latest question.
+pub spec fn Desk.may_tell(self, heard: ToDesk?, request: Request, outcome: Outcome) -> Bool {
+  @requests.first() == request and match outcome {
+    :found(part) => request is :look_up(_)
+      and heard is some(:answer(query, :found(found)))
+      and found == part
+      and query == @query()
+    :missing => request is :look_up(_) | :change(_, _)
+      and heard is some(:answer(query, :missing))
+      and query == @query()
+    :merged(_) => heard is some(:listed(query, [])) and query == @query()
+    :done(_) | :collision(_) => heard is not none
+  }
+}
+
+// All that one step of a desk may ask the stores, and tell its buyer.
+pub spec fn serves_buyer(before: Desk, after: Desk, heard: ToDesk?, output: Output) -> Bool {
+  asks_rightly = every sent in output.sent { after.may_ask(sent) }
+  tells_rightly = every news in output.news {
+    if news is :answered(request, outcome) { before.may_tell(heard, request, outcome) }
+  }
+
+  keeps_question(before, after) and asks_rightly and tells_rightly
+}
+
 pub fn Desk.new(name: Str, layout: Layout) -> Desk {
   Desk { coordinator: Coordinator(name, layout) }
 }
@@ -75,6 +132,7 @@ pub fn Desk.is_idle(self) -> Bool { @requests.is_empty() and @coordinator.decide
 
 pub fn Desk.submit(edit self, request: Request) -> Output {
   claim keeps_queue(old self, self, [request], result.news)
+  claim serves_buyer(old self, self, none, result)
   claim is_desk_step(old @coordinator, @coordinator, none, result.committed)
   claim reports_truly(result.news, result.committed)
   claim every sent in result.sent { @coordinator.may_send(sent) }
@@ -88,18 +146,8 @@ pub fn Desk.submit(edit self, request: Request) -> Output {
 pub fn Desk.receive(edit self, message: ToDesk) -> Output {
   require message.desk() == @coordinator.desk
 
-  // What a buyer hears of a part, or of a merger's end, is a store's reply to the latest question.
-  claim every news in result.news {
-    match news {
-      :answered(_, :found(part)) =>
-        message is :answer(query, :found(found)) and found == part and query == old @query()
-      :answered(_, :missing) => message is :answer(query, :missing) and query == old @query()
-      :answered(_, :merged(_)) => message is :listed(query, []) and query == old @query()
-      else => true
-    }
-  }
-
   claim keeps_queue(old self, self, [], result.news)
+  claim serves_buyer(old self, self, message, result)
   claim is_desk_step(old @coordinator, @coordinator, message, result.committed)
   claim reports_truly(result.news, result.committed)
   claim every sent in result.sent { @coordinator.may_send(sent) }
@@ -127,6 +175,7 @@ pub fn Desk.receive(edit self, message: ToDesk) -> Output {
 // as long as it had waited, so that others can reach the part. The next try is given twice as long.
 pub fn Desk.on_timer(edit self) -> Output {
   claim keeps_queue(old self, self, [], result.news)
+  claim serves_buyer(old self, self, none, result)
   claim is_desk_step(old @coordinator, @coordinator, none, result.committed)
   claim reports_truly(result.news, result.committed)
   claim every sent in result.sent { @coordinator.may_send(sent) }
@@ -149,6 +198,7 @@ pub fn Desk.on_timer(edit self) -> Output {
 // Loses all that wasn't saved. Nobody is told, so an open move's markers are left behind.
 pub fn Desk.crash(edit self) -> Output {
   claim keeps_queue(old self, self, [], result.news)
+  claim serves_buyer(old self, self, none, result)
   claim is_desk_step(old @coordinator, @coordinator, none, result.committed)
   claim reports_truly(result.news, result.committed)
   claim every sent in result.sent { @coordinator.may_send(sent) }
@@ -161,7 +211,7 @@ pub fn Desk.crash(edit self) -> Output {
 }
 
 // The number that the first request has to look up.
-fn Desk.number(self) -> Str? {
+pub fn Desk.number(self) -> Str? {
   match try @requests.first() {
     :look_up(number) | :change(number, _) => number
     :add(part) => part.number
@@ -170,7 +220,7 @@ fn Desk.number(self) -> Str? {
 }
 
 // The supplier whose parts have to be listed before the first request can go on.
-fn Desk.supplier_to_list(self) -> Str? {
+pub fn Desk.supplier_to_list(self) -> Str? {
   if @requests.first() is some(:merge(from, _)) and @merger.to_move.is_empty() {
     from
   } else {

@@ -1,0 +1,185 @@
+// What it means for an answer to be right, and why a late reply can't make a desk give a wrong one.
+// Only proofs use this.
+import ./desks { Desk, News, Output, Turn, serves_buyer }
+import ./invariants { Catalog, Desks }
+import ./messages { Answer, Query, ToDesk, ToStore }
+import ./networks { Message }
+import ./parts { Layout }
+import ./requests { Outcome, Request }
+
+pub spec fn has_no_parts(catalog: Catalog, supplier: Text) -> Bool {
+  every number: Text {
+    if catalog.get(number) is some(part) { part.supplier != supplier }
+  }
+}
+
+// Whether one machine that kept this catalog would end the request this way.
+pub spec fn is_right(catalog: Catalog, request: Request, outcome: Outcome) -> Bool {
+  match outcome {
+    :found(part) =>
+      request is :look_up(number) and part.number == number and catalog.get(number) == part
+    :missing => request is :look_up(number) | :change(number, _) and catalog.get(number) is none
+    :merged(_) => request is :merge(from, _) and has_no_parts(catalog, from)
+    :done(_) | :collision(_) => true
+  }
+}
+
+// The live parts and the desks at one instant.
+pub spec data Snapshot { live: Catalog, desks: Desks }
+
+pub spec fn Snapshot.is_during(self, turn: Turn) -> Bool {
+  @desks.get(turn.desk) is some(desk) and desk.turn() == turn
+}
+
+// Whether the outcome was right at some instant while the desk was serving this very request.
+pub spec fn was_right(past: [Snapshot], turn: Turn, outcome: Outcome) -> Bool {
+  any then in past {
+    then.is_during(turn) and is_right(then.live, turn.request, outcome)
+  }
+}
+
+// Each answer in the news is to the request that its desk was serving, and was right during that.
+pub spec fn are_right(past: [Snapshot], desk: Desk, news: [News]) -> Bool {
+  every item in news {
+    if item is :answered(request, outcome) {
+      desk.turn() is some(turn) and turn.request == request and was_right(past, turn, outcome)
+    }
+  }
+}
+
+pub spec fn ends_with(past: [Snapshot], live: Catalog, desks: Desks) -> Bool {
+  past.size > 0 and identical(past[past.size - 1], Snapshot { live, desks })
+}
+
+pub spec fn is_true_answer(catalog: Catalog, number: Text, answer: Answer) -> Bool {
+  match answer {
+    :found(part) => part.number == number and catalog.get(number) == part
+    :missing => catalog.get(number) is none
+    :wait | :see(_) => true
+  }
+}
+
+spec fn was_true_answer(past: [Snapshot], turn: Turn, number: Text, answer: Answer) -> Bool {
+  any then in past {
+    then.is_during(turn) and is_true_answer(then.live, number, answer)
+  }
+}
+
+spec fn had_no_parts(past: [Snapshot], turn: Turn, supplier: Text) -> Bool {
+  any then in past { then.is_during(turn) and has_no_parts(then.live, supplier) }
+}
+
+// The desk has gone on to a later question, so it will ignore the reply to this one.
+spec fn is_stale(desk: Desk, query: Query) -> Bool { query.serial < desk.query_serial }
+
+// The desk on whose behalf a message was sent, if the message can affect what its buyer is told.
+spec fn asker(message: Message) -> Text? {
+  match message {
+    :to_store(:look_up(query, _) | :list(query, _)) => query.desk
+    :to_desk(:answer(query, _) | :listed(query, _)) => query.desk
+    else => none
+  }
+}
+
+// A reply doesn't say what was asked. But unless the desk will ignore it, it's about what the desk
+// wants to know now, and it was true during the desk's present turn.
+spec fn is_apt_for(past: [Snapshot], desk: Desk, message: Message) -> Bool {
+  match message {
+    :to_store(:look_up(query, number)) =>
+      is_stale(desk, query) or desk.may_ask(:look_up(query, number))
+    :to_store(:list(query, supplier)) =>
+      is_stale(desk, query) or desk.may_ask(:list(query, supplier))
+    :to_desk(:answer(query, answer)) => is_stale(desk, query)
+      or (query.serial == desk.query_serial
+        and desk.turn() is some(turn)
+        and desk.number() is some(number)
+        and was_true_answer(past, turn, number, answer))
+    :to_desk(:listed(query, numbers)) => is_stale(desk, query)
+      or (query.serial == desk.query_serial
+        and desk.turn() is some(turn)
+        and desk.supplier_to_list() is some(supplier)
+        and (numbers.size > 0 or had_no_parts(past, turn, supplier)))
+    else => true
+  }
+}
+
+pub spec fn is_apt(past: [Snapshot], desks: Desks, message: Message) -> Bool {
+  opaque
+
+  name = asker(message) else return true
+  desks.get(name) is some(desk) and is_apt_for(past, desk, message)
+}
+
+pub proof fn time_keeps_apt(past: [Snapshot], now: Snapshot) {
+  claim every message: Message {
+    if is_apt(past, now.desks, message) { is_apt(past + [now], now.desks, message) }
+  }
+}
+
+// A store's reply is apt if the question was, and the reply is true now. A list need only be true
+// if it's from the supplier's own shard, since a desk asks no other.
+pub proof fn reply_is_apt(
+  layout: Layout,
+  past: [Snapshot],
+  live: Catalog,
+  desks: Desks,
+  asked: ToStore,
+  reply: ToDesk,
+) {
+  require ends_with(past, live, desks), is_apt(past, desks, :to_store(asked))
+  require every _, desk in desks { desk.coordinator.layout == layout }
+  require match reply {
+    :answer(query, answer) =>
+      asked is :look_up(same, number) and same == query and is_true_answer(live, number, answer)
+    :listed(query, numbers) => asked is :list(same, supplier)
+      and same == query
+      and (numbers.size > 0
+        or query.place != layout.shard_of(supplier)
+        or has_no_parts(live, supplier))
+    else => true
+  }
+
+  claim is_apt(past, desks, :to_desk(reply))
+}
+
+// A desk's step leaves every message apt, and so is what it sends.
+pub proof fn desk_keeps_apt(
+  past: [Snapshot],
+  before: Desks,
+  after: Desks,
+  name: Text,
+  heard: ToDesk?,
+  output: Output,
+) {
+  require before.has(name), after.has(name), after[name].coordinator.desk == name
+  require after[name].coordinator.layout == before[name].coordinator.layout
+  require serves_buyer(before[name], after[name], heard, output)
+  require every other: Text {
+    other == name or identical(after.get(other), before.get(other))
+  }
+
+  claim every message: Message {
+    if is_apt(past, before, message) { is_apt(past, after, message) }
+  }
+
+  claim every sent in output.sent { is_apt(past, after, :to_store(sent)) }
+}
+
+// Whatever a desk may tell its buyer on hearing an apt reply is right.
+pub proof fn tells_rightly(
+  past: [Snapshot],
+  live: Catalog,
+  desks: Desks,
+  heard: ToDesk,
+  news: [News],
+) {
+  spec name = heard.desk()
+
+  require ends_with(past, live, desks), is_apt(past, desks, :to_desk(heard))
+  require desks.has(name), desks[name].coordinator.desk == name
+  require every item in news {
+    if item is :answered(request, outcome) { desks[name].may_tell(heard, request, outcome) }
+  }
+
+  claim are_right(past, desks[name], news)
+}
