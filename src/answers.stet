@@ -1,7 +1,7 @@
 // What it means for an answer to be right, and why a late reply can't make a desk give a wrong one.
 // Only proofs use this.
 import ./desks { Desk, News, Output, Turn, serves_buyer }
-import ./invariants { Catalog, Desks }
+import ./invariants { Catalog, Desks, can_make }
 import ./messages { Answer, Query, ToDesk, ToStore }
 import ./networks { Message }
 import ./parts { Layout }
@@ -20,7 +20,9 @@ pub spec fn is_right(catalog: Catalog, request: Request, outcome: Outcome) -> Bo
       request is :look_up(number) and part.number == number and catalog.get(number) == part
     :missing => request is :look_up(number) | :change(number, _) and catalog.get(number) is none
     :merged(_) => request is :merge(from, _) and has_no_parts(catalog, from)
-    :done(_) | :collision(_) => true
+    :done(move) =>
+      request is not :merge(_, _) and request.calls_for(move) and can_make(catalog, move)
+    :collision(_) => true
   }
 }
 
@@ -38,11 +40,18 @@ pub spec fn was_right(past: [Snapshot], turn: Turn, outcome: Outcome) -> Bool {
   }
 }
 
-// Each answer in the news is to the request that its desk was serving, and was right during that.
+// All the news is of the request that the desk was serving, and each answer was right during that.
 pub spec fn are_right(past: [Snapshot], desk: Desk, news: [News]) -> Bool {
+  opaque
+
   every item in news {
-    if item is :answered(request, outcome) {
-      desk.turn() is some(turn) and turn.request == request and was_right(past, turn, outcome)
+    match item {
+      :answered(request, outcome) =>
+        desk.turn() is some(turn) and turn.request == request and was_right(past, turn, outcome)
+      :moved(move) =>
+        desk.turn() is some(turn) and turn.request is :merge(_, _) and turn.request.calls_for(move)
+      :told_to_wait(number) => desk.turn() is some(turn) and turn.request == :look_up(number)
+      :abandoned(_, _, _) => true
     }
   }
 }
@@ -177,9 +186,20 @@ pub proof fn tells_rightly(
 
   require ends_with(past, live, desks), is_apt(past, desks, :to_desk(heard))
   require desks.has(name), desks[name].coordinator.desk == name
+  require every item in news { desks[name].may_report(heard, item) }
   require every item in news {
-    if item is :answered(request, outcome) { desks[name].may_tell(heard, request, outcome) }
+    if item is :answered(_, :done(move)) { can_make(live, move) }
   }
 
   claim are_right(past, desks[name], news)
+}
+
+// A part that's found for a desk's latest question has the number that the desk wants.
+pub proof fn finds_wanted_part(past: [Snapshot], desks: Desks, heard: ToDesk) {
+  require is_apt(past, desks, :to_desk(heard))
+  claim if heard is :answer(query, :found(part))
+      and desks.get(query.desk) is some(desk)
+      and query.serial == desk.query_serial {
+    desk.number() == part.number
+  }
 }

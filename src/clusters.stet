@@ -109,7 +109,10 @@ pub fn Cluster.crash(edit self, node: Node) -> Report {
 type Input = request(Request) | message(ToDesk) | timer | crash
 
 fn Cluster.step_desk(edit self, name: Str, input: Input) -> Report {
-  proved require if input is :message(message) { is_reliable(@stores, @desks, :to_desk(message)) }
+  proved require if input is :message(message) {
+    message.desk() == name and is_reliable(@stores, @desks, :to_desk(message))
+  }
+
   proved require if input is :message(message) {
     is_apt(@past, @desks, :to_desk(message)) and ends_with(@past, @live, @desks)
   }
@@ -120,6 +123,7 @@ fn Cluster.step_desk(edit self, name: Str, input: Input) -> Report {
   claim input is :message(_) or result.committed is none
   claim if result.committed is some(move) { can_make(old @live, move) }
 
+  proof if input is :message(message) { answers.finds_wanted_part(@past, @desks, message) }
   edit desk = @desks[name]
   output = match input {
     :request(request) => desk.submit(request)

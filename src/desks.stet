@@ -53,10 +53,16 @@ pub type Desk {
   merger: Merger = Merger {},
   attempt: Attempt = Attempt {},
 }
+  // The only move that a desk tries is one that its first request calls for.
+  claim if @coordinator.open is some(open) {
+    @requests.first() is some(request) and request.calls_for(open.move)
+  }
 
 // A request joins the end of the queue, and leaves its front just when it's answered. So each is
 // answered at most once, in order, and none is dropped.
 pub spec fn keeps_queue(before: Desk, after: Desk, submitted: [Request], news: [News]) -> Bool {
+  opaque
+
   if news is [:answered(request, _)] {
     before.requests.items() + submitted == [request] + after.requests.items()
       and after.answer_count == before.answer_count + 1
@@ -100,7 +106,7 @@ pub spec fn Desk.may_ask(self, message: ToStore) -> Bool {
 }
 
 // What a buyer hears of a part, or of a merger's end, is a store's reply to the latest question.
-pub spec fn Desk.may_tell(self, heard: ToDesk?, request: Request, outcome: Outcome) -> Bool {
+spec fn Desk.may_answer(self, heard: ToDesk?, request: Request, outcome: Outcome) -> Bool {
   @requests.first() == request and match outcome {
     :found(part) => request is :look_up(_)
       and heard is some(:answer(query, :found(found)))
@@ -110,17 +116,31 @@ pub spec fn Desk.may_tell(self, heard: ToDesk?, request: Request, outcome: Outco
       and heard is some(:answer(query, :missing))
       and query == @query()
     :merged(_) => heard is some(:listed(query, [])) and query == @query()
-    :done(_) | :collision(_) => heard is not none
+    :done(move) =>
+      heard is some(:marked(_)) and request is not :merge(_, _) and request.calls_for(move)
+    :collision(_) => heard is not none
+  }
+}
+
+pub spec fn Desk.may_report(self, heard: ToDesk?, news: News) -> Bool {
+  match news {
+    :answered(request, outcome) => @may_answer(heard, request, outcome)
+    :moved(move) => heard is some(:marked(_))
+      and @requests.first() is some(request)
+      and request is :merge(_, _)
+      and request.calls_for(move)
+    :told_to_wait(number) =>
+      heard is some(:answer(_, :wait)) and @requests.first() == Request.look_up(number)
+    :abandoned(_, _, _) => true
   }
 }
 
 // All that one step of a desk may ask the stores, and tell its buyer.
 pub spec fn serves_buyer(before: Desk, after: Desk, heard: ToDesk?, output: Output) -> Bool {
-  asks_rightly = every sent in output.sent { after.may_ask(sent) }
-  tells_rightly = every news in output.news {
-    if news is :answered(request, outcome) { before.may_tell(heard, request, outcome) }
-  }
+  opaque
 
+  asks_rightly = every sent in output.sent { after.may_ask(sent) }
+  tells_rightly = every news in output.news { before.may_report(heard, news) }
   keeps_question(before, after) and asks_rightly and tells_rightly
 }
 
@@ -145,6 +165,9 @@ pub fn Desk.submit(edit self, request: Request) -> Output {
 
 pub fn Desk.receive(edit self, message: ToDesk) -> Output {
   require message.desk() == @coordinator.desk
+  proved require if message is :answer(query, :found(part)) and query == @query() {
+    @number() == part.number
+  }
 
   claim keeps_queue(old self, self, [], result.news)
   claim serves_buyer(old self, self, message, result)
@@ -253,6 +276,8 @@ fn Desk.ask(self, edit output: Output) {
 }
 
 fn Desk.hear_answer(edit self, answer: Answer, edit output: Output) {
+  proved require @coordinator.open is none, if answer is :found(part) { @number() == part.number }
+
   match answer {
     :found(part) => @act_on(part, edit output)
     :missing => @act_on(none, edit output)
@@ -272,6 +297,8 @@ fn Desk.hear_answer(edit self, answer: Answer, edit output: Output) {
 }
 
 fn Desk.hear_listed(edit self, numbers: [Text], edit output: Output) {
+  proved require @coordinator.open is none
+
   if numbers.is_empty() {
     @finish(:merged(@merger.moved), edit output)
   } else {
@@ -284,6 +311,8 @@ fn Desk.hear_listed(edit self, numbers: [Text], edit output: Output) {
 
 // Goes on with the first request, now that its lookup has ended.
 fn Desk.act_on(edit self, current: Part?, edit output: Output) {
+  proved require @coordinator.open is none, if current is some(part) { @number() == part.number }
+
   match (@requests[0], current) {
     (:look_up(_), some(part)) => @finish(:found(part), edit output)
     (:look_up(_) | :change(_, _), none) => @finish(:missing, edit output)
@@ -298,6 +327,8 @@ fn Desk.act_on(edit self, current: Part?, edit output: Output) {
 }
 
 fn Desk.begin(edit self, move: Move) {
+  proved require @requests.first() is some(request) and request.calls_for(move)
+
   @coordinator.begin(move)
   @attempt.stalls = 0
   @next_query(none)
@@ -349,6 +380,8 @@ fn Desk.go_to_next_part(edit self) {
 }
 
 fn Desk.finish(edit self, outcome: Outcome, edit output: Output) {
+  proved require @coordinator.open is none
+
   request = @requests.pop_front() else panic("a desk only asks on behalf of a request")
   output.news.push(:answered(request, outcome))
   @answer_count += 1

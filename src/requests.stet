@@ -18,6 +18,27 @@ pub type Request =
   | change(number: Text, Change)
   | merge(from: Text, into: Text)
 
+// Whether this is a move that the request asks for. It doesn't use `Change.apply`, which it checks.
+pub spec fn Request.calls_for(self, move: Move) -> Bool {
+  after = move.after
+  match self {
+    :look_up(_) => false
+    :add(part) => move.before is none and after == part
+    :change(number, change) => move.before is some(before)
+      and before.number == number
+      and is_set(before.number, change.number, after.number)
+      and is_set(before.supplier, change.supplier, after.supplier)
+      and is_set(before.description, change.description, after.description)
+    :merge(from, into) => move.before is some(before)
+      and before.supplier == from
+      and after == Part { ..before, supplier: into }
+  }
+}
+
+spec fn is_set(before: Text, wanted: Text?, after: Text) -> Bool {
+  wanted == after or (wanted is none and after == before)
+}
+
 pub type Outcome =
   | found(Part)
   | missing
