@@ -1,10 +1,13 @@
 // What it means for an answer to be right, and why a late reply can't make a desk give a wrong one.
 // Only proofs use this.
 import ./desks { Desk, News, Output, Turn, serves_buyer }
-import ./invariants { Catalog, Desks, can_make }
-import ./messages { Answer, Query, ToDesk, ToStore }
+import ./invariants {
+  Catalog, Desks, Stores, can_make, current_entry, is_by_number, is_counted_on, is_decided, is_held,
+  nodes_keep, promises_are_kept,
+}
+import ./messages { Answer, MoveId, Query, ToDesk, ToStore }
 import ./networks { Message }
-import ./parts { Layout }
+import ./parts { Layout, Write }
 import ./requests { Outcome, Request }
 
 pub spec fn has_no_parts(catalog: Catalog, supplier: Text) -> Bool {
@@ -22,7 +25,11 @@ pub spec fn is_right(catalog: Catalog, request: Request, outcome: Outcome) -> Bo
     :merged(_) => request is :merge(from, _) and has_no_parts(catalog, from)
     :done(move) =>
       request is not :merge(_, _) and request.calls_for(move) and can_make(catalog, move)
-    :collision(_) => true
+    :collision(taken) => catalog.has(taken) and match request {
+      :add(part) => part.number == taken
+      :change(number, change) => catalog.has(number) and change.number == taken and taken != number
+      :look_up(_) | :merge(_, _) => false
+    }
   }
 }
 
@@ -86,6 +93,8 @@ spec fn asker(message: Message) -> Text? {
   match message {
     :to_store(:look_up(query, _) | :list(query, _)) => query.desk
     :to_desk(:answer(query, _) | :listed(query, _)) => query.desk
+    :to_store(:mark(move, write)) | :to_desk(:conflict(move, write)) if write.takes_number() =>
+      move.desk
     else => none
   }
 }
@@ -108,6 +117,13 @@ spec fn is_apt_for(past: [Snapshot], desk: Desk, message: Message) -> Bool {
         and desk.turn() is some(turn)
         and desk.supplier_to_list() is some(supplier)
         and (numbers.size > 0 or had_no_parts(past, turn, supplier)))
+    :to_store(:mark(move, write)) =>
+      move.serial < desk.coordinator.serial or desk.may_ask(:mark(move, write))
+    :to_desk(:conflict(move, write)) => move.serial < desk.coordinator.serial
+      or (move.serial == desk.coordinator.serial
+        and desk.coordinator.open is not none
+        and desk.turn() is some(turn)
+        and was_right(past, turn, :collision(write.number)))
     else => true
   }
 }
@@ -145,6 +161,7 @@ pub proof fn reply_is_apt(
       and (numbers.size > 0
         or query.place != layout.shard_of(supplier)
         or has_no_parts(live, supplier))
+    :conflict(_, _) => false
     else => true
   }
 
@@ -201,5 +218,51 @@ pub proof fn finds_wanted_part(past: [Snapshot], desks: Desks, heard: ToDesk) {
       and desks.get(query.desk) is some(desk)
       and query.serial == desk.query_serial {
     desk.number() == part.number
+  }
+}
+
+// A move asks for its new number only while it holds the original row. So if the index has that
+// number, both parts are live at this one instant.
+pub proof fn conflict_is_apt(
+  layout: Layout,
+  stores: Stores,
+  past: [Snapshot],
+  live: Catalog,
+  desks: Desks,
+  move: MoveId,
+  write: Write,
+) {
+  require is_by_number(live),
+    nodes_keep(layout, stores, desks, live),
+    promises_are_kept(stores, desks)
+  require every name, desk in desks {
+    desk.coordinator.desk == name and desk.coordinator.layout == layout
+  }
+
+  require ends_with(past, live, desks), is_apt(past, desks, :to_store(:mark(move, write)))
+  require current_entry(stores, desks, write.place, write.number) != write.before
+
+  claim is_apt(past, desks, :to_desk(:conflict(move, write)))
+
+  if write.takes_number()
+      and desks.get(move.desk) is some(desk)
+      and desk.coordinator.serial == move.serial
+      and desk.coordinator.open is some(open)
+      and desk.turn() is some(turn) {
+    prove open.writes.has(write)
+    prove live.has(write.number) and write.place == layout.index_of(write.number)
+    prove write.before == layout.entry_for(write.place, open.move.part_before(write.number))
+    prove open.move.part_before(write.number) is none
+    prove write.number == open.move.after.number
+    if open.move.before is some(part) {
+      row = open.held[0]
+      prove is_counted_on(desks, row)
+      prove is_held(stores, row) and not is_decided(desks, row)
+      prove row.write == open.writes[0]
+      prove current_entry(stores, desks, row.write.place, part.number) == row.write.before
+      prove live.has(part.number)
+    }
+
+    prove is_right(live, turn.request, :collision(write.number))
   }
 }

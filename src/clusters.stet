@@ -154,7 +154,12 @@ fn Cluster.step_store(edit self, message: ToStore) -> Report {
   proof if message is :list(_, supplier) { empty_lists_are_true(self, supplier) }
   match @stores[message.place()].receive(message) {
     :reply(reply) => {
-      proof answers.reply_is_apt(@layout, @past, @live, @desks, message, reply)
+      proof if reply is :conflict(move, write) {
+        answers.conflict_is_apt(@layout, old @stores, @past, @live, @desks, move, write)
+      } else {
+        answers.reply_is_apt(@layout, @past, @live, @desks, message, reply)
+      }
+
       @network.send(:to_desk(reply))
     }
     :cleared(marker) => return Report { cleared: marker }

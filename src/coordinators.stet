@@ -31,6 +31,13 @@ pub spec fn Coordinator.counts_on(self, marker: Marker) -> Bool {
   @open is some(open) and open.held.has(marker)
 }
 
+// Whether the open move has this write, and has already marked its original row, if it has one.
+pub spec fn Coordinator.may_take_number(self, write: Write) -> Bool {
+  @open is some(open)
+    and open.writes.has(write)
+    and (open.move.before is none or open.held.size > 0)
+}
+
 // All that one step of a desk can do to its coordinator.
 pub spec fn is_desk_step(
   before: Coordinator,

@@ -92,6 +92,22 @@ pub spec fn keeps_question(before: Desk, after: Desk) -> Bool {
     or (after.query_serial == before.query_serial and (before.turn() is none or is_same))
 }
 
+// Nor does its open move change without a new serial number, except to gain markers.
+spec fn keeps_move(before: Desk, after: Desk) -> Bool {
+  is_same = if before.coordinator.open is some(earlier) {
+    after.turn() == before.turn()
+      and after.coordinator.open is some(later)
+      and later.move == earlier.move
+      and later.writes == earlier.writes
+      and later.held.size >= earlier.held.size
+  } else {
+    true
+  }
+
+  after.coordinator.serial > before.coordinator.serial
+    or (after.coordinator.serial == before.coordinator.serial and is_same)
+}
+
 // A desk asks only for what it wants to know now.
 pub spec fn Desk.may_ask(self, message: ToStore) -> Bool {
   match message {
@@ -101,7 +117,9 @@ pub spec fn Desk.may_ask(self, message: ToStore) -> Bool {
       and query.desk == @coordinator.desk
       and query.serial == @query_serial
       and @supplier_to_list() == supplier
-    :mark(_, _) | :commit(_) | :release(_) => true
+    :mark(move, write) => not write.takes_number()
+      or (move == @coordinator.move_id() and @coordinator.may_take_number(write))
+    :commit(_) | :release(_) => true
   }
 }
 
@@ -118,7 +136,13 @@ spec fn Desk.may_answer(self, heard: ToDesk?, request: Request, outcome: Outcome
     :merged(_) => heard is some(:listed(query, [])) and query == @query()
     :done(move) =>
       heard is some(:marked(_)) and request is not :merge(_, _) and request.calls_for(move)
-    :collision(_) => heard is not none
+    :collision(taken) => match heard {
+      some(:answer(query, :found(found))) =>
+        request is :add(_) and found.number == taken and query == @query()
+      some(:conflict(move, write)) =>
+        write.takes_number() and write.number == taken and move == @coordinator.move_id()
+      else => false
+    }
   }
 }
 
@@ -141,7 +165,7 @@ pub spec fn serves_buyer(before: Desk, after: Desk, heard: ToDesk?, output: Outp
 
   asks_rightly = every sent in output.sent { after.may_ask(sent) }
   tells_rightly = every news in output.news { before.may_report(heard, news) }
-  keeps_question(before, after) and asks_rightly and tells_rightly
+  keeps_question(before, after) and keeps_move(before, after) and asks_rightly and tells_rightly
 }
 
 pub fn Desk.new(name: Str, layout: Layout) -> Desk {

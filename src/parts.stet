@@ -88,7 +88,15 @@ pub spec fn Layout.is_plan(self, move: Move, writes: [Write]) -> Bool {
     true
   }
 
-  is_each_right and covers_new and covers_old
+  starts_with_original = if move.before is some(part) {
+    writes.size > 0
+      and writes[0].place == @shard_of(part.supplier)
+      and writes[0].number == part.number
+  } else {
+    true
+  }
+
+  is_each_right and covers_new and covers_old and starts_with_original
 }
 
 // The writes that make a move, in the order in which they're marked. The original row comes first,

@@ -61,6 +61,12 @@ pub fn Store.receive(edit self, message: ToStore) -> Reaction {
     result == :reply(:listed(query, (old self).numbers_of(supplier)))
   }
 
+  claim if result is :reply(:conflict(move, write)) {
+    message == :mark(move, write)
+      and not (old @markers).has(write.number)
+      and (old @entries).get(write.number) != write.before
+  }
+
   claim is_store_step(old self, self, message)
   claim if result is :reply(:marked(marker)) { @holds(marker) }
   claim if result is :reply(:applied(marker)) { message == :commit(marker) and not @holds(marker) }
