@@ -137,6 +137,15 @@ fn Cluster.step_desk(edit self, name: Str, input: Input) -> Report {
   }
 
   spec heard: ToDesk? = if input is :message(message) { message } else { none }
+  proof invariants.desk_keeps_reliable(
+    @stores,
+    old @desks,
+    @desks,
+    name,
+    heard,
+    output.committed,
+    output.sent,
+  )
   proof answers.desk_keeps_apt(@past, old @desks, @desks, name, heard, output)
   proof if heard is some(message) {
     answers.tells_rightly(@past, @live, old @desks, message, output.news)

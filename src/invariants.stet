@@ -1,7 +1,7 @@
 // What's true of the nodes taken together, though none of them can see it. Only proofs use this.
 import ./coordinators { is_desk_step }
 import ./desks { Desk }
-import ./messages { Marker, ToDesk }
+import ./messages { Marker, ToDesk, ToStore }
 import ./networks { Message }
 import ./parts { Entry, Layout, Move, Part, Place, Write, is_written }
 import ./stores { Store }
@@ -91,6 +91,33 @@ pub spec fn is_reliable(stores: Stores, desks: Desks, message: Message) -> Bool 
     :to_store(:release(marker)) => is_over(desks, marker) and not is_decided(desks, marker)
     else => true
   }
+}
+
+// A desk's step breaks no promise, and leaves every message reliable, as is what it sends.
+pub proof fn desk_keeps_reliable(
+  stores: Stores,
+  before: Desks,
+  after: Desks,
+  name: Text,
+  heard: ToDesk?,
+  committed: Move?,
+  sent: [ToStore],
+) {
+  require promises_are_kept(stores, before)
+  require if heard is some(message) { is_reliable(stores, before, :to_desk(message)) }
+  require before.has(name), after.has(name), before[name].coordinator.desk == name
+  require is_desk_step(before[name].coordinator, after[name].coordinator, heard, committed)
+  require every message in sent { after[name].coordinator.may_send(message) }
+  require every other: Text {
+    other == name or identical(after.get(other), before.get(other))
+  }
+
+  claim promises_are_kept(stores, after)
+  claim every message: Message {
+    if is_reliable(stores, before, message) { is_reliable(stores, after, message) }
+  }
+
+  claim every message in sent { is_reliable(stores, after, :to_store(message)) }
 }
 
 // If every write of a plan finds what it expects, then the move is a valid one, and its writes
