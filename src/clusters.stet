@@ -8,7 +8,7 @@ import ./invariants {
 }
 import ./messages { Marker, ToDesk, ToStore }
 import ./networks { Network, Node }
-import ./parts { Layout, Move, Part, Place }
+import ./parts { Entry, Layout, Move, Part, Place }
 import ./requests { Request }
 import ./stores { Store }
 
@@ -187,17 +187,88 @@ pub fn Cluster.is_settled(self) -> Bool {
   @desks.all((_, desk) => desk.is_idle()) and @stores.all((_, store) => store.markers.is_empty())
 }
 
-// The rows on the shards, by number. Once the cluster has settled, these are the live parts.
+// The rows on the shards, by number.
 pub fn Cluster.rows(self) -> List<(Part, Place)> {
+  // Once the cluster has settled, these are the live parts, each once and on its supplier's shard.
+  claim if @is_settled() {
+    every row in result { @is_live_row(row) }
+  }
+
+  claim if @is_settled() {
+    every number: Text {
+      if @live.get(number) is some(part) { result.has((part, @layout.shard_of(part.supplier))) }
+    }
+  }
+
+  claim if @is_settled() {
+    result.all_distinct(row => row.0.number) and result.size == @live.size()
+  }
+
+  proof settled_rows_are_live(self)
   var rows = List<(Part, Place)>()
   for place, store in @stores {
+    invariant if @is_settled() {
+      rows.all_distinct(row => row.0.number)
+        and every row in rows { @is_live_row(row) and not _rest.has(row.1) }
+    }
+
+    invariant every done, other in @stores {
+      _rest.has(done) or every _, entry in other.entries {
+        if entry is :row(part) { rows.has((part, done)) }
+      }
+    }
+
+    spec earlier = rows
     for _, entry in store.entries {
+      invariant if @is_settled() {
+        rows.all_distinct(row => row.0.number) and every row in rows {
+          @is_live_row(row)
+            and (earlier.has(row) or (row.1 == place and not _rest.has(row.0.number)))
+        }
+      }
+
+      invariant every row in earlier { rows.has(row) }
+      invariant every number, other in store.entries {
+        if other is :row(part) { _rest.has(number) or rows.has((part, place)) }
+      }
+
       if entry is :row(part) { rows.push((part, place)) }
     }
   }
 
+  spec unsorted = rows
   rows.sort_by(row => row.0.number[..])
+  proof permutation_distinct(unsorted, rows, row => row.0.number)
+  proof if @is_settled() {
+    pigeonhole(rows, row => row.0.number, @live.keys())
+    prove every number in @live.keys() { rows.map(row => row.0.number).has(number) }
+    pigeonhole(@live.keys(), number => number, rows.map(row => row.0.number))
+  }
+
   rows
+}
+
+pub spec fn Cluster.is_live_row(self, row: (Part, Place)) -> Bool {
+  @live.get(row.0.number) == row.0 and row.1 == @layout.shard_of(row.0.supplier)
+}
+
+proof fn settled_rows_are_live(cluster: Cluster) {
+  claim if cluster.is_settled() {
+    every place, store in cluster.stores {
+      every number, entry in store.entries {
+        if entry is :row(part) { part.number == number and cluster.is_live_row((part, place)) }
+      }
+    }
+  }
+
+  claim if cluster.is_settled() {
+    every number: Text {
+      if cluster.live.get(number) is some(part) {
+        cluster.stores.get(cluster.layout.shard_of(part.supplier)) is some(store)
+          and store.entries.get(number) == Entry.row(part)
+      }
+    }
+  }
 }
 
 // No two live parts share a number, wherever their rows are, and even if they're still arriving.

@@ -28,6 +28,9 @@ fn Options.faults(self) -> Faults {
 }
 
 fn play(script: Script, options: Options) {
+  // The count of live parts is only right once the cluster has settled.
+  claim before Tally.summary(_, ended) { ended.cluster.is_settled() }
+
   var simulation = Simulation(options.layout(), script.desk_names, options.faults(), options.seed)
   var tally = Tally()
   for step in script.steps {

@@ -65,8 +65,11 @@ fn locate(part: Part, layout: Layout) -> Text {
   "{part.number} ({part.supplier}, {layout.shard_of(part.supplier).name()})"
 }
 
-// The rows as the shards really hold them.
+// The rows as the shards really hold them. Until the cluster settles, a moving part may have two
+// rows or none.
 pub fn catalog(simulation: Simulation) -> Text {
+  proved require simulation.cluster.is_settled()
+
   var rows: List<List<Text>> = [["NUMBER", "SUPPLIER", "SHARD", "DESCRIPTION"]]
   for (part, place) in simulation.cluster.rows() {
     rows.push([part.number, part.supplier, place.name(), part.description])

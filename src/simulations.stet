@@ -86,6 +86,8 @@ pub fn Simulation.settle(edit self) {
 
 // Runs until nothing is left to happen.
 pub fn Simulation.finish(edit self) {
+  claim @cluster.is_settled()
+
   while not (@cluster.network.in_flight.is_empty() and @cluster.is_settled()) { @tick() }
 }
 
