@@ -1,7 +1,7 @@
 // All the nodes, and the messages on their way between them. Each method is one step of one node,
 // and whoever drives the cluster chooses the order of the steps.
 import ./answers { Snapshot, are_right, ends_with, has_no_parts, is_apt }
-import ./desks { Desk, News, reports_truly }
+import ./desks { Desk, News, keeps_queue, reports_truly }
 import ./invariants {
   Catalog, after_move, can_make, current_entry, is_by_number, is_reliable, nodes_keep,
   promises_are_kept,
@@ -14,6 +14,10 @@ import ./stores { Store }
 
 // What happened in one step.
 pub data Report { news: List<News> = [], committed: Move? = none, cleared: Marker? = none }
+
+pub spec fn Report.gives_no_answer(self) -> Bool {
+  @committed is none and every item in @news { item is :abandoned(_, _, _) }
+}
 
 pub type Cluster {
   pub readonly layout: Layout,
@@ -48,7 +52,8 @@ pub fn Cluster.new(layout: Layout, desk_names: [Text]) -> Cluster {
 }
 
 pub fn Cluster.submit(edit self, desk: Str, request: Request) -> Report {
-  claim identical(@live, old @live)
+  claim identical(@live, old @live), result.gives_no_answer()
+  claim keeps_queue((old @desks)[desk], @desks[desk], [request], result.news)
 
   @step_desk(desk, :request(request))
 }
@@ -67,8 +72,10 @@ pub fn Cluster.deliver(edit self, packet: Int) -> Report {
   claim reports_truly(result.news, result.committed)
 
   // What a buyer is told is what one plain catalog would have said, at some instant of the request.
+  // That request then leaves its queue.
   claim if (old @network).in_flight[packet] is :to_desk(message) {
     are_right(@past, (old @desks)[message.desk()], result.news)
+      and keeps_queue((old @desks)[message.desk()], @desks[message.desk()], [], result.news)
   } else {
     result.news.is_empty()
   }
@@ -86,7 +93,7 @@ pub fn Cluster.deliver(edit self, packet: Int) -> Report {
 pub fn Cluster.drop_packet(edit self, packet: Int) { @network.drop_packet(packet) }
 
 pub fn Cluster.fire_timer(edit self, node: Node) -> Report {
-  claim identical(@live, old @live)
+  claim identical(@live, old @live), result.gives_no_answer()
 
   match node {
     :desk(name) => @step_desk(name, :timer)
@@ -100,7 +107,7 @@ pub fn Cluster.fire_timer(edit self, node: Node) -> Report {
 
 // Wipes a node's memory. A store has saved all that it knows, so it loses nothing.
 pub fn Cluster.crash(edit self, node: Node) -> Report {
-  claim identical(@live, old @live)
+  claim identical(@live, old @live), result.gives_no_answer()
 
   :desk(name) = node else return Report {}
   @step_desk(name, :crash)
@@ -120,7 +127,13 @@ fn Cluster.step_desk(edit self, name: Str, input: Input) -> Report {
   claim are_right(@past, (old @desks)[name], result.news)
   claim identical(@live, after_move(old @live, result.committed))
   claim reports_truly(result.news, result.committed)
-  claim input is :message(_) or result.committed is none
+  claim input is :message(_) or result.gives_no_answer()
+  claim keeps_queue(
+    (old @desks)[name],
+    @desks[name],
+    if input is :request(request) { [request] } else { [] },
+    result.news,
+  )
   claim if result.committed is some(move) { can_make(old @live, move) }
 
   proof if input is :message(message) { answers.finds_wanted_part(@past, @desks, message) }
