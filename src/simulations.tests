@@ -154,3 +154,16 @@ test "a desk that's down keeps a request, and sends nothing until it's back" {
   simulation.finish()
   expect simulation.take_log().last()?.event == :news(:answered(:look_up("B-1"), :missing))
 }
+
+test "a merger waits for a part that may be arriving, until its marker is cleared" {
+  var simulation = stocked(Faults {}, 1)
+  simulation.submit("ann", to_bolton)
+  simulation.advance(9)  // By now Bolton's shard has a marker for the new row.
+  simulation.crash(:desk("ann"), 50)
+  simulation.submit("bob", :merge("bolton", "crane"))
+  simulation.advance(49)
+  expect not simulation.take_log().any(record => record.event is :news(:answered(_, _)))
+
+  simulation.finish()
+  expect simulation.take_log().any(record => record.event is :news(:answered(_, :merged(_))))
+}
