@@ -257,12 +257,12 @@ pub proof fn conflict_is_apt(
     if open.move.before is some(part) {
       row = open.held[0]
       prove is_counted_on(desks, row)
-      prove is_held(stores, row) and not is_decided(desks, row)
       prove row.write == open.writes[0]
       prove current_entry(stores, desks, row.write.place, part.number) == row.write.before
       prove live.has(part.number)
     }
 
+    // So the latest snapshot is an instant at which the refusal is right.
     prove is_right(live, turn.request, :collision(write.number))
   }
 }
