@@ -99,8 +99,8 @@ spec fn asker(message: Message) -> Text? {
   }
 }
 
-// A reply doesn't say what was asked. But unless the desk will ignore it, it's about what the desk
-// wants to know now, and it was true during the desk's present turn.
+// A reply doesn't say what was asked. So a message is *apt* if the desk will ignore it, or if it's
+// about what the desk wants to know now, and was true during the desk's present turn.
 spec fn is_apt_for(past: [Snapshot], desk: Desk, message: Message) -> Bool {
   match message {
     :to_store(:look_up(query, number)) =>

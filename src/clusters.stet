@@ -43,6 +43,12 @@ pub type Cluster {
     identical(@past, old @past)
       or identical(@past, old @past + [Snapshot { live: old @live, desks: old @desks }])
   }
+  // No crash, timer or lost message changes a part, or drops a request.
+  claim every method except [submit, deliver, step_desk] {
+    identical(@live, old @live) and every name, earlier in old @desks {
+      @desks.get(name) is some(desk) and keeps_queue(earlier, desk, [], [])
+    }
+  }
 
 pub fn Cluster.new(layout: Layout, desk_names: [Text]) -> Cluster {
   var stores = Map<Place, Store>(), desks = Map<Text, Desk>()
@@ -127,6 +133,10 @@ fn Cluster.step_desk(edit self, name: Str, input: Input) -> Report {
   claim are_right(@past, (old @desks)[name], result.news)
   claim identical(@live, after_move(old @live, result.committed))
   claim reports_truly(result.news, result.committed)
+  claim every other: Text {
+    other == name or identical(@desks.get(other), (old @desks).get(other))
+  }
+
   claim input is :message(_) or result.gives_no_answer()
   claim keeps_queue(
     (old @desks)[name],
