@@ -6,6 +6,10 @@
   of supplier alone can't, and nor can a merger.
 - **Is a merged supplier closed for good?** The spec doesn't say so, and here it isn't. A merger ends
   once the supplier has no parts, and a later add or edit may name that supplier again.
+- **Should a merger shut out new parts while it ends?** Rules 2 and 5 hold as of the store's reply,
+  which takes time to reach the desk. So a part that comes to the old supplier after its shard has
+  sent the last, empty list stays there, even if that add or edit is printed before the merger's
+  "done". Ruling that out would take a marker on the whole supplier.
 - **Can a part be deleted?** The spec lists no such request, so there's none. A number is free again
   once its part has been renumbered.
 - **Does a crashed node come back?** Here it always does, with all that it had saved. There are no
@@ -28,12 +32,14 @@
   spaces in a description become one.
 - A move that's abandoned is tried again by its desk, so a request never fails because of a fault.
 - A move that's stuck, as when a shard is down, is abandoned so that lookups can reach the part. Each
-  new try waits, and then rests, twice as long as the one before.
+  new try waits, and then rests, twice as long as the one before. That starts over with each request
+  or part of a merger, and after a crash of the desk.
 - While a desk is down, lookups of the part that it was moving wait for it. A request that's given
   to a desk that's down is kept until it comes back.
 - A lookup prints "wait" only the first time that it's told to, and once more after each crash of
   its desk.
-- A merger isn't atomic: its parts move one at a time, and it also takes those that arrive meanwhile.
+- A merger isn't atomic: its parts move one at a time, and it also takes those that arrive before its
+  shard lists none. It waits for a part that may be arriving, even while that move's desk is down.
   Mergers run one after another, in the script's order. A supplier can't be merged into itself.
 - A cleanup line is printed for every marker that's dropped without its write, whether its move was
   abandoned or refused, or a late copy of a message left it.

@@ -53,25 +53,44 @@ A node's step is atomic in this simulation, so a crash comes between steps and n
 ## What's proved, and what's tested
 These are proved of the nodes' real code, for any layout, any order of steps, and any crashes and
 lost or repeated messages. The main claims are in src/clusters.stet, and their terms in
-src/invariants.stet.
+src/invariants.stet and src/answers.stet.
 
+**The parts**
 - Each live part has exactly one row, on its supplier's shard, and one index entry that points to
   it, counting writes that have committed and are still on their way. No two share a number.
-- When a store answers a lookup with a part, that's the current part. When it answers "missing", no
-  live part has that number. If a part has no markers, its index node points to its shard, and
-  that shard returns it.
 - Parts change only by a whole move, which starts from the current part and takes no other part's
   number. No part is lost, and a move that doesn't commit changes none.
-- A move is reported as done just when it commits, and a step that refuses one changes no part.
-- A supplier's shard lists all of that supplier's live parts, and a merger ends only on an empty list.
+- If a part has no markers, its index node points to its shard, and that shard returns it.
+- The catalog is printed only once every request is answered and every marker is gone. The rows that
+  go into it are then just the live parts, each once and with its supplier's shard, and the count
+  of live parts is theirs.
 
-These are only tested:
+**What a desk tells its buyer**
+- Requests are answered in order, each at most once, and none is dropped.
+- A lookup's answer is for the number that was asked. The part that it gives was the current one at
+  some instant during that request. If a lookup or an edit ends with "missing", no live part had
+  that number at some such instant.
+- A move commits only if it's the one that was asked for, and it's reported just when it commits.
+  An add or an edit is answered in that same step, so it's never made twice. A merger moves only
+  the old supplier's parts, and changes only their supplier.
+- A refusal names the number that the add or the edit asked for. At some instant during the request
+  another part had that number, while the part to be edited had its own. A refused request changes
+  no part.
+- When a merger is done, the old supplier had no parts at some instant during that merger.
 
-- A desk asks the right question and makes the right move for each request, exactly once, and
-  refuses only real collisions. src/histories.tests checks that random racing runs give answers
-  that one plain catalog could have given.
-- Every request is answered in the end, and every marker is cleared.
+The proofs stop at "some instant", since another buyer may change a part while a reply is on its
+way. They also stop at a desk's requests and answers as values, and don't say that an answer ever
+comes. So these are only tested:
+
+- Every request is answered in the end, and every marker is cleared, both in the simulator and after
+  steps in random order. So is the doubling of a stuck move's wait and rest.
+- The answers of a whole run fit one order, as the simulator logs them. src/histories.tests checks
+  random racing runs against one plain catalog, and also checks a merger's count of parts.
 - The hash that picks a supplier's shard and a number's index node.
-- The simulator, reading scripts, and the printed report.
+- The simulator really loses, reorders and repeats messages and crashes nodes, and each option
+  reaches it.
+- Reading scripts, the wording of the report, its other totals, and the order and layout of the
+  catalog's rows.
 
-Overflow and out-of-range indexes that the compiler couldn't rule out are checked at run time.
+Overflow, out-of-range indexes and the few `require` and `panic` lines are checked at run time where
+the compiler couldn't rule them out. No claim says that a step never panics.
