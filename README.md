@@ -61,9 +61,8 @@ src/invariants.stet and src/answers.stet.
 - Parts change only by a whole move, which starts from the current part and takes no other part's
   number. No part is lost, and a move that doesn't commit changes none.
 - If a part has no markers, its index node points to its shard, and that shard returns it.
-- The catalog is printed only once every request is answered and every marker is gone. The rows that
-  go into it are then just the live parts, each once and with its supplier's shard, and the count
-  of live parts is theirs.
+- The catalog and its count are printed only once the cluster has settled. `Cluster.rows`, which
+  they're printed from, then gives just the live parts, each once and with its supplier's shard.
 
 **What a desk tells its buyer**
 - Requests are answered in order, each at most once, and none is dropped.
@@ -89,8 +88,7 @@ comes. So these are only tested:
 - The hash that picks a supplier's shard and a number's index node.
 - The simulator really loses, reorders and repeats messages and crashes nodes, and each option
   reaches it.
-- Reading scripts, the wording of the report, its other totals, and the order and layout of the
-  catalog's rows.
+- Reading scripts, and turning answers, rows and totals into the printed text.
 
 Overflow, out-of-range indexes and the few `require` and `panic` lines are checked at run time where
 the compiler couldn't rule them out. No claim says that a step never panics.
