@@ -252,8 +252,9 @@ pub proof fn conflict_is_apt(
     prove open.writes.has(write)
     prove live.has(write.number) and write.place == layout.index_of(write.number)
     prove write.before == layout.entry_for(write.place, open.move.part_before(write.number))
-    prove open.move.part_before(write.number) is none
-    prove write.number == open.move.after.number
+
+    // The number that's taken is the new one, and not the part's own.
+    prove open.move.part_before(write.number) is none and write.number == open.move.after.number
     if open.move.before is some(part) {
       row = open.held[0]
       prove is_counted_on(desks, row)
