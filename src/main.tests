@@ -35,6 +35,13 @@ test "the other outcomes are worded too" with scenarios {
   })
 }
 
+test "a byte-order mark doesn't let a buyer's lookup overtake her add" with scenarios {
+  with_tool(() => {
+    output = run_command("", input: "\u{feff}ann: add B-1 acme bolt\nann: lookup B-1\n").stdout
+    expect output.contains("lookup B-1: found B-1")
+  })
+}
+
 test "--quiet prints only the totals" with scenarios {
   with_tool(() => {
     totals = run_command("tour -q").stdout
