@@ -72,3 +72,37 @@ test "damaged input is read or refused, and never panics" (position: u16, new_by
   if new_byte is some(byte) { input[index] = byte } else { input.truncate(index) }
   _ = parse(input, layout) catch bad { expect 1 <= bad.line_number <= 5 }
 }
+
+// How an editor saved a line. Files may be joined, so any line can be the first of one.
+data Saving {
+  has_byte_order_mark: Bool,
+  is_indented: Bool,
+  has_trailing_space: Bool,
+  is_crlf: Bool,
+}
+
+fn Saving.write(self, line: Str) -> Text {
+  mark = if @has_byte_order_mark { "\u{feff}" } else { "" }
+  indent = if @is_indented { " \t" } else { "" }
+  space = if @has_trailing_space { " " } else { "" }
+  ending = if @is_crlf { "\r\n" } else { "\n" }
+  "{mark}{indent}{line}{space}{ending}"
+}
+
+table Sample | line: Str {
+  blank      | ""
+  comment    | "# ann: lookup B-1"
+  add        | "ann: add B-1 acme hex bolt"
+  look_up    | "ann: lookup B-1"
+  change     | "bob: edit B-1 description=nut"
+  merge      | "merge acme bolton"
+  crash      | "crash shard-1 5"
+  advance    | "wait 7"
+  settle     | "wait"
+}
+
+test "how a script was saved doesn't change its meaning" (lines: List<(Sample, Saving)>) {
+  plain = lines.map(((sample, _)) => sample.line).join("\n")
+  saved = lines.map(((sample, saving)) => saving.write(sample.line)).join("")
+  expect parse(saved, layout) == parse(plain, layout)
+}
