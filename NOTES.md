@@ -45,3 +45,4 @@
   abandoned or refused, or a late copy of a message left it.
 - The whole script is checked before any of it runs. A `wait` or a `crash` lasts from 1 to 1,000,000
   ticks, and a buyer can't be named `mergers` or have a name that starts with `shard-` or `index-`.
+- A script's lines may end in CR LF, and a byte-order mark at the start of any line is ignored.

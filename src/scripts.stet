@@ -61,7 +61,8 @@ pub fn parse(input: [u8], layout: Layout) -> Script {
 
 // Returns none for a blank line or a comment.
 fn parse_line(line: [u8], layout: Layout) -> Step? {
-  text = line.trim().utf8() else fail Problem.not_text
+  // Scripts may be joined, so any line can begin with a file's byte-order mark.
+  text = line.utf8()?.trim_prefix("\u{feff}").trim() else fail Problem.not_text
   if text.is_empty() or text.starts_with("#") { return none }
   if text.char_list().any(c => c != '\t' and c.is_unsafe_to_print()) { fail Problem.not_text }
 
