@@ -1,5 +1,6 @@
 import random
 import ./messages { MoveId }
+import ./networks { Message }
 import ./parts { Write }
 import ./requests { Change, Outcome }
 
@@ -154,3 +155,37 @@ test "after any order of steps, a working network answers all and clears every m
 }
 
 test "so it does when a stray marker keeps a merger asking" { check_recovery(38654705672) }
+
+// With three shards, each of these has one to itself.
+const suppliers: List<Text> = ["acme", "bolton", "crane"]
+
+fn pick(edit rng: random.Rng, names: [Text]) -> Text { names[rng.below(names.size)] }
+
+fn random_request(edit rng: random.Rng) -> Request {
+  number = pick(edit rng, ["B-1", "B-2", "B-3"])
+  supplier = pick(edit rng, suppliers)
+  match rng.below(6) {
+    0 => :look_up(number)
+    1 => :add(Part { number, supplier, description: "washer" })
+    2 => :change(number, Change { description: "steel" })
+    3 => :change(number, Change { supplier })
+    4 => :change(number, Change { supplier, number: pick(edit rng, ["B-1", "B-2", "B-3"]) })
+    else => :merge(supplier, pick(edit rng, suppliers.filter(other => other != supplier)))
+  }
+}
+
+test "only a timer makes a node try again, whichever old messages turn up" (seed: Int) {
+  var cluster = stocked(), rng = random.new(seed), history = List<Message>()
+  for _ in 0..6 { _ = cluster.submit("ann", random_request(edit rng)) }
+  while cluster.network.in_flight.keys().min() is some(packet) {
+    history.push(cluster.network.in_flight[packet])
+    _ = cluster.deliver_oldest()
+  }
+
+  for message in history {
+    if rng.below(2) == 0 { cluster.network.send(message) }
+  }
+
+  for _ in 0..6 { _ = cluster.submit("bob", random_request(edit rng)) }
+  expect cluster.falls_silent()
+}
