@@ -20,7 +20,7 @@ fn Cluster.deliver_oldest(edit self) -> Report {
 fn Cluster.settle(edit self) -> List<Outcome> {
   var outcomes = List<Outcome>()
   loop {
-    // Timers have to fire on a busy network too, since a merger keeps asking about a stray marker.
+    // Timers have to fire on a busy network too, or a node that kept asking would hang this.
     for _ in 0..100 {
       if @network.in_flight.is_empty() { break }
       for news in @deliver_oldest().news {

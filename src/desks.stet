@@ -317,7 +317,8 @@ fn Desk.hear_answer(edit self, answer: Answer, edit output: Output) {
     }
   }
 
-  @ask(edit output)
+  // A merger that has passed over its last part may get the same list again, so the timer asks.
+  if @supplier_to_list() is none { @ask(edit output) }
 }
 
 fn Desk.hear_listed(edit self, numbers: [Text], edit output: Output) {
