@@ -167,3 +167,28 @@ test "a merger waits for a part that may be arriving, until its marker is cleare
   simulation.finish()
   expect simulation.take_log().any(record => record.event is :news(:answered(_, :merged(_))))
 }
+
+test "a lookup doesn't wait for a shard that its part has left" {
+  var simulation = stocked(Faults {}, 1)
+  simulation.submit("ann", to_bolton)
+  simulation.advance(4)
+  simulation.submit("bob", :look_up("B-1"))
+  simulation.advance(2)  // By now the index has sent Bob to Acme's shard.
+  simulation.crash(:store(:shard(3)), 1000)
+  simulation.advance(30)
+  expect simulation.take_log().last()?.event
+    == :news(:answered(:look_up("B-1"), :found(moved_bolt)))
+}
+
+test "a merger doesn't wait for the shard of a part that someone else has taken away" {
+  var simulation = stocked(Faults {}, 1)
+  simulation.submit("ann", :add(Part { ..bolt, number: "B-2" }))
+  simulation.settle()
+  simulation.submit("bob", :merge("acme", "bolton"))
+  simulation.submit("ann", :change("B-2", Change { supplier: "crane" }))
+  simulation.advance(11)  // By now B-2 is on Crane's shard, and still on the merger's list.
+  simulation.crash(:store(:shard(1)), 1000)
+  simulation.advance(30)
+  expect simulation.take_log().last()?.event
+    == :news(:answered(:merge("acme", "bolton"), :merged(1)))
+}
