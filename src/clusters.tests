@@ -189,3 +189,49 @@ test "only a timer makes a node try again, whichever old messages turn up" (seed
   for _ in 0..6 { _ = cluster.submit("bob", random_request(edit rng)) }
   expect cluster.falls_silent()
 }
+
+// Runs for long enough that all which can happen without the lost messages does.
+fn Cluster.run_losing(edit self, is_lost: fn(Message) -> Bool) {
+  for _ in 0..20 {
+    while @network.in_flight.keys().min() is some(packet) {
+      if not is_lost(@network.in_flight[packet]) { _ = @deliver(packet) }
+      @drop_packet(packet)
+    }
+
+    for node in @nodes() { _ = @fire_timer(node) }
+  }
+}
+
+// Whether the request names a supplier that's kept on this shard, or a part that's there now.
+fn Cluster.needs(self, request: Request, shard: Place) -> Bool {
+  (number, named): (Text?, List<Text>) = match request {
+    :look_up(number) => (number, [])
+    :add(part) => (part.number, [part.supplier])
+    :change(number, change) => (number, if change.supplier is some(new) { [new] } else { [] })
+    :merge(from, into) => (none, [from, into])
+  }
+
+  named.any(supplier => @layout.shard_of(supplier) == shard)
+    or @rows().any(((part, place)) => part.number == number and place == shard)
+}
+
+test "a request waits only for a shard that it needs, however its parts have moved" (seed: Int) {
+  var cluster = stocked(), rng = random.new(seed)
+  request = random_request(edit rng)
+  _ = cluster.submit("bob", request)
+  for _ in 0..rng.below(5) {
+    if not cluster.network.in_flight.is_empty() { _ = cluster.deliver_oldest() }
+  }
+
+  // Bob's next question is lost while Ann moves parts about.
+  for _ in 0..4 { _ = cluster.submit("ann", random_request(edit rng)) }
+  cluster.run_losing(
+    message => message is :to_store(:look_up(query, _) | :list(query, _)) and query.desk == "bob"
+  )
+  expect cluster.desks["ann"].is_idle()
+
+  down = Place.shard(each(1..=3))
+  may_wait = cluster.needs(request, down)
+  cluster.run_losing(message => message.receiver() == :store(down))
+  expect may_wait or cluster.desks["bob"].is_idle()
+}
