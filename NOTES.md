@@ -34,6 +34,8 @@
 - A move that's stuck, as when a shard is down, is abandoned so that lookups can reach the part. Each
   new try waits, and then rests, twice as long as the one before. That starts over with each request
   or part of a merger, and after a crash of the desk.
+- A request needs a shard only if it names a supplier or a part that's on it now. It needs the index
+  node of each number that it names, and a merger needs that of each number on its list.
 - While a desk is down, lookups of the part that it was moving wait for it. A request that's given
   to a desk that's down is kept until it comes back.
 - A lookup prints "wait" only the first time that it's told to, and once more after each crash of

@@ -129,16 +129,16 @@ spec fn Desk.may_answer(self, heard: ToDesk?, request: Request, outcome: Outcome
     :found(part) => request is :look_up(_)
       and heard is some(:answer(query, :found(found)))
       and found == part
-      and query == @query()
+      and @awaits(query)
     :missing => request is :look_up(_) | :change(_, _)
       and heard is some(:answer(query, :missing))
-      and query == @query()
-    :merged(_) => heard is some(:listed(query, [])) and query == @query()
+      and @awaits(query)
+    :merged(_) => heard is some(:listed(query, [])) and @awaits(query)
     :done(move) =>
       heard is some(:marked(_)) and request is not :merge(_, _) and request.calls_for(move)
     :collision(taken) => match heard {
       some(:answer(query, :found(found))) =>
-        request is :add(_) and found.number == taken and query == @query()
+        request is :add(_) and found.number == taken and @awaits(query)
       some(:conflict(move, write)) =>
         write.takes_number() and write.number == taken and move == @coordinator.move_id()
       else => false
@@ -189,7 +189,7 @@ pub fn Desk.submit(edit self, request: Request) -> Output {
 
 pub fn Desk.receive(edit self, message: ToDesk) -> Output {
   require message.desk() == @coordinator.desk
-  proved require if message is :answer(query, :found(part)) and query == @query() {
+  proved require if message is :answer(query, :found(part)) and @awaits(query) {
     @number() == part.number
   }
 
@@ -201,8 +201,8 @@ pub fn Desk.receive(edit self, message: ToDesk) -> Output {
 
   var output = Output {}
   match message {
-    :answer(query, answer) => if query == @query() { @hear_answer(answer, edit output) }
-    :listed(query, numbers) => if query == @query() { @hear_listed(numbers, edit output) }
+    :answer(query, answer) => if @awaits(query) { @hear_answer(answer, edit output) }
+    :listed(query, numbers) => if @awaits(query) { @hear_listed(numbers, edit output) }
     :marked(marker) => if @coordinator.awaits(marker.move, marker.write) {
       @hear_marked(marker, edit output)
     }
@@ -239,6 +239,7 @@ pub fn Desk.on_timer(edit self) -> Output {
   }
 
   if @attempt.rest == 0 { @ask(edit output) }
+  @ask_index_again(edit output)
   output
 }
 
@@ -286,6 +287,9 @@ fn Desk.query(self) -> Query? {
   Query { desk: @coordinator.desk, serial: @query_serial, place }
 }
 
+// Whether a reply is to that question, from whichever store.
+fn Desk.awaits(self, query: Query) -> Bool { @query()?.serial == query.serial }
+
 fn Desk.next_query(edit self, shard: Place?) {
   @query_serial += 1
   @attempt.shard = shard
@@ -299,12 +303,25 @@ fn Desk.ask(self, edit output: Output) {
   if @supplier_to_list() is some(supplier) { output.sent.push(:list(query, supplier)) }
 }
 
+// A shard that hasn't answered may be down, and the part may have left it.
+fn Desk.ask_index_again(self, edit output: Output) {
+  if @attempt.shard is not none and @query() is some(query) and @number() is some(number) {
+    output.sent.push(
+      :look_up(Query { ..query, place: @coordinator.layout.index_of(number) }, number)
+    )
+  }
+}
+
 fn Desk.hear_answer(edit self, answer: Answer, edit output: Output) {
   proved require @coordinator.open is none, if answer is :found(part) { @number() == part.number }
 
   match answer {
     :found(part) => @act_on(part, edit output)
     :missing => @act_on(none, edit output)
+    :see(shard) if @attempt.shard == shard => return  // It has already been asked.
+    :see(shard)
+      if @requests[0] is :merge(from, _) and shard != @coordinator.layout.shard_of(from) =>
+        @go_to_next_part()  // Someone else has taken it from this supplier.
     :see(shard) => @next_query(shard)
     :wait => {
       if not @attempt.has_waited and @requests[0] is :look_up(number) {

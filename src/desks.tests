@@ -38,6 +38,16 @@ test "a lookup that's told to wait starts again at the index, and ignores late a
   expect desk.reply(again, :missing).news == [:answered(:look_up("B-1"), :missing)]
 }
 
+test "while a shard is silent the index is asked too, and the shard's answer still counts" {
+  var desk = Desk("ann", layout)
+  at_index = desk.submit(:look_up("B-1"))
+  at_shard = desk.reply(at_index, :see(:shard(3)))
+  again = desk.on_timer()
+  expect again.sent.map(message => message.place()) == [:shard(3), :index(2)]
+  expect desk.reply(again, :see(:shard(3))) == Output {}
+  expect desk.reply(at_shard, :found(bolt)).news == [:answered(:look_up("B-1"), :found(bolt))]
+}
+
 test "an edit is answered when it commits, and a crash doesn't repeat it" {
   var (desk, output) = start_renumbering()
   for _ in 0..4 { output = desk.receive(:marked(marker_for(output))) }
