@@ -30,6 +30,8 @@ fn Options.faults(self) -> Faults {
 fn play(script: Script, options: Options) {
   // The count of live parts is only right once the cluster has settled.
   claim before Tally.summary(_, ended) { ended.cluster.is_settled() }
+  // Time never passes with events unreported, so they can't pile up, however long a wait lasts.
+  claim before Simulation.tick(running) { running.log.is_empty() }
 
   var simulation = Simulation(options.layout(), script.desk_names, options.faults(), options.seed)
   var tally = Tally()

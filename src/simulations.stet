@@ -44,7 +44,7 @@ pub type Simulation {
   first_unscheduled_packet: Int = 0,
   // The nodes that are down, and the tick at which each comes back.
   down_until: Map<Node, Int> = Map(),
-  log: List<Record> = [],
+  pub readonly log: List<Record> = [],
 }
 
 pub fn Simulation.new(layout: Layout, desk_names: [Text], faults: Faults, seed: Int) -> Simulation {
