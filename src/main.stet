@@ -30,18 +30,18 @@ fn Options.faults(self) -> Faults {
 fn play(script: Script, options: Options) {
   // The count of live parts is only right once the cluster has settled.
   claim before Tally.summary(_, ended) { ended.cluster.is_settled() }
+
   // Time never passes with events unreported, so they can't pile up, however long a wait lasts.
   claim before Simulation.tick(running) { running.log.is_empty() }
 
   var simulation = Simulation(options.layout(), script.desk_names, options.faults(), options.seed)
   var tally = Tally()
   for step in script.steps {
-    step.run(edit simulation)
+    step.run(edit simulation, (edit running) => print_log(edit running, edit tally, options.quiet))
     print_log(edit simulation, edit tally, options.quiet)
   }
 
-  simulation.finish()
-  print_log(edit simulation, edit tally, options.quiet)
+  simulation.finish((edit running) => print_log(edit running, edit tally, options.quiet))
   if not options.quiet { Console.print("\n{reports.catalog(simulation)}") }
   Console.print(tally.summary(simulation))
 }

@@ -2,7 +2,7 @@
 import ./networks { Node }
 import ./parts { Layout, Part }
 import ./requests { Change, Request }
-import ./simulations { Simulation, Ticks }
+import ./simulations { Simulation, Ticks, keep_log }
 
 // One desk takes every merger in turn. Two that ran at once could pass parts back and forth
 // forever.
@@ -10,12 +10,12 @@ pub const merger_desk = "mergers"
 
 pub type Step = submit(desk: Text, Request) | crash(Node, downtime: Ticks) | advance(Ticks) | settle
 
-pub fn Step.run(self, edit simulation: Simulation) {
+pub fn Step.run(self, edit simulation: Simulation, after_tick: fn(edit Simulation) = keep_log) {
   match self {
     :submit(desk, request) => simulation.submit(desk, request)
     :crash(node, downtime) => simulation.crash(node, downtime)
-    :advance(ticks) => simulation.advance(ticks)
-    :settle => simulation.settle()
+    :advance(ticks) => simulation.advance(ticks, after_tick)
+    :settle => simulation.settle(after_tick)
   }
 }
 

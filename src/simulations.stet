@@ -75,20 +75,32 @@ pub fn Simulation.crash(edit self, node: Node, downtime: Ticks) {
   @finish_step(node, report)
 }
 
-pub fn Simulation.advance(edit self, ticks: Ticks) {
-  for _ in 0..ticks { @tick() }
+// The default for `after_tick`, where a caller can take the log as the run goes on.
+pub fn keep_log(edit _simulation: Simulation) {}
+
+pub fn Simulation.advance(edit self, ticks: Ticks, after_tick: fn(edit Simulation) = keep_log) {
+  for _ in 0..ticks {
+    @tick()
+    after_tick(edit self)
+  }
 }
 
 // Runs until every request is answered and every marker is gone. Old messages may still be out.
-pub fn Simulation.settle(edit self) {
-  while not @cluster.is_settled() { @tick() }
+pub fn Simulation.settle(edit self, after_tick: fn(edit Simulation) = keep_log) {
+  while not @cluster.is_settled() {
+    @tick()
+    after_tick(edit self)
+  }
 }
 
 // Runs until nothing is left to happen.
-pub fn Simulation.finish(edit self) {
+pub fn Simulation.finish(edit self, after_tick: fn(edit Simulation) = keep_log) {
   claim @cluster.is_settled()
 
-  while not (@cluster.network.in_flight.is_empty() and @cluster.is_settled()) { @tick() }
+  while not (@cluster.network.in_flight.is_empty() and @cluster.is_settled()) {
+    @tick()
+    after_tick(edit self)
+  }
 }
 
 // Longer than a round trip, so that a node seldom repeats itself while a reply is on its way.
