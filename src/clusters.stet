@@ -3,7 +3,7 @@
 import ./answers { Snapshot, are_right, ends_with, has_no_parts, is_apt }
 import ./desks { Desk, News, keeps_queue, reports_truly }
 import ./invariants {
-  Catalog, after_move, can_make, current_entry, is_by_number, is_reliable, nodes_keep,
+  Catalog, Desks, after_move, can_make, current_entry, is_by_number, is_reliable, nodes_keep,
   promises_are_kept,
 }
 import ./messages { Marker, ToDesk, ToStore }
@@ -17,6 +17,12 @@ pub data Report { news: List<News> = [], committed: Move? = none, cleared: Marke
 
 pub spec fn Report.gives_no_answer(self) -> Bool {
   @committed is none and every item in @news { item is :abandoned(_, _, _) }
+}
+
+spec fn keeps_other_queues(before: Desks, after: Desks, node: Node) -> Bool {
+  every name, earlier in before {
+    node == :desk(name) or (after.get(name) is some(desk) and keeps_queue(earlier, desk, [], []))
+  }
 }
 
 pub type Cluster {
@@ -60,6 +66,7 @@ pub fn Cluster.new(layout: Layout, desk_names: [Text]) -> Cluster {
 pub fn Cluster.submit(edit self, desk: Str, request: Request) -> Report {
   claim identical(@live, old @live), result.gives_no_answer()
   claim keeps_queue((old @desks)[desk], @desks[desk], [request], result.news)
+  claim keeps_other_queues(old @desks, @desks, :desk(desk))
 
   @step_desk(desk, :request(request))
 }
@@ -85,6 +92,9 @@ pub fn Cluster.deliver(edit self, packet: Int) -> Report {
   } else {
     result.news.is_empty()
   }
+
+  // No other buyer's queue gains or loses a request.
+  claim keeps_other_queues(old @desks, @desks, (old @network).in_flight[packet].receiver())
 
   spec now = Snapshot { live: @live, desks: @desks }
   proof answers.time_keeps_apt(@past, now)
