@@ -4,12 +4,28 @@
 - **What can a move collide with?** The spec names only one unique thing, the part number, and it's
   unique across all suppliers. So an add, or an edit that gives a new number, can collide. A change
   of supplier alone can't, and nor can a merger.
-- **Is a merged supplier closed for good?** The spec doesn't say so, and here it isn't. A merger ends
-  once the supplier has no parts, and a later add or edit may name that supplier again.
-- **Should a merger shut out new parts while it ends?** Rules 2 and 5 hold as of the store's reply,
-  which takes time to reach the desk. So a part that comes to the old supplier after its shard has
-  sent the last, empty list stays there, even if that add or edit is printed before the merger's
-  "done". Ruling that out would take a marker on the whole supplier.
+- **Is a merged supplier closed for good?** The spec doesn't say so, and here it isn't. A merger
+  ends once the supplier has no parts, and a later add or edit may name that supplier again.
+- **Should a merger shut out new parts while it ends?** Here it doesn't. Rules 2 and 5 hold as of
+  the store's reply, which takes time to reach the desk. So a part that comes to the old supplier
+  after its shard has sent the last, empty list stays there, even if that add or edit is printed
+  before the merger's "done". To see it, run `ann: add B-1 acme`, `wait 15` and `merge acme bolton`
+  with `--delay 9 --seed 11`. Ruling that out would take a marker on the whole supplier, and a part
+  could still be added just after the merger.
+- **Is a renumbered part "missing" under its old number?** Here it is, once the move commits, even
+  if its new row is still on its way and the lookup was first told to wait. The alternative is to
+  answer with the new number, which would mean keeping old numbers for some time.
+- **Should a lookup say "wait" when a node that it needs is down?** Here it prints nothing until
+  that node is back, since only a store can tell it to wait. The desk could say so itself after a
+  timeout.
+- **Are two numbers that look alike the same number?** Here they're compared exactly, and only ASCII
+  spaces and tabs part words. So `B-1` with a no-break or zero-width space after it is another
+  number, and the catalog can seem to list `B-1` twice. The alternative is to allow only certain
+  characters.
+- **How large can a run be?** The spec gives no size. Each tick may visit every node and desk, and
+  each of a merger's lists reads its whole shard. So 4,000 buyers who take turns need about 2
+  seconds, as do 20,000 mergers of one part each, and twice as many need four times as long. Larger
+  runs would need timers that skip idle nodes, and rows that are indexed by supplier.
 - **Can a part be deleted?** The spec lists no such request, so there's none. A number is free again
   once its part has been renumbered.
 - **Does a crashed node come back?** Here it always does, with all that it had saved. There are no
@@ -18,11 +34,11 @@
 ## Rules that must always hold
 1. No two live parts share a number, even when renumberings race.
 2. A lookup returns the current part or asks me to wait. It never says that a part is missing while
-   that part exists, even if it's moving.
+   that part exists with the number that I asked for, even if it's moving.
 3. A move that would collide is refused, and my original part is intact.
 4. No part is lost, doubled or half moved, whatever crashes and whatever the network does. An edit
    that I'm told is done happened exactly once.
-5. When a merger is done, the old supplier has no parts left.
+5. When a merger is done, the old supplier has no parts left, as of its shard's last list.
 6. Markers are temporary. Once the nodes can talk again, every request is answered and every marker
    is gone, even those of abandoned moves.
 
@@ -31,20 +47,25 @@
 - Numbers, suppliers and buyers are single words, compared exactly, so `b-1` isn't `B-1`. Runs of
   spaces in a description become one.
 - A move that's abandoned is tried again by its desk, so a request never fails because of a fault.
-- A move that's stuck, as when a shard is down, is abandoned so that lookups can reach the part. Each
-  new try waits, and then rests, twice as long as the one before. That starts over with each request
-  or part of a merger, and after a crash of the desk.
+- A move that's stuck, as when a shard is down, is abandoned so that lookups can reach the part.
+  Each new try waits, and then rests, twice as long as the one before. That starts over with each
+  request or part of a merger, and after a crash of the desk.
 - A request needs a shard only if it names a supplier or a part that's on it now. It needs the index
   node of each number that it names, and a merger needs that of each number on its list.
 - While a desk is down, lookups of the part that it was moving wait for it. A request that's given
   to a desk that's down is kept until it comes back.
 - A lookup prints "wait" only the first time that it's told to, and once more after each crash of
   its desk.
-- A merger isn't atomic: its parts move one at a time, and it also takes those that arrive before its
-  shard lists none. It waits for a part that may be arriving, even while that move's desk is down.
-  Mergers run one after another, in the script's order. A supplier can't be merged into itself.
+- A merger isn't atomic: its parts move one at a time, and it also takes those that arrive before
+  its shard lists none. It waits for a part that may be arriving, even while that move's desk is
+  down. Mergers run one after another, in the script's order. A supplier can't be merged into
+  itself.
 - A cleanup line is printed for every marker that's dropped without its write, whether its move was
   abandoned or refused, or a late copy of a message left it.
 - The whole script is checked before any of it runs. A `wait` or a `crash` lasts from 1 to 1,000,000
   ticks, and a buyer can't be named `mergers` or have a name that starts with `shard-` or `index-`.
+- A desk exists only if the script gives it a request, so `crash mergers 5` needs a `merge`.
+- A run doesn't wait for a crashed node that nothing needs, so it may end with no "restarted" line.
+- The count of lost messages includes those to a node that's down, and the first question of a
+  request that's given to an idle desk while it's down.
 - A script's lines may end in CR LF, and a byte-order mark at the start of any line is ignored.

@@ -21,7 +21,8 @@ The first run's whole output is in examples/tour.out. Here a crash interrupts a 
         64  bob      lookup B-100: found B-100 (acme, shard-3), "hex bolt"
         70  ann      edit B-100: done, B-100 (acme, shard-3) -> B-100 (bolton, shard-2)
 
-It exits with 1 for a mistake in the script, and with 2 for a bad option or a file it can't read.
+It exits with 1 for a mistake in the script, with 2 for a bad option or a file it can't read, and
+with 101 if it can't write its output.
 
 ## Scripts
 Time passes only at a `wait` and at the script's end. Each buyer's requests run in order, and race
@@ -49,6 +50,8 @@ src/coordinators.stet). The shards and index nodes are *stores* (src/stores.stet
    that marker, as after a crash, the store clears it.
 
 A node's step is atomic in this simulation, so a crash comes between steps and never tears a save.
+No disk is simulated. The proofs take it as given that a crash costs a store nothing, and a desk
+only its open move and its progress on the first request.
 
 ## What's proved, and what's tested
 These are proved of the nodes' real code, for any layout, any order of steps, and any crashes and
@@ -63,6 +66,10 @@ src/invariants.stet and src/answers.stet.
 - If a part has no markers, its index node points to its shard, and that shard returns it.
 - The catalog and its count are printed only once the cluster has settled. `Cluster.rows`, which
   they're printed from, then gives just the live parts, each once and with its supplier's shard.
+
+**The command**
+- Each tick's events are taken from the simulator's log before the next tick, so the log doesn't
+  grow with the length of a run.
 
 **What a desk tells its buyer**
 - Requests are answered in order, each at most once, and none is dropped.
@@ -83,6 +90,9 @@ comes. So these are only tested:
 
 - Every request is answered in the end, and every marker is cleared, both in the simulator and after
   steps in random order. So is the doubling of a stuck move's wait and rest.
+- A request doesn't wait for a shard that it no longer needs, and only a timer makes a node try
+  again.
+- Each abandoned move and each cleared marker is reported.
 - The answers of a whole run fit one order, as the simulator logs them. src/histories.tests checks
   random racing runs against one plain catalog, and also checks a merger's count of parts.
 - The hash that picks a supplier's shard and a number's index node.
