@@ -42,6 +42,18 @@ test "a byte-order mark doesn't let a buyer's lookup overtake her add" with scen
   })
 }
 
+test "a merger that says done leaves no part behind, even one whose add it raced" with scenarios {
+  script = "ann: add B-1 acme\nwait 15\nmerge acme bolton\n"
+  with_tool(() => {
+    output = run_command("--delay 9 --seed 11", input: script).stdout
+    if output.contains("add B-1: refused, acme is closed\n") {
+      expect output.contains("done, 0 parts moved\n") and output.ends_with("live parts: 0\n")
+    } else {
+      expect output.contains("done, 1 part moved\n") and output.contains("\nB-1     bolton ")
+    }
+  })
+}
+
 test "--quiet prints only the totals" with scenarios {
   with_tool(() => {
     totals = run_command("tour -q").stdout
