@@ -3,8 +3,8 @@
 import ./answers { Snapshot, are_right, ends_with, has_no_parts, is_apt }
 import ./desks { Desk, News, keeps_queue, reports_truly }
 import ./invariants {
-  Catalog, Desks, after_move, can_make, current_entry, is_by_number, is_reliable, nodes_keep,
-  promises_are_kept,
+  Catalog, Desks, Suppliers, after_move, can_make, current_entry, is_by_number, is_reliable,
+  nodes_keep, promises_are_kept,
 }
 import ./messages { Marker, ToDesk, ToStore }
 import ./networks { Network, Node }
@@ -25,6 +25,10 @@ spec fn keeps_other_queues(before: Desks, after: Desks, node: Node) -> Bool {
   }
 }
 
+spec fn with_merged(merged: Suppliers, news: [News]) -> Suppliers {
+  if news is [:answered(:merge(from, _), :merged(_))] { merged.with_key(from) } else { merged }
+}
+
 pub type Cluster {
   pub readonly layout: Layout,
   pub readonly stores: Map<Place, Store>,
@@ -34,6 +38,8 @@ pub type Cluster {
   pub readonly live: ProofOnly<Catalog> = proof_only(SpecMap<Text, Part>()),
   // How things stood just before each delivery.
   pub readonly past: ProofOnly<List<Snapshot>> = proof_only([]),
+  // The suppliers whose mergers have said "done".
+  pub readonly merged: ProofOnly<Suppliers> = proof_only(SpecSet<Text>()),
 }
   claim every place, store in @stores { store.place == place and store.layout == @layout }
   claim every name, desk in @desks {
@@ -44,6 +50,11 @@ pub type Cluster {
   claim promises_are_kept(@stores, @desks)
   claim every _, message in @network.in_flight { is_reliable(@stores, @desks, message) }
   claim every _, message in @network.in_flight { is_apt(@past, @desks, message) }
+  // From the moment that a merger says "done", no part has the old supplier, ever again.
+  claim every supplier: Text {
+    if @merged.has(supplier) { has_no_parts(@live, supplier) }
+  }
+  claim every method { @merged.has_all(old @merged) }
   // The past is never rewritten or made up.
   claim every method {
     identical(@past, old @past)
@@ -91,6 +102,10 @@ pub fn Cluster.deliver(edit self, packet: Int) -> Report {
       and keeps_queue((old @desks)[message.desk()], @desks[message.desk()], [], result.news)
   } else {
     result.news.is_empty()
+  }
+
+  claim every item in result.news {
+    if item is :answered(:merge(from, _), :merged(_)) { @merged.has(from) }
   }
 
   // No other buyer's queue gains or loses a request.
@@ -186,6 +201,7 @@ fn Cluster.step_desk(edit self, name: Str, input: Input) -> Report {
 
   @network.send_to_stores(output.sent)
   @live = proof_only(after_move(@live, output.committed))
+  @merged = proof_only(with_merged(@merged, output.news))
   Report { news: output.news, committed: output.committed }
 }
 

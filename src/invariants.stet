@@ -8,6 +8,7 @@ import ./stores { Store }
 
 pub type Stores = Map<Place, Store>
 pub type Desks = Map<Text, Desk>
+pub type Suppliers = SpecSet<Text>
 
 // The live parts, by number.
 pub type Catalog = SpecMap<Text, Part>
