@@ -4,14 +4,6 @@
 - **What can a move collide with?** The spec names only one unique thing, the part number, and it's
   unique across all suppliers. So an add, or an edit that gives a new number, can collide. A change
   of supplier alone can't, and nor can a merger.
-- **Is a merged supplier closed for good?** The spec doesn't say so, and here it isn't. A merger
-  ends once the supplier has no parts, and a later add or edit may name that supplier again.
-- **Should a merger shut out new parts while it ends?** Here it doesn't. Rules 2 and 5 hold as of
-  the store's reply, which takes time to reach the desk. So a part that comes to the old supplier
-  after its shard has sent the last, empty list stays there, even if that add or edit is printed
-  before the merger's "done". To see it, run `ann: add B-1 acme`, `wait 15` and `merge acme bolton`
-  with `--delay 9 --seed 11`. Ruling that out would take a marker on the whole supplier, and a part
-  could still be added just after the merger.
 - **Is a renumbered part "missing" under its old number?** Here it is, once the move commits, even
   if its new row is still on its way and the lookup was first told to wait. The alternative is to
   answer with the new number, which would mean keeping old numbers for some time.
@@ -38,9 +30,12 @@
 3. A move that would collide is refused, and my original part is intact.
 4. No part is lost, doubled or half moved, whatever crashes and whatever the network does. An edit
    that I'm told is done happened exactly once.
-5. When a merger is done, the old supplier has no parts left, as of its shard's last list.
+5. From the moment a merger says "done", no part has the old supplier, ever again, whatever crashes
+   and whatever the network does.
 6. Markers are temporary. Once the nodes can talk again, every request is answered and every marker
    is gone, even those of abandoned moves.
+7. A request that's refused as closed leaves every part intact, and is refused only if that
+   supplier's merger has begun.
 
 ## Other rules
 - A request names a part by its number, and applies to whichever part has that number at the time.
@@ -56,10 +51,15 @@
   to a desk that's down is kept until it comes back.
 - A lookup prints "wait" only the first time that it's told to, and once more after each crash of
   its desk.
-- A merger isn't atomic: its parts move one at a time, and it also takes those that arrive before
-  its shard lists none. It waits for a part that may be arriving, even while that move's desk is
-  down. Mergers run one after another, in the script's order. A supplier can't be merged into
-  itself.
+- A merger isn't atomic: its parts move one at a time. It waits for every marker on a row of its
+  supplier, even one whose move will be refused, and even while that move's desk is down. Mergers
+  run one after another, in the script's order. A supplier can't be merged into itself.
+- A supplier closes when its merger's first question reaches its shard. A part whose new row was
+  marked before then still arrives, so its "done" may follow one of the merger's "moved" lines.
+- Closing costs no ticks or messages in a run where nothing is refused as closed.
+- "missing" and "is taken" come before "is closed", which isn't counted as a collision. Until a
+  closed supplier's part is moved, it can be looked up and edited, even by an edit that names that
+  supplier.
 - A cleanup line is printed for every marker that's dropped without its write, whether its move was
   abandoned or refused, or a late copy of a message left it.
 - The whole script is checked before any of it runs. A `wait` or a `crash` lasts from 1 to 1,000,000

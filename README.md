@@ -33,7 +33,7 @@ with other buyers' and with mergers. A line that starts with `#` is a comment.
 | `ann: add B-100 acme hex bolt` | Adds a part, with its number, supplier and description. |
 | `ann: lookup B-100` | Looks one up. If it's told to wait, it asks again until it has an answer. |
 | `ann: edit B-100 supplier=bolton number=B-7 description=M8 bolt` | Sets any of these at once. A description goes last. |
-| `merge acme bolton` | Moves all of Acme's parts to Bolton. |
+| `merge acme bolton` | Closes Acme for good, and moves all of its parts to Bolton. |
 | `crash shard-2 50` | Takes a node down for 50 ticks: `shard-N`, `index-N`, a buyer's desk or `mergers`. |
 | `wait 7` | Lets 7 ticks pass. |
 | `wait` | Waits until every request is answered and every marker is gone. |
@@ -49,6 +49,11 @@ src/coordinators.stet). The shards and index nodes are *stores* (src/stores.stet
 4. A store asks about any marker that gets old. If the desk has moved on with no decision saved for
    that marker, as after a crash, the store clears it.
 
+A merger asks the old supplier's shard for its parts, and moves them until the shard lists none. Its
+first question closes the supplier. From then on the shard flags each new marker for a row of that
+supplier, and a desk that would bring it a part releases its markers and says
+`add B-2: refused, acme is closed`. A part that was already arriving is listed, and so is moved.
+
 A node's step is atomic in this simulation, so a crash comes between steps and never tears a save.
 No disk is simulated. The proofs take it as given that a crash costs a store nothing, and a desk
 only its open move and its progress on the first request.
@@ -56,7 +61,7 @@ only its open move and its progress on the first request.
 ## What's proved, and what's tested
 These are proved of the nodes' real code, for any layout, any order of steps, and any crashes and
 lost or repeated messages. The main claims are in src/clusters.stet, and their terms in
-src/invariants.stet and src/answers.stet.
+src/invariants.stet, src/answers.stet and src/closings.stet.
 
 **The parts**
 - Each live part has exactly one row, on its supplier's shard, and one index entry that points to
@@ -79,14 +84,17 @@ src/invariants.stet and src/answers.stet.
 - A move commits only if it's the one that was asked for, and it's reported just when it commits.
   An add or an edit is answered in that same step, so it's never made twice. A merger moves only
   the old supplier's parts, and changes only their supplier.
-- A refusal names the number that the add or the edit asked for. At some instant during the request
-  another part had that number, while the part to be edited had its own. A refused request changes
-  no part.
-- When a merger is done, the old supplier had no parts at some instant during that merger.
+- "is taken" names the number that the add or the edit asked for. At some instant during the request
+  another part had that number, while the part to be edited had its own.
+- "is closed" names the supplier that the add or the edit asked for, and its merger has begun. At
+  some instant during the request no other part had the number that was wanted, and the part to be
+  edited was with another supplier.
+- An add or an edit that's refused changes no part.
+- From the moment a merger says "done", no part has the old supplier, ever again.
 
-The proofs stop at "some instant", since another buyer may change a part while a reply is on its
-way. They also stop at a desk's requests and answers as values, and don't say that an answer ever
-comes. So these are only tested:
+Other answers are only right at "some instant", since another buyer may change a part while a reply
+is on its way. The proofs stop at a desk's requests and answers as values, and don't say that an
+answer ever comes. So these are only tested:
 
 - Every request is answered in the end, and every marker is cleared, both in the simulator and after
   steps in random order. So is the doubling of a stuck move's wait and rest.
@@ -94,7 +102,8 @@ comes. So these are only tested:
   again.
 - Each abandoned move and each cleared marker is reported.
 - The answers of a whole run fit one order, as the simulator logs them. src/histories.tests checks
-  random racing runs against one plain catalog, and also checks a merger's count of parts.
+  random racing runs against one plain catalog, and also checks a merger's count of parts, and that
+  its supplier closes before its first line.
 - The hash that picks a supplier's shard and a number's index node.
 - The simulator really loses, reorders and repeats messages and crashes nodes, and each option
   reaches it.

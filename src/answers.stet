@@ -30,6 +30,16 @@ pub spec fn is_right(catalog: Catalog, request: Request, outcome: Outcome) -> Bo
       :change(number, change) => catalog.has(number) and change.number == taken and taken != number
       :look_up(_) | :merge(_, _) => false
     }
+    // It would have brought a part to this supplier, and there was no other reason to refuse it.
+    :closed(supplier) => match request {
+      :add(part) => part.supplier == supplier and not catalog.has(part.number)
+      :change(number, change) => change.supplier == supplier
+        and catalog.get(number) is some(part)
+        and part.supplier != supplier
+        and if change.number is some(wanted) { wanted == number or not catalog.has(wanted) }
+      :merge(_, into) => into == supplier
+      :look_up(_) => false
+    }
   }
 }
 
@@ -206,6 +216,12 @@ pub proof fn tells_rightly(
   require every item in news { desks[name].may_report(heard, item) }
   require every item in news {
     if item is :answered(_, :done(move)) { can_make(live, move) }
+  }
+
+  require if heard is :marked(last)
+      and last.is_after_closing
+      and desks[name].coordinator.awaits(last.move, last.write) {
+    desks[name].coordinator.open is some(open) and can_make(live, open.move)
   }
 
   claim are_right(past, desks[name], news)

@@ -1,10 +1,11 @@
 // All the nodes, and the messages on their way between them. Each method is one step of one node,
 // and whoever drives the cluster chooses the order of the steps.
 import ./answers { Snapshot, are_right, ends_with, has_no_parts, is_apt }
+import ./closings { Suppliers, is_backed, is_shut, merging }
 import ./desks { Desk, News, keeps_queue, reports_truly }
 import ./invariants {
-  Catalog, Desks, Suppliers, after_move, can_make, current_entry, is_by_number, is_reliable,
-  nodes_keep, promises_are_kept,
+  Catalog, Desks, after_move, can_make, current_entry, is_by_number, is_reliable, nodes_keep,
+  promises_are_kept,
 }
 import ./messages { Marker, ToDesk, ToStore }
 import ./networks { Network, Node }
@@ -25,10 +26,6 @@ spec fn keeps_other_queues(before: Desks, after: Desks, node: Node) -> Bool {
   }
 }
 
-spec fn with_merged(merged: Suppliers, news: [News]) -> Suppliers {
-  if news is [:answered(:merge(from, _), :merged(_))] { merged.with_key(from) } else { merged }
-}
-
 pub type Cluster {
   pub readonly layout: Layout,
   pub readonly stores: Map<Place, Store>,
@@ -38,7 +35,9 @@ pub type Cluster {
   pub readonly live: ProofOnly<Catalog> = proof_only(SpecMap<Text, Part>()),
   // How things stood just before each delivery.
   pub readonly past: ProofOnly<List<Snapshot>> = proof_only([]),
-  // The suppliers whose mergers have said "done".
+  // The suppliers whose mergers have begun.
+  pub readonly begun: ProofOnly<Suppliers> = proof_only(SpecSet<Text>()),
+  // The suppliers whose shards have listed no parts, which is what a merger needs to say "done".
   pub readonly merged: ProofOnly<Suppliers> = proof_only(SpecSet<Text>()),
 }
   claim every place, store in @stores { store.place == place and store.layout == @layout }
@@ -55,6 +54,23 @@ pub type Cluster {
     if @merged.has(supplier) { has_no_parts(@live, supplier) }
   }
   claim every method { @merged.has_all(old @merged) }
+  claim every supplier: Text {
+    if @merged.has(supplier) { is_shut(@layout, @stores, supplier) }
+  }
+  // A supplier closes only once its merger has begun, by reaching the front of a desk's queue.
+  claim every _, store in @stores {
+    every supplier: Text {
+      if store.closed.has(supplier) { @begun.has(supplier) }
+    }
+  }
+  claim every method {
+    every supplier: Text {
+      if @begun.has(supplier) {
+        (old @begun).has(supplier) or any _, desk in @desks { merging(desk) == supplier }
+      }
+    }
+  }
+  claim every _, message in @network.in_flight { is_backed(@begun, @merged, @desks, message) }
   // The past is never rewritten or made up.
   claim every method {
     identical(@past, old @past)
@@ -72,6 +88,18 @@ pub fn Cluster.new(layout: Layout, desk_names: [Text]) -> Cluster {
   for place in layout.places() { stores[place] = Store(place, layout) }
   for name in desk_names { desks[name] = Desk(name, layout) }
   Cluster { layout, stores, desks }
+}
+
+// A merger says "done" only of a supplier that's gone for good, and a request is refused as closed
+// only if that supplier's merger has begun.
+pub spec fn Cluster.backs(self, news: [News]) -> Bool {
+  every item in news {
+    match item {
+      :answered(:merge(from, _), :merged(_)) => @merged.has(from)
+      :answered(_, :closed(supplier)) => @begun.has(supplier)
+      else => true
+    }
+  }
 }
 
 pub fn Cluster.submit(edit self, desk: Str, request: Request) -> Report {
@@ -104,9 +132,7 @@ pub fn Cluster.deliver(edit self, packet: Int) -> Report {
     result.news.is_empty()
   }
 
-  claim every item in result.news {
-    if item is :answered(:merge(from, _), :merged(_)) { @merged.has(from) }
-  }
+  claim @backs(result.news)
 
   // No other buyer's queue gains or loses a request.
   claim keeps_other_queues(old @desks, @desks, (old @network).in_flight[packet].receiver())
@@ -155,7 +181,11 @@ fn Cluster.step_desk(edit self, name: Str, input: Input) -> Report {
     is_apt(@past, @desks, :to_desk(message)) and ends_with(@past, @live, @desks)
   }
 
-  claim are_right(@past, (old @desks)[name], result.news)
+  proved require if input is :message(message) {
+    is_backed(@begun, @merged, @desks, :to_desk(message))
+  }
+
+  claim are_right(@past, (old @desks)[name], result.news), @backs(result.news)
   claim identical(@live, after_move(old @live, result.committed))
   claim reports_truly(result.news, result.committed)
   claim every other: Text {
@@ -182,6 +212,15 @@ fn Cluster.step_desk(edit self, name: Str, input: Input) -> Report {
 
   proof if output.committed is some(move) and input is :message(:marked(last)) {
     invariants.commit_keeps(@layout, @stores, old @desks, @desks, @live, last, move)
+    closings.commit_keeps_empty(
+      @layout,
+      @stores,
+      @live,
+      (old @desks)[name].coordinator,
+      @desks[name].coordinator,
+      last,
+      move,
+    )
   }
 
   spec heard: ToDesk? = if input is :message(message) { message } else { none }
@@ -195,19 +234,26 @@ fn Cluster.step_desk(edit self, name: Str, input: Input) -> Report {
     output.sent,
   )
   proof answers.desk_keeps_apt(@past, old @desks, @desks, name, heard, output)
+  proof if heard is some(:marked(last)) {
+    invariants.last_marker_is_current(@layout, @stores, old @desks, @live, last)
+  }
+
   proof if heard is some(message) {
     answers.tells_rightly(@past, @live, old @desks, message, output.news)
   }
 
+  @begun = proof_only(
+    if merging(@desks[name]) is some(supplier) { @begun.with_key(supplier) } else { @begun }
+  )
   @network.send_to_stores(output.sent)
   @live = proof_only(after_move(@live, output.committed))
-  @merged = proof_only(with_merged(@merged, output.news))
   Report { news: output.news, committed: output.committed }
 }
 
 fn Cluster.step_store(edit self, message: ToStore) -> Report {
   proved require is_reliable(@stores, @desks, :to_store(message))
   proved require is_apt(@past, @desks, :to_store(message)), ends_with(@past, @live, @desks)
+  proved require is_backed(@begun, @merged, @desks, :to_store(message))
 
   proof if message is :list(_, supplier) { empty_lists_are_true(self, supplier) }
   match @stores[message.place()].receive(message) {
@@ -218,6 +264,15 @@ fn Cluster.step_store(edit self, message: ToStore) -> Report {
         answers.reply_is_apt(@layout, @past, @live, @desks, message, reply)
       }
 
+      @merged = proof_only(
+        if message is :list(query, supplier)
+            and query.place == @layout.shard_of(supplier)
+            and reply is :listed(_, []) {
+          @merged.with_key(supplier)
+        } else {
+          @merged
+        }
+      )
       @network.send(:to_desk(reply))
     }
     :cleared(marker) => return Report { cleared: marker }

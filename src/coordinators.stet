@@ -59,6 +59,7 @@ pub spec fn is_desk_step(
       and open.held.size + 1 == open.writes.size
       and last.move == before.move_id()
       and last.write == open.writes[open.held.size]
+      and before.closed_supplier(last) is none
       and after.decided == before.decided + open.held + [last]
   }
 
@@ -99,9 +100,15 @@ pub fn Coordinator.awaits(self, move: MoveId, write: Write) -> Bool {
   @next_mark() == ToStore.mark(move, write)
 }
 
+// The supplier that the open move would bring its part to, if this marker says that it has closed.
+pub fn Coordinator.closed_supplier(self, marker: Marker) -> Text? {
+  if marker.is_after_closing { (try @open).move.new_supplier() } else { none }
+}
+
 // Returns the move if this was its last marker, in which case it has now committed.
 pub fn Coordinator.accept(edit self, marker: Marker) -> Move? {
   require @awaits(marker.move, marker.write)
+  proved require @closed_supplier(marker) is none
 
   var open = @open.take() else panic("only an open move awaits a marker")
   open.held.push(marker)

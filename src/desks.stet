@@ -136,6 +136,9 @@ spec fn Desk.may_answer(self, heard: ToDesk?, request: Request, outcome: Outcome
     :merged(_) => heard is some(:listed(query, [])) and @awaits(query)
     :done(move) =>
       heard is some(:marked(_)) and request is not :merge(_, _) and request.calls_for(move)
+    :closed(supplier) => heard is some(:marked(marker))
+      and @coordinator.awaits(marker.move, marker.write)
+      and @coordinator.closed_supplier(marker) == supplier
     :collision(taken) => match heard {
       some(:answer(query, :found(found))) =>
         request is :add(_) and found.number == taken and @awaits(query)
@@ -378,7 +381,11 @@ fn Desk.begin(edit self, move: Move) {
 
 fn Desk.hear_marked(edit self, marker: Marker, edit output: Output) {
   @attempt.stalls = 0
-  if @coordinator.accept(marker) is some(move) {
+  if @coordinator.closed_supplier(marker) is some(supplier) {
+    output.sent.extend(@coordinator.abandon())
+    output.sent.push(:release(marker))
+    @finish(:closed(supplier), edit output)
+  } else if @coordinator.accept(marker) is some(move) {
     output.committed = move
     output.sent.extend(@coordinator.commits())
     if @requests[0] is :merge(_, _) {

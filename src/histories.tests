@@ -9,15 +9,30 @@ import ./simulations { Faults, Record, Simulation }
 // With so few names, requests often race. Acme and Elgin share one of three shards.
 const desk_names: List<Text> = ["ann", "bob", "cy", merger_desk]
 const numbers: List<Text> = ["B-1", "B-2", "B-3", "B-4"]
-const suppliers: List<Text> = ["acme", "bolton", "crane", "elgin"]
+
+// A new supplier takes the place of each one that's merged, so that parts can go on moving.
+data Suppliers {
+  open: List<Text> = ["acme", "bolton", "crane", "elgin"],
+  last_merged: Text? = none,
+}
+
+fn Suppliers.names(self) -> List<Text> {
+  if @last_merged is some(name) { @open + [name] } else { @open }
+}
+
+fn Suppliers.merge(edit self, from: Str, into: Str) -> Request {
+  if @open.find(from) is some(at) { @open[at] = "new-{from}" }
+  @last_merged = from
+  :merge(from, into)
+}
 
 fn pick(edit rng: random.Rng, names: [Text]) -> Text { names[rng.below(names.size)] }
 
-fn random_step(edit rng: random.Rng, description: Str) -> Step {
+fn random_step(edit rng: random.Rng, edit suppliers: Suppliers, description: Str) -> Step {
   buyer = pick(edit rng, desk_names[..3])
   number = pick(edit rng, numbers)
   new_number = pick(edit rng, numbers)
-  supplier = pick(edit rng, suppliers)
+  supplier = pick(edit rng, suppliers.names())
   match rng.below(20) {
     // The last number is never added, so there's usually a free one to race for.
     0..=2 =>
@@ -27,21 +42,28 @@ fn random_step(edit rng: random.Rng, description: Str) -> Step {
     9..=11 => :submit(buyer, :change(number, Change { number: new_number }))
     12..=13 => :submit(buyer, :change(number, Change { number: new_number, supplier, description }))
     14 => :submit(buyer, :change(number, Change { description }))
-    15..=16 =>
-      :submit(merger_desk, :merge(supplier, pick(edit rng, suppliers.filter(s => s != supplier))))
+    15..=16 => {
+      into = pick(edit rng, suppliers.names().filter(other => other != supplier))
+      :submit(merger_desk, suppliers.merge(supplier, into))
+    }
     17 => :crash(:desk(pick(edit rng, desk_names)), rng.between(1, 60))
     else => :advance(rng.between(1, 60))
   }
 }
 
-// A request's outcome, or one move of a merger, between two positions in the log.
-data Operation { request: Request, outcome: Outcome, start: Int, end: Int }
+// A request's outcome, or one move of a merger, between two positions in the log. One with no
+// outcome is a merger's closing of its supplier.
+data Operation { request: Request, outcome: Outcome?, start: Int, end: Int }
 
 // One desk's operations. This also checks that it answers all of its requests, in order.
 fn operations_of(desk: Str, log: [Record]) -> Deque<Operation> {
   var operations = Deque<Operation>(), waiting = Deque<Request>(), start = 0, moved = 0
   for at, record in log {
     if record.node != :desk(desk) { continue }
+    if record.event is :news(:moved(_) | :answered(:merge(_, _), _)) and moved == 0 {
+      operations.push_back(Operation { request: waiting[0], outcome: none, start, end: at })
+    }
+
     match record.event {
       :submitted(request) => {
         if waiting.is_empty() { start = at }
@@ -72,11 +94,12 @@ fn operations_of(desk: Str, log: [Record]) -> Deque<Operation> {
 }
 
 // The model: whether a plain catalog could give this outcome now.
-fn allows(catalog: Map<Text, Part>, request: Request, outcome: Outcome) -> Bool {
+fn allows(catalog: Map<Text, Part>, closed: [Text], request: Request, outcome: Outcome) -> Bool {
   match request {
     :look_up(number) => outcome
       == if catalog.get(number) is some(part) { :found(part) } else { :missing }
     :add(part) if catalog.has(part.number) => outcome == :collision(part.number)
+    :add(part) if closed.has(part.supplier) => outcome == :closed(part.supplier)
     :add(part) => outcome == :done(Move { before: none, after: part })
     :change(number, change) => {
       before = catalog.get(number) else return outcome == :missing
@@ -88,11 +111,16 @@ fn allows(catalog: Map<Text, Part>, request: Request, outcome: Outcome) -> Bool 
         return outcome == :collision(after.number)
       }
 
+      if after.supplier != before.supplier and closed.has(after.supplier) {
+        return outcome == :closed(after.supplier)
+      }
+
       outcome == :done(Move { before, after })
     }
     :merge(from, into) => {
       theirs = catalog.values().filter(part => part.supplier == from)
       if outcome is :merged(_) { return theirs.is_empty() }
+      if closed.has(into) { return outcome == :closed(into) and not theirs.is_empty() }
       theirs.any(
         part => outcome == :done(Move { before: part, after: Part { ..part, supplier: into } })
       )
@@ -100,8 +128,8 @@ fn allows(catalog: Map<Text, Part>, request: Request, outcome: Outcome) -> Bool 
   }
 }
 
-// How many of each desk's operations have been put in order, and the parts that they left.
-data Progress { done: List<Int>, parts: List<Part> }
+// How many of each desk's operations have been put in order, and what they left.
+data Progress { done: List<Int>, parts: List<Part> = [], closed: List<Text> = [] }
 
 // Searches for an order of the remaining operations that the model allows, and that leaves `rows`.
 fn can_order(
@@ -117,18 +145,21 @@ fn can_order(
   for desk, candidate in next {
     operation = candidate else continue
     var catalog = Map.of(now.parts, part => (part.number, part))
-    if operation.start > first_end or not allows(catalog, operation.request, operation.outcome) {
+    if operation.start > first_end { continue }
+    if operation.outcome is some(outcome)
+        and not allows(catalog, now.closed, operation.request, outcome) {
       continue
     }
 
-    if operation.outcome is :done(move) {
+    if operation.outcome is some(:done(move)) {
       if move.before is some(before) { catalog.swap_remove(before.number) }
       catalog[move.after.number] = move.after
     }
 
-    var after = Progress {
-      done: now.done,
-      parts: catalog.values().sorted_by(part => part.number[..]),
+    var after = Progress { ..now, parts: catalog.values().sorted_by(part => part.number[..]) }
+
+    if operation.outcome is none and operation.request is :merge(from, _) {
+      after.closed.push(from)
     }
 
     after.done[desk] += 1
@@ -140,12 +171,16 @@ fn can_order(
 
 fn is_linearizable(desks: [Deque<Operation>], rows: [Part]) -> Bool {
   var tried = Set<Progress>()
-  can_order(desks, Progress { done: List.filled(desks.size, 0), parts: [] }, rows, edit tried)
+  can_order(desks, Progress { done: List.filled(desks.size, 0) }, rows, edit tried)
 }
 
 fn check_run(layout: Layout, faults: Faults, seed: Int) {
   var rng = random.stream(seed, 1), simulation = Simulation(layout, desk_names, faults, seed)
-  for n in 0..40 { random_step(edit rng, "version {n}").run(edit simulation) }
+  var suppliers = Suppliers {}
+  for n in 0..40 {
+    random_step(edit rng, edit suppliers, "version {n}").run(edit simulation)
+  }
+
   simulation.finish()
   log = simulation.take_log()
   rows = simulation.cluster.rows()
@@ -189,4 +224,14 @@ test "the judge refuses a lookup that misses a part, unless it overlaps the add"
   expect not is_linearizable([Deque.of([add]), Deque.of([miss])], [bolt])
   expect is_linearizable([Deque.of([add]), Deque.of([Operation { ..miss, start: 1 }])], [bolt])
   expect not is_linearizable([Deque.of([add])], [])
+}
+
+test "the judge has a supplier close between its merger's start and its first line" {
+  bolt = Part { number: "B-1", supplier: "acme", description: "bolt" }
+  closing = Operation { request: :merge("acme", "bolton"), outcome: none, start: 2, end: 3 }
+  (start, is_early) = each((0, true), (4, false))
+  refused = Operation { request: :add(bolt), outcome: :closed("acme"), start, end: start + 1 }
+  added = Operation { ..refused, outcome: :done(Move { before: none, after: bolt }) }
+  expect is_linearizable([Deque.of([closing]), Deque.of([added])], [bolt]) == is_early
+  expect is_linearizable([Deque.of([closing]), Deque.of([refused])], []) != is_early
 }

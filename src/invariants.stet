@@ -8,7 +8,6 @@ import ./stores { Store }
 
 pub type Stores = Map<Place, Store>
 pub type Desks = Map<Text, Desk>
-pub type Suppliers = SpecSet<Text>
 
 // The live parts, by number.
 pub type Catalog = SpecMap<Text, Part>
@@ -140,6 +139,48 @@ pub proof fn plan_makes_move(layout: Layout, catalog: Catalog, move: Move, write
       is_written(writes, place, number)
         or layout.entry_for(place, next.get(number)) == layout.entry_for(place, catalog.get(number))
     }
+  }
+}
+
+// A marker from after a closing is for a new row, which is marked last. So its move has all of its
+// markers in place, and could be made.
+pub proof fn last_marker_is_current(
+  layout: Layout,
+  stores: Stores,
+  desks: Desks,
+  catalog: Catalog,
+  last: Marker,
+) {
+  spec name = last.move.desk
+
+  require is_by_number(catalog), nodes_keep(layout, stores, desks, catalog)
+  require promises_are_kept(stores, desks), is_reliable(stores, desks, :to_desk(:marked(last)))
+  require desks.has(name), desks[name].coordinator.layout == layout
+  require desks[name].coordinator.desk == name,
+    every place, store in stores { store.place == place }
+
+  claim if last.is_after_closing and desks[name].coordinator.awaits(last.move, last.write) {
+    desks[name].coordinator.open is some(open) and can_make(catalog, open.move)
+  }
+
+  if last.is_after_closing
+      and desks[name].coordinator.awaits(last.move, last.write)
+      and desks[name].coordinator.open is some(open) {
+    prove is_held(stores, last)
+    prove open.held.size + 1 == open.writes.size
+    markers = open.held + [last]
+    prove every at in 0..open.writes.size { markers[at].write == open.writes[at] }
+    prove every marker in markers { is_held(stores, marker) and not is_decided(desks, marker) }
+    prove every marker in markers {
+      current_entry(stores, desks, marker.write.place, marker.write.number) == marker.write.before
+    }
+
+    prove every at, write in open.writes {
+      markers[at].write == write
+        and write.before == layout.entry_for(write.place, catalog.get(write.number))
+    }
+
+    plan_makes_move(layout, catalog, open.move, open.writes)
   }
 }
 

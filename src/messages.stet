@@ -6,7 +6,13 @@ pub data MoveId { desk: Text, serial: Int }
 
 // A write that a store has promised to make if its move commits. A store never gives out a ticket
 // twice, so if a late message has it mark the same write again, the old commit won't match.
-pub data Marker { move: MoveId, write: Write, ticket: Int }
+pub data Marker {
+  move: MoveId,
+  write: Write,
+  ticket: Int,
+  // The write is of a row whose supplier had already closed when it was marked.
+  is_after_closing: Bool = false,
+}
 
 // One question from a desk to a store. The reply repeats it, so that a late one can be told apart.
 pub data Query { desk: Text, serial: Int, place: Place }
@@ -19,7 +25,7 @@ pub type Answer =
 
 pub type ToStore =
   | look_up(Query, number: Text)
-  | list(Query, supplier: Text)
+  | list(Query, supplier: Text)  // Only a merger asks this, and it closes the supplier for good.
   | mark(MoveId, Write)
   | commit(Marker)
   | release(Marker)  // This marker's write will never be made.

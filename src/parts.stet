@@ -42,6 +42,11 @@ fn bucket(key: Str, count: NodeCount) -> Int { Int(crc.crc32(0, key)) % count + 
 // A change to one part. A new part has no `before`.
 pub data Move { before: Part?, after: Part }
 
+// The supplier that gains a part by this move, if any.
+pub fn Move.new_supplier(self) -> Text? {
+  if @before?.supplier == @after.supplier { none } else { @after.supplier }
+}
+
 // Whether the part has this number before the move or after it.
 pub spec fn Move.touches(self, number: Text) -> Bool {
   @after.number == number or (@before is some(part) and part.number == number)
@@ -96,12 +101,17 @@ pub spec fn Layout.is_plan(self, move: Move, writes: [Write]) -> Bool {
     true
   }
 
-  is_each_right and covers_new and covers_old and starts_with_original
+  ends_with_new_row = every at, write in writes {
+    (write.after is some(:row(_))) == (at == writes.size - 1)
+  }
+
+  is_each_right and covers_new and covers_old and starts_with_original and ends_with_new_row
 }
 
 // The writes that make a move, in the order in which they're marked. The original row comes first,
 // so that it's known to be current when a collision is found. The new number comes next, so that a
-// move which has got it never waits for another move that's waiting too.
+// move which has got it never waits for another move that's waiting too. The new row comes
+// last, so that a collision is found before a closed supplier is.
 pub fn Layout.plan(self, move: Move) -> List<Write> {
   claim @is_plan(move, result) and result.size > 0
 

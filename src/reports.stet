@@ -51,6 +51,7 @@ fn describe_outcome(outcome: Outcome, layout: Layout) -> Text {
     :missing => "missing"
     :done(move) => "done, {describe_move(move, layout)}"
     :collision(number) => "refused, {number} is taken"
+    :closed(supplier) => "refused, {supplier} is closed"
     :merged(count) => "done, {count.with_noun("part", "parts")} moved"
   }
 }

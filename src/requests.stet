@@ -44,4 +44,5 @@ pub type Outcome =
   | missing
   | done(Move)
   | collision(number: Text)
+  | closed(supplier: Text)
   | merged(part_count: Int)

@@ -10,6 +10,8 @@ pub type Store {
   // While a number has a marker, its entry may be out of date, and nobody else may read or mark it.
   pub readonly markers: Map<Text, Marker> = Map(),
   pub readonly next_ticket: Int = 0,
+  // The suppliers that a merger has asked this shard to list.
+  pub readonly closed: Set<Text> = Set(),
   // Markers with a lower ticket were already here at the last sweep.
   first_young_ticket: Int = 0,
 }
@@ -18,6 +20,9 @@ pub type Store {
   }
   // An entry doesn't change while it's marked.
   claim every number, marker in @markers { @entries.get(number) == marker.write.before }
+  claim every _, marker in @markers {
+    if marker.is_after_closing { @is_closed_to(marker.write) }
+  }
 
 pub type Reaction = reply(ToDesk) | cleared(Marker) | nothing
 
@@ -26,7 +31,11 @@ pub fn Store.new(place: Place, layout: Layout) -> Store { Store { place, layout 
 // All that a message can do to a store.
 pub spec fn is_store_step(before: Store, after: Store, message: ToStore) -> Bool {
   markers_are_new = every marker: Marker {
-    if after.holds(marker) { before.holds(marker) or marker.ticket >= before.next_ticket }
+    if after.holds(marker) {
+      before.holds(marker)
+        or (marker.ticket >= before.next_ticket
+          and marker.is_after_closing == after.is_closed_to(marker.write))
+    }
   }
 
   markers_stay = every marker: Marker {
@@ -43,12 +52,18 @@ pub spec fn is_store_step(before: Store, after: Store, message: ToStore) -> Bool
     }
   }
 
+  only_lists_close = every supplier: Text {
+    after.closed.has(supplier)
+      == (before.closed.has(supplier) or (message is :list(_, listed) and listed == supplier))
+  }
+
   after.place == before.place
     and after.layout == before.layout
     and after.next_ticket >= before.next_ticket
     and markers_are_new
     and markers_stay
     and only_commits_write
+    and only_lists_close
 }
 
 pub fn Store.receive(edit self, message: ToStore) -> Reaction {
@@ -73,7 +88,11 @@ pub fn Store.receive(edit self, message: ToStore) -> Reaction {
 
   match message {
     :look_up(query, number) => :reply(:answer(query, @look_up(number)))
-    :list(query, supplier) => :reply(:listed(query, @numbers_of(supplier)))
+    :list(query, supplier) => {
+      numbers = @numbers_of(supplier)
+      @closed.add(supplier)
+      :reply(:listed(query, numbers))
+    }
     :mark(move, write) => @mark(move, write)
     :commit(marker) => @commit(marker)
     :release(marker) => @release(marker)
@@ -91,6 +110,10 @@ pub fn Store.sweep(edit self) -> List<ToDesk> {
 }
 
 pub fn Store.holds(self, marker: Marker) -> Bool { @markers.get(marker.write.number) == marker }
+
+pub fn Store.is_closed_to(self, write: Write) -> Bool {
+  write.after is some(:row(part)) and @closed.has(part.supplier)
+}
 
 pub fn Store.look_up(self, number: Str) -> Answer {
   if @markers.has(number) { return :wait }
@@ -134,7 +157,9 @@ fn Store.mark(edit self, move: MoveId, write: Write) -> Reaction {
 
   if @entries.get(write.number) != write.before { return :reply(:conflict(move, write)) }
 
-  marker = Marker { move, write, ticket: @next_ticket }
+  // A closed supplier's row is marked like any other. Only the desk knows whether the part is new
+  // to that supplier, or whether this is a late copy of a message, so it's the desk that refuses.
+  marker = Marker { move, write, ticket: @next_ticket, is_after_closing: @is_closed_to(write) }
   @next_ticket += 1
   @markers[write.number] = marker
   :reply(:marked(marker))
