@@ -33,7 +33,7 @@ with other buyers' and with mergers. A line that starts with `#` is a comment.
 | `ann: add B-100 acme hex bolt` | Adds a part, with its number, supplier and description. |
 | `ann: lookup B-100` | Looks one up. If it's told to wait, it asks again until it has an answer. |
 | `ann: edit B-100 supplier=bolton number=B-7 description=M8 bolt` | Sets any of these at once. A description goes last. |
-| `merge acme bolton` | Closes Acme for good, and moves all of its parts to Bolton. |
+| `merge acme bolton` | Closes Acme for good, and moves all of its parts to Bolton. No later `merge` may name Acme. |
 | `crash shard-2 50` | Takes a node down for 50 ticks: `shard-N`, `index-N`, a buyer's desk or `mergers`. |
 | `wait 7` | Lets 7 ticks pass. |
 | `wait` | Waits until every request is answered and every marker is gone. |

@@ -137,6 +137,17 @@ test "a bad script or option is refused before anything runs" with scenarios {
   })
 }
 
+test "a merge that names a closed supplier is a mistake in the script" with scenarios {
+  (script, line) = each(
+    ("ann: add B-1 acme\nmerge acme bolton\nwait\nmerge crane acme\n", 4),
+    ("merge acme bolton\nmerge acme crane\n", 2),
+  )
+  stderr = "parts: line {line}: an earlier merge has closed one of these suppliers\n"
+  with_tool(() => {
+    expect run_command("", input: script) == CommandResult { exit_code: 1, stderr }
+  })
+}
+
 test "an empty script leaves an empty catalog" with scenarios {
   with_tool(() => {
     expect run_command("-q", input: "").stdout.ends_with("markers left: 0\nlive parts: 0\n")

@@ -30,6 +30,7 @@ pub table Problem | message: LogLine {
   bad_add         | "expected add NUMBER SUPPLIER [DESCRIPTION]"
   bad_edit        | "expected edit NUMBER and some of supplier=NAME number=NUMBER description=TEXT"
   bad_merge       | "expected merge FROM INTO, with two different suppliers"
+  closed_supplier | "an earlier merge has closed one of these suppliers"
   bad_crash       | "expected crash NODE TICKS"
   unknown_node    | "there's no such node"
   bad_ticks       | "expected a number of ticks from 1 to 1000000"
@@ -38,14 +39,15 @@ pub table Problem | message: LogLine {
 pub data BadLine { line_number: Int, problem: Problem }
 
 pub fn parse(input: [u8], layout: Layout) -> Script {
-  var desk_names = Set<Text>(), numbered_steps = List<(Int, Step)>()
+  var desk_names = Set<Text>(), numbered_steps = List<(Int, Step)>(), closed = Set<Text>()
   for index, line in input.split('\n').list() {
-    parsed = parse_line(line, layout) catch problem {
+    parsed = parse_line(line, layout, closed) catch problem {
       fail BadLine { line_number: index + 1, problem }
     }
 
     step = parsed else continue
     if step is :submit(desk, _) { desk_names.add(desk) }
+    if step is :submit(_, :merge(from, _)) { closed.add(from) }
     numbered_steps.push((index + 1, step))
   }
 
@@ -60,7 +62,7 @@ pub fn parse(input: [u8], layout: Layout) -> Script {
 }
 
 // Returns none for a blank line or a comment.
-fn parse_line(line: [u8], layout: Layout) -> Step? {
+fn parse_line(line: [u8], layout: Layout, closed: Set<Text>) -> Step? {
   // Scripts may be joined, so any line can begin with a file's byte-order mark.
   text = line.utf8()?.trim_prefix("\u{feff}").trim() else fail Problem.not_text
   if text.is_empty() or text.starts_with("#") { return none }
@@ -72,6 +74,7 @@ fn parse_line(line: [u8], layout: Layout) -> Step? {
     ["wait", ..] => fail Problem.bad_ticks
     ["crash", node, ticks] => Step.crash(parse_node(node, layout), parse_ticks(ticks))
     ["crash", ..] => fail Problem.bad_crash
+    ["merge", from, into] if closed.has(from) or closed.has(into) => fail Problem.closed_supplier
     ["merge", from, into] if from != into => Step.submit(merger_desk, :merge(from, into))
     ["merge", ..] => fail Problem.bad_merge
     words => Step.submit(parse_buyer(words[0]), parse_request(words[1..]))
