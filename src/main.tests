@@ -120,6 +120,57 @@ test "a late copy of an add's message does the same at a closed supplier" with s
   })
 }
 
+test "a lookup says to wait while its part's shard is down" with scenarios {
+  script = "ann: add B-1 acme\nwait\ncrash shard-3 500\nbob: lookup B-1\n"
+  totals = """
+    ticks: 509, crashes: 1
+    messages delivered: 357, lost: 166, repeated: 0
+    requests: 2, lookups told to wait: 1, collisions refused: 0
+    moves abandoned: 0, markers cleared: 0, markers left: 0
+    live parts: 1
+
+    """
+  with_tool(() => {
+    expect run_command("-q", input: script) == CommandResult { stdout: totals }
+  })
+}
+
+test "so it does while its index node is down" with scenarios {
+  script = "crash index-1 40\nbob: lookup B-1\n"
+  totals = """
+    ticks: 41, crashes: 1
+    messages delivered: 2, lost: 13, repeated: 0
+    requests: 1, lookups told to wait: 1, collisions refused: 0
+    moves abandoned: 0, markers cleared: 0, markers left: 0
+    live parts: 0
+
+    """
+  with_tool(() => {
+    expect run_command("-q --indexes 1", input: script) == CommandResult { stdout: totals }
+  })
+}
+
+test "a slow network alone doesn't make a lookup say to wait" with scenarios {
+  script = "ann: add B-1 acme\nwait\nbob: lookup B-1\n"
+  output = """
+       153  ann      add B-1: done, B-1 (acme, shard-3)
+       295  bob      lookup B-1: found B-1 (acme, shard-3), ""
+
+    NUMBER  SUPPLIER  SHARD    DESCRIPTION
+    B-1     acme      shard-3
+
+    ticks: 295, crashes: 0
+    messages delivered: 18, lost: 0, repeated: 0
+    requests: 2, lookups told to wait: 0, collisions refused: 0
+    moves abandoned: 0, markers cleared: 0, markers left: 0
+    live parts: 1
+
+    """
+  with_tool(() => {
+    expect run_command("--delay 50 --seed 3", input: script) == CommandResult { stdout: output }
+  })
+}
+
 test "--quiet prints only the totals" with scenarios {
   with_tool(() => {
     totals = run_command("tour -q").stdout
