@@ -174,6 +174,36 @@ fn is_linearizable(desks: [Deque<Operation>], rows: [Part]) -> Bool {
   can_order(desks, Progress { done: List.filled(desks.size, 0) }, rows, edit tried)
 }
 
+// While its desk is up, a lookup is answered or says to wait within 10 delays of its turn coming or
+// of a restart. It says so only once, and once more after each crash.
+fn check_lookups_speak(desk: Str, log: [Record], max_delay: Int) {
+  var waiting = Deque<Request>(), since = 0, is_up = true, has_spoken = false
+  for record in log {
+    if record.node != :desk(desk) { continue }
+    if waiting.first() is some(:look_up(_)) and is_up and not has_spoken {
+      expect record.tick - since <= 10 * max_delay
+    }
+
+    match record.event {
+      :submitted(request) => {
+        if waiting.is_empty() { since = record.tick }
+        waiting.push_back(request)
+      }
+      :news(:told_to_wait(number)) => {
+        expect waiting.first() == Request.look_up(number) and is_up and not has_spoken
+        has_spoken = true
+      }
+      :news(:answered(_, _)) => {
+        waiting.pop_front()
+        (since, has_spoken) = (record.tick, false)
+      }
+      :crashed => is_up = false
+      :restarted => (since, is_up, has_spoken) = (record.tick, true, false)
+      else => {}
+    }
+  }
+}
+
 fn check_run(layout: Layout, faults: Faults, seed: Int) {
   var rng = random.stream(seed, 1), simulation = Simulation(layout, desk_names, faults, seed)
   var suppliers = Suppliers {}
@@ -185,6 +215,7 @@ fn check_run(layout: Layout, faults: Faults, seed: Int) {
   log = simulation.take_log()
   rows = simulation.cluster.rows()
   expect is_linearizable(desk_names.map(desk => operations_of(desk, log)), rows.map(row => row.0))
+  for desk in desk_names { check_lookups_speak(desk, log, faults.max_delay) }
 
   // All that's left is each part's row on its supplier's shard, and a pointer to it.
   stores = simulation.cluster.stores
@@ -200,6 +231,7 @@ table Weather | faults: Faults {
   calm        | Faults {}
   reordering  | Faults { max_delay: 9 }
   echoing     | Faults { repeats: 80, max_delay: 2 }
+  lossy       | Faults { loss: 40, crashes: 40 }
   stormy      | Faults { loss: 25, repeats: 25, max_delay: 4, crashes: 40 }
 }
 

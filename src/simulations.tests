@@ -180,6 +180,20 @@ test "a lookup doesn't wait for a shard that its part has left" {
     == :news(:answered(:look_up("B-1"), :found(moved_bolt)))
 }
 
+// Nothing is moving, so no store says to wait. The lookups' turns come at all points of the timer.
+test "a desk says to wait after 4 delays at the soonest, and 10 at the latest" (seed: Int) {
+  max_delay = each(1, 2, 9)
+  var simulation = stocked(Faults { loss: 30, max_delay }, seed)
+  var since = simulation.now, has_spoken = false
+  for _ in 0..40 { simulation.submit("bob", :look_up("B-1")) }
+  simulation.settle()
+  for record in simulation.take_log() {
+    if not has_spoken { expect record.tick - since <= 10 * max_delay }
+    has_spoken = record.event is :news(:told_to_wait(_))
+    if has_spoken { expect record.tick - since > 4 * max_delay } else { since = record.tick }
+  }
+}
+
 test "a merger doesn't wait for the shard of a part that someone else has taken away" {
   var simulation = stocked(Faults {}, 1)
   simulation.submit("ann", :add(Part { ..bolt, number: "B-2" }))
