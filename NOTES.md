@@ -7,9 +7,6 @@
 - **Is a renumbered part "missing" under its old number?** Here it is, once the move commits, even
   if its new row is still on its way and the lookup was first told to wait. The alternative is to
   answer with the new number, which would mean keeping old numbers for some time.
-- **Should a lookup say "wait" when a node that it needs is down?** Here it prints nothing until
-  that node is back, since only a store can tell it to wait. The desk could say so itself after a
-  timeout.
 - **Are two numbers that look alike the same number?** Here they're compared exactly, and only ASCII
   spaces and tabs part words. So `B-1` with a no-break or zero-width space after it is another
   number, and the catalog can seem to list `B-1` twice. The alternative is to allow only certain
@@ -36,6 +33,7 @@
    is gone, even those of abandoned moves.
 7. A request that's refused as closed leaves every part intact, and is refused only if that
    supplier's merger has begun.
+8. While my desk is up, my lookup soon gives me an answer or tells me to wait.
 
 ## Other rules
 - A request names a part by its number, and applies to whichever part has that number at the time.
@@ -49,8 +47,10 @@
   node of each number that it names, and a merger needs that of each number on its list.
 - While a desk is down, lookups of the part that it was moving wait for it. A request that's given
   to a desk that's down is kept until it comes back.
-- A lookup prints "wait" only the first time that it's told to, and once more after each crash of
-  its desk.
+- A lookup prints "wait" when a store tells it to, or else if it's still unanswered at some point
+  between 4 and 10 times `--delay` ticks after its turn came or its desk restarted. It prints that
+  only once, and once more after each crash of its desk. Its turn comes when the buyer's earlier
+  requests have been answered, and until then it prints nothing.
 - A merger isn't atomic: its parts move one at a time. It waits for every marker on a row of its
   supplier, even one whose move will be refused, and even while that move's desk is down. Mergers
   run one after another, in the script's order. A supplier can't be merged into itself.

@@ -31,7 +31,7 @@ with other buyers' and with mergers. A line that starts with `#` is a comment.
 | Line | What it does |
 |-|-|
 | `ann: add B-100 acme hex bolt` | Adds a part, with its number, supplier and description. |
-| `ann: lookup B-100` | Looks one up. If it's told to wait, it asks again until it has an answer. |
+| `ann: lookup B-100` | Looks one up. If it's held up, it says "wait", and asks again until it has an answer. |
 | `ann: edit B-100 supplier=bolton number=B-7 description=M8 bolt` | Sets any of these at once. A description goes last. |
 | `merge acme bolton` | Closes Acme for good, and moves all of its parts to Bolton. No later `merge` may name Acme. |
 | `crash shard-2 50` | Takes a node down for 50 ticks: `shard-N`, `index-N`, a buyer's desk or `mergers`. |
@@ -98,6 +98,8 @@ answer ever comes. So these are only tested:
 
 - Every request is answered in the end, and every marker is cleared, both in the simulator and after
   steps in random order. So is the doubling of a stuck move's wait and rest.
+- While its desk is up, a lookup is answered or says "wait" within 10 times `--delay` ticks of its
+  turn coming.
 - A request doesn't wait for a shard that it no longer needs, and only a timer makes a node try
   again.
 - Each abandoned move and each cleared marker is reported.

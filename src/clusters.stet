@@ -16,8 +16,10 @@ import ./stores { Store }
 // What happened in one step.
 pub data Report { news: List<News> = [], committed: Move? = none, cleared: Marker? = none }
 
-pub spec fn Report.gives_no_answer(self) -> Bool {
-  @committed is none and every item in @news { item is :abandoned(_, _, _) }
+pub spec fn Report.gives_no_answer(self, may_say_wait: Bool) -> Bool {
+  @committed is none and every item in @news {
+    item is :abandoned(_, _, _) or (may_say_wait and item is :told_to_wait(_))
+  }
 }
 
 spec fn keeps_other_queues(before: Desks, after: Desks, node: Node) -> Bool {
@@ -103,7 +105,7 @@ pub spec fn Cluster.backs(self, news: [News]) -> Bool {
 }
 
 pub fn Cluster.submit(edit self, desk: Str, request: Request) -> Report {
-  claim identical(@live, old @live), result.gives_no_answer()
+  claim identical(@live, old @live), result.gives_no_answer(may_say_wait: false)
   claim keeps_queue((old @desks)[desk], @desks[desk], [request], result.news)
   claim keeps_other_queues(old @desks, @desks, :desk(desk))
 
@@ -150,7 +152,8 @@ pub fn Cluster.deliver(edit self, packet: Int) -> Report {
 pub fn Cluster.drop_packet(edit self, packet: Int) { @network.drop_packet(packet) }
 
 pub fn Cluster.fire_timer(edit self, node: Node) -> Report {
-  claim identical(@live, old @live), result.gives_no_answer()
+  claim identical(@live, old @live), result.gives_no_answer(may_say_wait: true)
+  claim if node is :desk(name) { are_right(@past, (old @desks)[name], result.news) }
 
   match node {
     :desk(name) => @step_desk(name, :timer)
@@ -164,7 +167,7 @@ pub fn Cluster.fire_timer(edit self, node: Node) -> Report {
 
 // Wipes a node's memory. A store has saved all that it knows, so it loses nothing.
 pub fn Cluster.crash(edit self, node: Node) -> Report {
-  claim identical(@live, old @live), result.gives_no_answer()
+  claim identical(@live, old @live), result.gives_no_answer(may_say_wait: false)
 
   :desk(name) = node else return Report {}
   @step_desk(name, :crash)
@@ -192,7 +195,7 @@ fn Cluster.step_desk(edit self, name: Str, input: Input) -> Report {
     other == name or identical(@desks.get(other), (old @desks).get(other))
   }
 
-  claim input is :message(_) or result.gives_no_answer()
+  claim input is :message(_) or result.gives_no_answer(may_say_wait: input is :timer)
   claim keeps_queue(
     (old @desks)[name],
     @desks[name],

@@ -9,6 +9,10 @@ import ./requests { Outcome, Request }
 // How many times the timer may fire with no new marker before a move's first try is abandoned.
 const first_patience = 4
 
+// An unanswered lookup says to wait when the timer has fired this often. That's after two whole
+// periods, which is time enough to ask an index node and then a shard.
+const lookup_patience = 3
+
 pub type Cause = crashed | timed_out | outdated
 
 pub type News =
@@ -33,6 +37,7 @@ pub spec fn reports_truly(news: [News], committed: Move?) -> Bool {
 data Attempt {
   shard: Place? = none,  // Where the index said to look.
   has_waited: Bool = false,
+  age: Int = 0,  // How many times the timer has fired during a lookup.
   stalls: Int = 0,
   patience: Int = first_patience,
   rest: Int = 0,  // How many more times the timer fires before the next try.
@@ -157,7 +162,7 @@ pub spec fn Desk.may_report(self, heard: ToDesk?, news: News) -> Bool {
       and request is :merge(_, _)
       and request.calls_for(move)
     :told_to_wait(number) =>
-      heard is some(:answer(_, :wait)) and @requests.first() == Request.look_up(number)
+      heard is none | some(:answer(_, :wait)) and @requests.first() == Request.look_up(number)
     :abandoned(_, _, _) => true
   }
 }
@@ -239,6 +244,11 @@ pub fn Desk.on_timer(edit self) -> Output {
       @attempt.patience *= 2
       @abandon(:timed_out, edit output)
     }
+  }
+
+  if @requests.first() is some(:look_up(_)) {
+    @attempt.age += 1
+    if @attempt.age == lookup_patience { @tell_to_wait(edit output) }
   }
 
   if @attempt.rest == 0 { @ask(edit output) }
@@ -327,11 +337,7 @@ fn Desk.hear_answer(edit self, answer: Answer, edit output: Output) {
         @go_to_next_part()  // Someone else has taken it from this supplier.
     :see(shard) => @next_query(shard)
     :wait => {
-      if not @attempt.has_waited and @requests[0] is :look_up(number) {
-        output.news.push(:told_to_wait(number))
-      }
-
-      @attempt.has_waited = true
+      @tell_to_wait(edit output)
       @next_query(none)
       return  // The timer asks again.
     }
@@ -339,6 +345,14 @@ fn Desk.hear_answer(edit self, answer: Answer, edit output: Output) {
 
   // A merger that has passed over its last part may get the same list again, so the timer asks.
   if @supplier_to_list() is none { @ask(edit output) }
+}
+
+fn Desk.tell_to_wait(edit self, edit output: Output) {
+  if not @attempt.has_waited and @requests[0] is :look_up(number) {
+    output.news.push(:told_to_wait(number))
+  }
+
+  @attempt.has_waited = true
 }
 
 fn Desk.hear_listed(edit self, numbers: [Text], edit output: Output) {
