@@ -199,6 +199,15 @@ test "a merge that names a closed supplier is a mistake in the script" with scen
   })
 }
 
+test "a number that only looks like another is a mistake in the script" with scenarios {
+  line = each("add B-1\u{200b} acme", "add B-1\u{a0} acme", "edit B-1 number=B\u{2011}2")
+  with_tool(() => {
+    refusal = run_command("", input: "ann: add B-1 acme\nann: {line}\n")
+    expect refusal.exit_code == 1 and refusal.stdout.is_empty()
+    expect refusal.stderr.starts_with("parts: line 2: ") and refusal.stderr.contains("ASCII")
+  })
+}
+
 test "an empty script leaves an empty catalog" with scenarios {
   with_tool(() => {
     expect run_command("-q", input: "").stdout.ends_with("markers left: 0\nlive parts: 0\n")
