@@ -104,7 +104,24 @@ fn parse_buyer(word: Str) -> Text {
   name
 }
 
+spec fn is_visible_ascii(number: Text) -> Bool {
+  every byte in number.bytes { '!' <= byte <= '~' }
+}
+
+spec fn has_visible_numbers(request: Request) -> Bool {
+  match request {
+    :look_up(number) => is_visible_ascii(number)
+    :add(part) => is_visible_ascii(part.number)
+    :change(number, change) => is_visible_ascii(number)
+      and if change.number is some(wanted) { is_visible_ascii(wanted) }
+    :merge(_, _) => true
+  }
+}
+
 fn parse_request(words: [Str]) -> Request {
+  // No number can pass for another by way of an invisible or foreign character.
+  claim if succeeds { has_visible_numbers(result) }
+
   match words {
     ["lookup", number] => :look_up(number)
     ["lookup", ..] => fail Problem.bad_lookup

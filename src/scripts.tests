@@ -84,6 +84,35 @@ test "other lines can, and a merger's new supplier stays open" {
   expect parse("merge acme bolton\n{line}", layout).steps.size == 2
 }
 
+// Puts one character, or one stray byte, in each place where a script can have a number.
+fn check_in_number(character: [u8]) {
+  if character is [' ' | '\t' | '\n'] { return }  // These end a number.
+  (before, after) = each(
+    ("lookup B", "1"),
+    ("add B", "1 acme"),
+    ("edit B", "1 supplier=acme"),
+    ("edit B-1 supplier=acme number=B", "2"),
+  )
+  is_allowed = character is ['!'..='~']
+  _ = parse(concat(["wait\nann: ", before, character, after]), layout) catch bad {
+    expect not is_allowed and bad.line_number == 2 and "{bad.problem.message}".contains("ASCII")
+    return
+  }
+
+  expect is_allowed
+}
+
+test "a number may hold just the characters from ! to ~" (character: Char) {
+  check_in_number("{character}")
+}
+
+test "that goes for every byte, even one that isn't UTF-8" { check_in_number([u8(each(0..256))]) }
+
+test "a buyer, a supplier and a description needn't be ASCII" {
+  expect parse("zoë: add B-1 Würth Ø8\u{a0}nut", layout).steps
+    == [:submit("zoë", :add(Part { number: "B-1", supplier: "Würth", description: "Ø8\u{a0}nut" }))]
+}
+
 test "damaged input is read or refused, and never panics" (position: u16, new_byte: u8?) {
   var input = copy "a: add B s d\na: edit B number=C description=e\ncrash a 5\nwait 3\n".bytes
   index = Int(position) % input.size
