@@ -7,10 +7,6 @@
 - **Is a renumbered part "missing" under its old number?** Here it is, once the move commits, even
   if its new row is still on its way and the lookup was first told to wait. The alternative is to
   answer with the new number, which would mean keeping old numbers for some time.
-- **Are two numbers that look alike the same number?** Here they're compared exactly, and only ASCII
-  spaces and tabs part words. So `B-1` with a no-break or zero-width space after it is another
-  number, and the catalog can seem to list `B-1` twice. The alternative is to allow only certain
-  characters.
 - **How large can a run be?** The spec gives no size. Each tick may visit every node and desk, and
   each of a merger's lists reads its whole shard. So 4,000 buyers who take turns need about 2
   seconds, as do 20,000 mergers of one part each, and twice as many need four times as long. Larger

@@ -38,6 +38,9 @@ with other buyers' and with mergers. A line that starts with `#` is a comment.
 | `wait 7` | Lets 7 ticks pass. |
 | `wait` | Waits until every request is answered and every marker is gone. |
 
+A part number may hold only the ASCII characters `!` to `~`. Any other is a mistake in the script.
+Suppliers, buyers and descriptions have no such limit, so `Würth` works.
+
 ## How a part moves
 Each buyer has a node, a *desk*, which runs a two-phase commit (src/desks.stet and
 src/coordinators.stet). The shards and index nodes are *stores* (src/stores.stet).
@@ -73,6 +76,7 @@ src/invariants.stet, src/answers.stet and src/closings.stet.
   they're printed from, then gives just the live parts, each once and with its supplier's shard.
 
 **The command**
+- A request that's read from a script's line has only the characters `!` to `~` in its numbers.
 - Each tick's events are taken from the simulator's log before the next tick, so the log doesn't
   grow with the length of a run.
 

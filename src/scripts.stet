@@ -29,6 +29,7 @@ pub table Problem | message: LogLine {
   bad_lookup      | "expected lookup NUMBER"
   bad_add         | "expected add NUMBER SUPPLIER [DESCRIPTION]"
   bad_edit        | "expected edit NUMBER and some of supplier=NAME number=NUMBER description=TEXT"
+  bad_number      | "a part number may hold only the ASCII characters from ! to ~"
   bad_merge       | "expected merge FROM INTO, with two different suppliers"
   closed_supplier | "an earlier merge has closed one of these suppliers"
   bad_crash       | "expected crash NODE TICKS"
@@ -64,11 +65,25 @@ pub fn parse(input: [u8], layout: Layout) -> Script {
 // Returns none for a blank line or a comment.
 fn parse_line(line: [u8], layout: Layout, closed: Set<Text>) -> Step? {
   // Scripts may be joined, so any line can begin with a file's byte-order mark.
-  text = line.utf8()?.trim_prefix("\u{feff}").trim() else fail Problem.not_text
-  if text.is_empty() or text.starts_with("#") { return none }
-  if text.char_list().any(c => c != '\t' and c.is_unsafe_to_print()) { fail Problem.not_text }
+  decoded = line.utf8_lossy()
+  text = decoded.trim_prefix("\u{feff}").trim()
+  is_utf8 = line.utf8() is not none
+  if is_utf8 and (text.is_empty() or text.starts_with("#")) { return none }
 
-  match text.words().list() {
+  // A bad character that's in a number is reported as that, so the line is read before it's
+  // refused.
+  is_text = is_utf8 and text.char_list().all(c => c == '\t' or not c.is_unsafe_to_print())
+  words = text.split_in(ascii_set(" \t")).filter(word => not word.is_empty())
+  step = parse_step(words, layout, closed) catch problem {
+    fail if is_text or problem is :bad_number { problem } else { Problem.not_text }
+  }
+
+  if not is_text { fail Problem.not_text }
+  step
+}
+
+fn parse_step(words: [Str], layout: Layout, closed: Set<Text>) -> Step {
+  match words {
     ["wait"] => Step.settle
     ["wait", ticks] => Step.advance(parse_ticks(ticks))
     ["wait", ..] => fail Problem.bad_ticks
@@ -77,7 +92,7 @@ fn parse_line(line: [u8], layout: Layout, closed: Set<Text>) -> Step? {
     ["merge", from, into] if closed.has(from) or closed.has(into) => fail Problem.closed_supplier
     ["merge", from, into] if from != into => Step.submit(merger_desk, :merge(from, into))
     ["merge", ..] => fail Problem.bad_merge
-    words => Step.submit(parse_buyer(words[0]), parse_request(words[1..]))
+    else => Step.submit(parse_buyer(words[0]), parse_request(words[1..]))
   }
 }
 
@@ -122,6 +137,9 @@ fn parse_request(words: [Str]) -> Request {
   // No number can pass for another by way of an invisible or foreign character.
   claim if succeeds { has_visible_numbers(result) }
 
+  // This comes first, since a no-break space after the number makes the line seem a word short.
+  if words is ["lookup" | "add" | "edit", number, ..] { check_number(number) }
+
   match words {
     ["lookup", number] => :look_up(number)
     ["lookup", ..] => fail Problem.bad_lookup
@@ -134,6 +152,10 @@ fn parse_request(words: [Str]) -> Request {
   }
 }
 
+fn check_number(word: Str) {
+  if not word.bytes.all(byte => byte is '!'..='~') { fail Problem.bad_number }
+}
+
 // A description takes the rest of the line.
 fn parse_change(words: [Str]) -> Change {
   var change = Change {}
@@ -141,7 +163,10 @@ fn parse_change(words: [Str]) -> Change {
     (field, some(value)) = word.cut('=') else fail Problem.bad_edit
     match field {
       "supplier" if change.supplier is none and not value.is_empty() => change.supplier = value
-      "number" if change.number is none and not value.is_empty() => change.number = value
+      "number" if change.number is none and not value.is_empty() => {
+        check_number(value)
+        change.number = value
+      }
       "description" => {
         change.description = words[at..].join(" ").trim_prefix("description=").trim()
         break

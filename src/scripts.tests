@@ -45,6 +45,7 @@ test problem_of {
   "ann: add B-1 acme"                   => none
   "ann: edit B-1 description="          => none
   "ann: add B-1 acme \u{1b}[2J"         => :not_text
+  "ann: add B-1\u{a0}acme"              => :bad_number
   "lookup B-1"                          => :unknown_step
   ": lookup B-1"                        => :bad_buyer
   "shard-1: lookup B-1"                 => :bad_buyer
