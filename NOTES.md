@@ -1,20 +1,8 @@
 # Notes
 
 ## Open questions about the spec
-- **What can a move collide with?** The spec names only one unique thing, the part number, and it's
-  unique across all suppliers. So an add, or an edit that gives a new number, can collide. A change
-  of supplier alone can't, and nor can a merger.
-- **Is a renumbered part "missing" under its old number?** Here it is, once the move commits, even
-  if its new row is still on its way and the lookup was first told to wait. The alternative is to
-  answer with the new number, which would mean keeping old numbers for some time.
-- **How large can a run be?** The spec gives no size. Each tick may visit every node and desk, and
-  each of a merger's lists reads its whole shard. So 4,000 buyers who take turns need about 2
-  seconds, as do 20,000 mergers of one part each, and twice as many need four times as long. Larger
-  runs would need timers that skip idle nodes, and rows that are indexed by supplier.
-- **Can a part be deleted?** The spec lists no such request, so there's none. A number is free again
-  once its part has been renumbered.
-- **Does a crashed node come back?** Here it always does, with all that it had saved. There are no
-  replicas, so whatever needs that node waits for it.
+- **Should a lookup say "wait" before its turn comes?** Here it doesn't, so rule 8 counts from its
+  turn. One that's queued behind its own buyer's stuck edit is silent until that edit is answered.
 
 ## Rules that must always hold
 1. No two live parts share a number, even when renumberings race.
@@ -33,6 +21,10 @@
 
 ## Other rules
 - A request names a part by its number, and applies to whichever part has that number at the time.
+- Only numbers collide, and they're unique across all suppliers. So a change of supplier alone can't
+  collide, and nor can a merger.
+- A part can't be deleted. Once a renumbering commits, the old number is "missing", and is free.
+- A crashed node always comes back, with all that it had saved. Whatever needs it waits for it.
 - Numbers, suppliers and buyers are single words, compared exactly, so `b-1` isn't `B-1`. Runs of
   spaces in a description become one.
 - A move that's abandoned is tried again by its desk, so a request never fails because of a fault.
@@ -45,8 +37,7 @@
   to a desk that's down is kept until it comes back.
 - A lookup prints "wait" when a store tells it to, or else if it's still unanswered at some point
   between 4 and 10 times `--delay` ticks after its turn came or its desk restarted. It prints that
-  only once, and once more after each crash of its desk. Its turn comes when the buyer's earlier
-  requests have been answered, and until then it prints nothing.
+  only once, and once more after each crash of its desk.
 - A merger isn't atomic: its parts move one at a time. It waits for every marker on a row of its
   supplier, even one whose move will be refused, and even while that move's desk is down. Mergers
   run one after another, in the script's order. A supplier can't be merged into itself.
