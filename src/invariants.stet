@@ -169,7 +169,6 @@ pub proof fn last_marker_is_current(
     prove is_held(stores, last)
     prove open.held.size + 1 == open.writes.size
     markers = open.held + [last]
-    prove every at in 0..open.writes.size { markers[at].write == open.writes[at] }
     prove every marker in markers { is_held(stores, marker) and not is_decided(desks, marker) }
     prove every marker in markers {
       current_entry(stores, desks, marker.write.place, marker.write.number) == marker.write.before
