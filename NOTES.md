@@ -3,6 +3,10 @@
 ## Open questions about the spec
 - **Should a lookup say "wait" before its turn comes?** Here it doesn't, so rule 8 counts from its
   turn. One that's queued behind its own buyer's stuck edit is silent until that edit is answered.
+- **Should refused requests hold up a merger's "done"?** Here they can. Each leaves a marker at the
+  shard for a round trip, so while buyers try a closed supplier without a break, its merger moves
+  every part but doesn't end. The shard could refuse without a marker, but it would then treat late
+  copies of old messages differently too, and runs with `--repeats` wouldn't keep their ticks.
 
 ## Rules that must always hold
 1. No two live parts share a number, even when renumberings race.
