@@ -76,7 +76,7 @@ src/invariants.stet, src/answers.stet and src/closings.stet.
   they're printed from, then gives just the live parts, each once and with its supplier's shard.
 
 **The command**
-- A request that's read from a script's line has only the characters `!` to `~` in its numbers.
+- The words after a buyer's name become a request only if its numbers hold just `!` to `~`.
 - Each tick's events are taken from the simulator's log before the next tick, so the log doesn't
   grow with the length of a run.
 
@@ -113,7 +113,7 @@ answer ever comes. So these are only tested:
 - The hash that picks a supplier's shard and a number's index node.
 - The simulator really loses, reorders and repeats messages and crashes nodes, and each option
   reaches it.
-- Reading scripts, and turning answers, rows and totals into the printed text.
+- The rest of reading scripts, and turning answers, rows and totals into the printed text.
 
 Overflow, out-of-range indexes and the few `require` and `panic` lines are checked at run time where
 the compiler couldn't rule them out. No claim says that a step never panics.
