@@ -1,12 +1,7 @@
 # Notes
 
 ## Open questions about the spec
-- **Should a lookup say "wait" before its turn comes?** Here it doesn't, so rule 8 counts from its
-  turn. One that's queued behind its own buyer's stuck edit is silent until that edit is answered.
-- **Should refused requests hold up a merger's "done"?** Here they can. Each leaves a marker at the
-  shard for a round trip, so while buyers try a closed supplier without a break, its merger moves
-  every part but doesn't end. The shard could refuse without a marker, but it would then treat late
-  copies of old messages differently too, and runs with `--repeats` wouldn't keep their ticks.
+None.
 
 ## Rules that must always hold
 1. No two live parts share a number, even when renumberings race.
@@ -21,7 +16,13 @@
    is gone, even those of abandoned moves.
 7. A request that's refused as closed leaves every part intact, and is refused only if that
    supplier's merger has begun.
-8. While my desk is up, my lookup soon gives me an answer or tells me to wait.
+8. While my desk is up, my lookup soon gives me an answer or tells me to wait, counting from its
+   turn. One that's queued behind my own stuck edit is silent until then.
+9. A group happens whole and exactly once, or not at all, whatever crashes and whatever the network
+   does. Once any buyer has been shown one of its changes, no later request finds another unmade.
+10. A group never makes a number look missing or free if it's in use both before and after.
+
+Rules 1 to 8 hold with groups too.
 
 ## Other rules
 - A request names a part by its number, and applies to whichever part has that number at the time.
@@ -43,14 +44,27 @@
   between 4 and 10 times `--delay` ticks after its turn came or its desk restarted. It prints that
   only once, and once more after each crash of its desk.
 - A merger isn't atomic: its parts move one at a time. It waits for every marker on a row of its
-  supplier, even one whose move will be refused, and even while that move's desk is down. Mergers
-  run one after another, in the script's order. A supplier can't be merged into itself.
+  supplier, even one whose move will be refused, and even while that move's desk is down. So
+  refused requests may hold up its "done". Mergers run one after another, in the script's order. A
+  supplier can't be merged into itself.
 - A supplier closes when its merger's first question reaches its shard. A part whose new row was
   marked before then still arrives, so its "done" may follow one of the merger's "moved" lines.
 - Closing costs no ticks or messages in a run where nothing is refused as closed.
 - "missing" and "is taken" come before "is closed", which isn't counted as a collision. Until a
   closed supplier's part is moved, it can be looked up and edited, even by an edit that names that
   supplier.
+- A group is one request, in its buyer's queue and in the totals. Its edits name their parts by the
+  numbers from before it, and collisions are judged on the catalog after it.
+- A group's refusal was true at some instant of its turn. If nothing races with it, "is missing"
+  comes before "is taken" and that before "is closed", and then the earliest line decides. "is
+  taken" counts as one collision.
+- A group may edit a part that a merger hasn't moved yet. If the part keeps its supplier, the merger
+  still moves it, under its new number.
+- A group is abandoned, cleaned up and tried again as one move, which is named by its first line's
+  part number. Groups that want the same parts, in any order, are all answered.
+- A mistake in a group is reported at the line that shows it: the second of two that clash, the
+  101st, the `end` of an empty group, or a `begin` that has no `end`. Its message says "group".
+- `--answers` changes only what's printed, and not the run.
 - A cleanup line is printed for every marker that's dropped without its write, whether its move was
   abandoned or refused, or a late copy of a message left it.
 - The whole script is checked before any of it runs. A `wait` or a `crash` lasts from 1 to 1,000,000
