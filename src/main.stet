@@ -2,7 +2,7 @@
 import cli
 import io
 import ./parts { Layout, NodeCount }
-import ./reports { Tally }
+import ./reports { AnswerQueue, Tally }
 import ./scripts { Script }
 import ./simulations { Delay, Faults, Percent, Simulation }
 
@@ -17,7 +17,8 @@ data Options {
   crashes: Size = 0,       // crash nodes at random, up to this many times
   seed: Int = 1,           // the same seed gives the same run
   quiet: Bool,             // print only the totals
-}
+  answers: Bool,           // print only the answers, in the script's order, and the catalog
+} where not (quiet and answers), "--answers can't be used with --quiet"
 
 Options is cli.Cli { script as "SCRIPT", quiet as "-q --quiet" }
 
@@ -35,21 +36,29 @@ fn play(script: Script, options: Options) {
   claim before Simulation.tick(running) { running.log.is_empty() }
 
   var simulation = Simulation(options.layout(), script.desk_names, options.faults(), options.seed)
-  var tally = Tally()
+  var printer = Printer { options }
   for step in script.steps {
-    step.run(edit simulation, (edit running) => print_log(edit running, edit tally, options.quiet))
-    print_log(edit simulation, edit tally, options.quiet)
+    step.run(edit simulation, (edit running) => printer.print_log(edit running))
+    printer.print_log(edit simulation)
   }
 
-  simulation.finish((edit running) => print_log(edit running, edit tally, options.quiet))
+  simulation.finish((edit running) => printer.print_log(edit running))
+  if options.answers {
+    return Console.print("\n{reports.catalog(simulation).trim_suffix("\n")}")
+  }
+
   if not options.quiet { Console.print("\n{reports.catalog(simulation)}") }
-  Console.print(tally.summary(simulation))
+  Console.print(printer.tally.summary(simulation))
 }
 
-fn print_log(edit simulation: Simulation, edit tally: Tally, quiet: Bool) {
+data Printer { options: Options, tally: Tally = Tally(), answers: AnswerQueue = AnswerQueue() }
+
+fn Printer.print_log(edit self, edit simulation: Simulation) {
   for record in simulation.take_log() {
-    tally.count(record.event)
-    if not quiet and reports.line(record, simulation.cluster.layout) is some(line) {
+    @tally.count(record.event)
+    if @options.answers {
+      for line in @answers.add(record, simulation.cluster.layout) { Console.print(line) }
+    } else if not @options.quiet and reports.line(record, simulation.cluster.layout) is some(line) {
       Console.print(line)
     }
   }

@@ -178,6 +178,40 @@ test "--quiet prints only the totals" with scenarios {
   })
 }
 
+test "--answers prints them in the script's order, whatever the faults" with scenarios {
+  script = """
+    ann: add B-1 acme bolt
+    wait
+    crash ann 200
+    ann: lookup B-2
+    merge acme bolton
+    bob: add B-1 crane
+    ann: lookup B-3
+    """
+  output = """
+    ann: add B-1: done, B-1 (acme, shard-3)
+    ann: lookup B-2: missing
+    mergers: merge acme into bolton: done, 1 part moved
+    bob: add B-1: refused, B-1 is taken
+    ann: lookup B-3: missing
+
+    NUMBER  SUPPLIER  SHARD    DESCRIPTION
+    B-1     bolton    shard-2  bolt
+
+    """
+  faults = each("", "--loss 40 --repeats 40 --delay 5 --crashes 30")
+  with_tool(() => {
+    expect run_command("--answers {faults}", input: script) == CommandResult { stdout: output }
+  })
+}
+
+test "--answers can't be used with --quiet" with scenarios {
+  with_tool(() => {
+    refusal = run_command(each("--answers -q", "--quiet --answers"), input: "ann: add B-1 acme\n")
+    expect refusal.exit_code == 2 and refusal.stdout.is_empty()
+  })
+}
+
 test "a bad script or option is refused before anything runs" with scenarios {
   with_tool(() => {
     expect run_command("", input: "ann: add B-1 acme\ncrash bob 5\n")

@@ -1,6 +1,7 @@
 // Words the events of a run, and its end, for a person to read.
 import unicode
 import ./desks { Cause, News }
+import ./networks { Node }
 import ./parts { Layout, Move, Part }
 import ./requests { Outcome, Request }
 import ./simulations { Event, Record, Simulation }
@@ -17,6 +18,35 @@ pub fn line(record: Record, layout: Layout) -> Text? {
 
   tick = "{record.tick}"
   "{tick.pad_start(6)}  {record.node.name().pad_end(8)} {text}"
+}
+
+// Puts the final answers in the order in which their requests were submitted.
+pub type AnswerQueue {
+  // The desk of each request whose answer hasn't been given out yet.
+  order: Deque<Node> = Deque(),
+  // Each desk answers its own requests in order, so these only wait for other desks.
+  early: Map<Node, Deque<News>> = Map(),
+}
+
+pub fn AnswerQueue.new() -> AnswerQueue { AnswerQueue {} }
+
+// Returns the lines whose turn has come with this event.
+pub fn AnswerQueue.add(edit self, record: Record, layout: Layout) -> List<Text> {
+  match record.event {
+    :submitted(_) => @order.push_back(record.node)
+    :news(news) if news is :answered(_, _) =>
+      @early.get_or_insert(record.node, Deque()).push_back(news)
+    else => {}
+  }
+
+  var due = List<Text>()
+  while @order.first() is some(desk)
+      and @early.get_or_insert(desk, Deque()).pop_front() is some(news) {
+    due.push("{desk.name()}: {describe_news(news, layout)}")
+    @order.pop_front()
+  }
+
+  due
 }
 
 fn describe_news(news: News, layout: Layout) -> Text {
