@@ -7,7 +7,7 @@ import ./invariants {
 }
 import ./messages { Answer, MoveId, Query, ToDesk, ToStore }
 import ./networks { Message }
-import ./parts { Layout, Write }
+import ./parts { Layout, Write, part_before }
 import ./requests { Outcome, Request }
 
 pub spec fn has_no_parts(catalog: Catalog, supplier: Text) -> Bool {
@@ -267,10 +267,10 @@ pub proof fn conflict_is_apt(
       and desk.turn() is some(turn) {
     prove open.writes.has(write)
     prove live.has(write.number) and write.place == layout.index_of(write.number)
-    prove write.before == layout.entry_for(write.place, open.move.part_before(write.number))
+    prove write.before == layout.entry_for(write.place, part_before([open.move], write.number))
 
     // The number that's taken is the new one, and not the part's own.
-    prove open.move.part_before(write.number) is none and write.number == open.move.after.number
+    prove part_before([open.move], write.number) is none and write.number == open.move.after.number
     if open.move.before is some(part) {
       row = open.held[0]
       prove is_counted_on(desks, row)

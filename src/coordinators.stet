@@ -19,7 +19,7 @@ pub type Coordinator {
 }
   claim every marker in @decided { marker.move.desk == @desk and marker.move.serial < @serial }
   claim if @open is some(open) {
-    @layout.is_plan(open.move, open.writes)
+    @layout.is_plan([open.move], open.writes)
       and open.held.size < open.writes.size
       and every at, marker in open.held {
         marker.move == @move_id() and marker.write == open.writes[at]
@@ -87,7 +87,7 @@ pub fn Coordinator.move_id(self) -> MoveId { MoveId { desk: @desk, serial: @seri
 pub fn Coordinator.begin(edit self, move: Move) {
   require @open is none
 
-  @open = OpenMove { move, writes: @layout.plan(move), held: [] }
+  @open = OpenMove { move, writes: @layout.plan([move]), held: [] }
 }
 
 // The request for the next marker that the open move needs.

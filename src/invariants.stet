@@ -3,7 +3,7 @@ import ./coordinators { is_desk_step }
 import ./desks { Desk }
 import ./messages { Marker, ToDesk, ToStore }
 import ./networks { Message }
-import ./parts { Entry, Layout, Move, Part, Place, Write, is_written }
+import ./parts { Entry, Layout, Move, Part, Place, Write, is_written, part_before }
 import ./stores { Store }
 
 pub type Stores = Map<Place, Store>
@@ -20,7 +20,7 @@ pub spec fn is_by_number(catalog: Catalog) -> Bool {
 
 // The move starts from the part as it is now, and takes no other part's number.
 pub spec fn can_make(catalog: Catalog, move: Move) -> Bool {
-  catalog.get(move.after.number) == move.part_before(move.after.number)
+  catalog.get(move.after.number) == part_before([move], move.after.number)
     and if move.before is some(part) { catalog.get(part.number) == part }
 }
 
@@ -123,7 +123,7 @@ pub proof fn desk_keeps_reliable(
 // If every write of a plan finds what it expects, then the move is a valid one, and its writes
 // make just the changes that it calls for.
 pub proof fn plan_makes_move(layout: Layout, catalog: Catalog, move: Move, writes: [Write]) {
-  require layout.is_plan(move, writes), is_by_number(catalog)
+  require layout.is_plan([move], writes), is_by_number(catalog)
   require every write in writes {
     write.before == layout.entry_for(write.place, catalog.get(write.number))
   }

@@ -47,17 +47,40 @@ pub fn Move.new_supplier(self) -> Text? {
   if @before?.supplier == @after.supplier { none } else { @after.supplier }
 }
 
-// Whether the part has this number before the move or after it.
-pub spec fn Move.touches(self, number: Text) -> Bool {
-  @after.number == number or (@before is some(part) and part.number == number)
+// Moves can be made together if no two start from one number, and no two end at one.
+pub spec fn are_apart(moves: [Move]) -> Bool {
+  every i, first in moves {
+    every j, second in moves {
+      i == j
+        or (first.after.number != second.after.number
+          and if first.before is some(part) { second.before?.number != part.number })
+    }
+  }
 }
 
-pub spec fn Move.part_before(self, number: Text) -> Part? {
-  if @before is some(part) and part.number == number { part } else { none }
+// The part that has this number before the moves, if it's one of theirs.
+pub fn part_before(moves: [Move], number: Str) -> Part? {
+  claim match result {
+    some(part) => part.number == number and any move in moves { move.before == part }
+    none => every move in moves { move.before?.number != number }
+  }
+
+  moves.first_where(move => move.before is some(part) and part.number == number)?.before
 }
 
-pub spec fn Move.part_after(self, number: Text) -> Part? {
-  if @after.number == number { @after } else { none }
+// The part that has this number after the moves, if it's one of theirs.
+pub fn part_after(moves: [Move], number: Str) -> Part? {
+  claim match result {
+    some(part) => part.number == number and any move in moves { move.after == part }
+    none => every move in moves { move.after.number != number }
+  }
+
+  moves.first_where(move => move.after.number == number)?.after
+}
+
+// Whether one of the parts has this number before the moves or after them.
+pub spec fn touches(moves: [Move], number: Text) -> Bool {
+  part_before(moves, number) is not none or part_after(moves, number) is not none
 }
 
 // Replaces what one place keeps under one number, if that's still `before`.
@@ -70,78 +93,120 @@ pub spec fn is_written(writes: [Write], place: Place, number: Text) -> Bool {
   any write in writes { write.place == place and write.number == number }
 }
 
-// Whether these writes turn the entries of the part as it was into those of the part as it will be.
-pub spec fn Layout.is_plan(self, move: Move, writes: [Write]) -> Bool {
+// Whether these writes turn the entries of the parts as they were into those of the parts as they
+// will be.
+pub spec fn Layout.is_plan(self, moves: [Move], writes: [Write]) -> Bool {
   opaque
 
-  number = move.after.number
   is_each_right = every write in writes {
-    move.touches(write.number)
-      and write.before == @entry_for(write.place, move.part_before(write.number))
-      and write.after == @entry_for(write.place, move.part_after(write.number))
+    touches(moves, write.number)
+      and write.before == @entry_for(write.place, part_before(moves, write.number))
+      and write.after == @entry_for(write.place, part_after(moves, write.number))
   }
 
-  home = @shard_of(move.after.supplier)
-  covers_new = is_written(writes, home, number)
-    and (is_written(writes, @index_of(number), number)
-      or (move.part_before(number) is some(part) and @shard_of(part.supplier) == home))
-
-  covers_old = if move.before is some(part) {
-    is_written(writes, @shard_of(part.supplier), part.number)
-      and (part.number == number or is_written(writes, @index_of(part.number), part.number))
-  } else {
-    true
+  covers_all = every number: Text {
+    @covers(writes, number, part_before(moves, number), part_after(moves, number))
   }
 
-  starts_with_original = if move.before is some(part) {
-    writes.size > 0
-      and writes[0].place == @shard_of(part.supplier)
-      and writes[0].number == part.number
-  } else {
-    true
+  starts_with_originals = every i, earlier in writes {
+    every j, later in writes {
+      if earlier.takes_number() and later.before is some(:row(_)) { j < i }
+    }
   }
 
-  ends_with_new_row = every at, write in writes {
-    (write.after is some(:row(_))) == (at == writes.size - 1)
-  }
-
-  is_each_right and covers_new and covers_old and starts_with_original and ends_with_new_row
+  are_apart(moves) and is_each_right and covers_all and starts_with_originals
 }
 
-// The writes that make a move, in the order in which they're marked. The original row comes first,
-// so that it's known to be current when a collision is found. The new number comes next, so that a
-// move which has got it never waits for another move that's waiting too. The new row comes
-// last, so that a collision is found before a closed supplier is.
-pub fn Layout.plan(self, move: Move) -> List<Write> {
-  claim @is_plan(move, result) and result.size > 0
-
-  number = move.after.number
-  home = @shard_of(move.after.supplier)
+// The old row and the new row under a number are both written, and so is its index entry, unless
+// that stays the same.
+pub spec fn Layout.covers(
+  self,
+  writes: [Write],
+  number: Text,
+  before: Part?,
+  after: Part?,
+) -> Bool {
   index = @index_of(number)
-  take_number = Write { place: index, number, before: none, after: Entry.pointer(home) }
-  add_row = Write { place: home, number, before: none, after: Entry.row(move.after) }
-  original = move.before else return [take_number, add_row]
-
-  old_home = @shard_of(original.supplier)
-  remove_row = Write {
-    place: old_home,
-    number: original.number,
-    before: Entry.row(original),
-    after: none,
+  covers_old = if before is some(part) {
+    is_written(writes, @shard_of(part.supplier), number)
+  } else {
+    true
   }
 
-  if original.number != number {
-    free_number = Write {
-      place: @index_of(original.number),
-      number: original.number,
-      before: Entry.pointer(old_home),
-      after: none,
+  covers_new = if after is some(part) {
+    is_written(writes, @shard_of(part.supplier), number)
+  } else {
+    true
+  }
+
+  covers_old
+    and covers_new
+    and (is_written(writes, index, number) or @entry_for(index, before) == @entry_for(index, after))
+}
+
+// The order in which writes are marked. Original rows come first, so that they're known to be
+// current when a collision is found. New numbers come next. Moves compete only for those two, and
+// all mark them by number, so no two wait for each other. New rows come last, so that a part isn't
+// listed at its new supplier until nothing can collide.
+type Stage = original_row | new_number | old_number | new_row
+
+table stage(place: Place, before: Entry?) -> Stage {
+  :shard(_) | some(_) => :original_row
+  :index(_) | none    => :new_number
+  :index(_) | some(_) => :old_number
+  :shard(_) | none    => :new_row
+}
+
+// The writes that make some moves at once, in the order in which they're marked. If a new number is
+// `suspect`ed of being taken, it goes ahead of the others, so that a refusal names that one.
+pub fn Layout.plan(self, moves: [Move], suspect: Text? = none) -> List<Write> {
+  proved require are_apart(moves)
+  claim @is_plan(moves, result)
+  claim if moves.size > 0 { result.size > 0 }
+
+  var writes = List<Write>()
+  for move in moves {
+    if move.before is some(part) {
+      writes += @writes_under(part.number, part, part_after(moves, part.number))
     }
 
-    [remove_row, take_number, free_number, add_row]
-  } else if old_home != home {
-    [remove_row, Write { ..take_number, before: Entry.pointer(old_home) }, add_row]
-  } else {
-    [Write { ..add_row, before: Entry.row(original) }]
+    if part_before(moves, move.after.number) is none {
+      writes += @writes_under(move.after.number, none, move.after)
+    }
   }
+
+  writes.sort_by(
+    write => (Int(stage(write.place, write.before)), suspect != write.number, write.number[..])
+  )
+  writes
+}
+
+// The writes that pass a number from one part to another, or to the same part as it will be.
+fn Layout.writes_under(self, number: Str, before: Part?, after: Part?) -> List<Write> {
+  old_home = before.map(part => @shard_of(part.supplier))
+  home = after.map(part => @shard_of(part.supplier))
+  old_row = before.map(part => Entry.row(part))
+  row = after.map(part => Entry.row(part))
+  if home is some(place) and old_home == place {
+    return [Write { place, number, before: old_row, after: row }]
+  }
+
+  var writes: List<Write> = [
+    Write {
+      place: @index_of(number),
+      number,
+      before: old_home.map(shard => Entry.pointer(shard)),
+      after: home.map(shard => Entry.pointer(shard)),
+    },
+  ]
+
+  if old_home is some(place) {
+    writes.push(Write { place, number, before: old_row, after: none })
+  }
+
+  if home is some(place) {
+    writes.push(Write { place, number, before: none, after: row })
+  }
+
+  writes
 }
