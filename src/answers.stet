@@ -24,7 +24,7 @@ pub spec fn is_right(catalog: Catalog, request: Request, outcome: Outcome) -> Bo
     :missing => request is :look_up(number) | :change(number, _) and catalog.get(number) is none
     :merged(_) => request is :merge(from, _) and has_no_parts(catalog, from)
     :done(move) =>
-      request is not :merge(_, _) and request.calls_for(move) and can_make(catalog, move)
+      request is not :merge(_, _) and request.calls_for(move) and can_make(catalog, [move])
     :collision(taken) => catalog.has(taken) and match request {
       :add(part) => part.number == taken
       :change(number, change) => catalog.has(number) and change.number == taken and taken != number
@@ -215,13 +215,13 @@ pub proof fn tells_rightly(
   require desks.has(name), desks[name].coordinator.desk == name
   require every item in news { desks[name].may_report(heard, item) }
   require every item in news {
-    if item is :answered(_, :done(move)) { can_make(live, move) }
+    if item is :answered(_, :done(move)) { can_make(live, [move]) }
   }
 
   require if heard is :marked(last)
-      and last.is_after_closing
+      and desks[name].coordinator.closed_supplier(last) is not none
       and desks[name].coordinator.awaits(last.move, last.write) {
-    desks[name].coordinator.open is some(open) and can_make(live, open.move)
+    desks[name].coordinator.open is some(open) and can_make(live, open.moves)
   }
 
   claim are_right(past, desks[name], news)
@@ -267,11 +267,12 @@ pub proof fn conflict_is_apt(
       and desk.turn() is some(turn) {
     prove open.writes.has(write)
     prove live.has(write.number) and write.place == layout.index_of(write.number)
-    prove write.before == layout.entry_for(write.place, part_before([open.move], write.number))
+    prove write.before == layout.entry_for(write.place, part_before(open.moves, write.number))
 
     // The number that's taken is the new one, and not the part's own.
-    prove part_before([open.move], write.number) is none and write.number == open.move.after.number
-    if open.move.before is some(part) {
+    prove part_before(open.moves, write.number) is none
+      and write.number == open.moves[0].after.number
+    if open.moves[0].before is some(part) {
       row = open.held[0]
       prove is_counted_on(desks, row)
       prove row.write == open.writes[0]

@@ -3,7 +3,7 @@
 import ./answers { has_no_parts }
 import ./coordinators { Coordinator, is_desk_step }
 import ./desks { Desk, Output, serves_buyer }
-import ./invariants { Catalog, Desks, Stores, after_move, can_make, is_held }
+import ./invariants { Catalog, Desks, Stores, after_moves, can_make, is_held }
 import ./messages { Marker, ToDesk }
 import ./networks { Message }
 import ./parts { Layout, Move }
@@ -49,14 +49,14 @@ pub proof fn commit_keeps_empty(
   before: Coordinator,
   after: Coordinator,
   last: Marker,
-  move: Move,
+  moves: [Move],
 ) {
-  require before.layout == layout, is_desk_step(before, after, ToDesk.marked(last), move)
-  require is_held(stores, last), can_make(catalog, move)
+  require before.layout == layout, is_desk_step(before, after, ToDesk.marked(last), moves)
+  require is_held(stores, last), can_make(catalog, moves)
 
   claim every supplier: Text {
     if is_shut(layout, stores, supplier) and has_no_parts(catalog, supplier) {
-      has_no_parts(after_move(catalog, move), supplier)
+      has_no_parts(after_moves(catalog, moves), supplier)
     }
   }
 }

@@ -4,7 +4,7 @@ import ./answers { Snapshot, are_right, ends_with, has_no_parts, is_apt }
 import ./closings { Suppliers, is_backed, is_shut, merging }
 import ./desks { Desk, News, keeps_queue, reports_truly }
 import ./invariants {
-  Catalog, Desks, after_move, can_make, current_entry, is_by_number, is_reliable, nodes_keep,
+  Catalog, Desks, after_moves, can_make, current_entry, is_by_number, is_reliable, nodes_keep,
   promises_are_kept,
 }
 import ./messages { Marker, ToDesk, ToStore }
@@ -14,10 +14,10 @@ import ./requests { Request }
 import ./stores { Store }
 
 // What happened in one step.
-pub data Report { news: List<News> = [], committed: Move? = none, cleared: Marker? = none }
+pub data Report { news: List<News> = [], committed: List<Move> = [], cleared: Marker? = none }
 
 pub spec fn Report.gives_no_answer(self, may_say_wait: Bool) -> Bool {
-  @committed is none and every item in @news {
+  @committed.is_empty() and every item in @news {
     item is :abandoned(_, _, _) or (may_say_wait and item is :told_to_wait(_))
   }
 }
@@ -114,13 +114,11 @@ pub fn Cluster.submit(edit self, desk: Str, request: Request) -> Report {
 
 // The packet stays in flight, so it can be delivered again until it's dropped.
 pub fn Cluster.deliver(edit self, packet: Int) -> Report {
-  // The live parts change only by a whole move, which starts from the current part and doesn't
+  // The live parts change only by whole moves, which start from the current parts and don't
   // collide. So no other part is touched, and none is lost.
-  claim identical(@live, after_move(old @live, result.committed))
-  claim if result.committed is some(move) { can_make(old @live, move) }
-  claim @live.size()
-    == (old @live).size()
-      + if result.committed is some(move) and move.before is none { 1 } else { 0 }
+  claim identical(@live, after_moves(old @live, result.committed))
+  claim can_make(old @live, result.committed)
+  claim @live.size() == (old @live).size() + result.committed.count(move => move.before is none)
 
   // A move is reported as made just when it commits, and a step that refuses one changes no part.
   claim reports_truly(result.news, result.committed)
@@ -189,7 +187,7 @@ fn Cluster.step_desk(edit self, name: Str, input: Input) -> Report {
   }
 
   claim are_right(@past, (old @desks)[name], result.news), @backs(result.news)
-  claim identical(@live, after_move(old @live, result.committed))
+  claim identical(@live, after_moves(old @live, result.committed))
   claim reports_truly(result.news, result.committed)
   claim every other: Text {
     other == name or identical(@desks.get(other), (old @desks).get(other))
@@ -202,7 +200,7 @@ fn Cluster.step_desk(edit self, name: Str, input: Input) -> Report {
     if input is :request(request) { [request] } else { [] },
     result.news,
   )
-  claim if result.committed is some(move) { can_make(old @live, move) }
+  claim can_make(old @live, result.committed)
 
   proof if input is :message(message) { answers.finds_wanted_part(@past, @desks, message) }
   edit desk = @desks[name]
@@ -213,8 +211,8 @@ fn Cluster.step_desk(edit self, name: Str, input: Input) -> Report {
     :crash => desk.crash()
   }
 
-  proof if output.committed is some(move) and input is :message(:marked(last)) {
-    invariants.commit_keeps(@layout, @stores, old @desks, @desks, @live, last, move)
+  proof if output.committed.size > 0 and input is :message(:marked(last)) {
+    invariants.commit_keeps(@layout, @stores, old @desks, @desks, @live, last, output.committed)
     closings.commit_keeps_empty(
       @layout,
       @stores,
@@ -222,7 +220,7 @@ fn Cluster.step_desk(edit self, name: Str, input: Input) -> Report {
       (old @desks)[name].coordinator,
       @desks[name].coordinator,
       last,
-      move,
+      output.committed,
     )
   }
 
@@ -249,7 +247,7 @@ fn Cluster.step_desk(edit self, name: Str, input: Input) -> Report {
     if merging(@desks[name]) is some(supplier) { @begun.with_key(supplier) } else { @begun }
   )
   @network.send_to_stores(output.sent)
-  @live = proof_only(after_move(@live, output.committed))
+  @live = proof_only(after_moves(@live, output.committed))
   Report { news: output.news, committed: output.committed }
 }
 

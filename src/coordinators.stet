@@ -1,11 +1,12 @@
 // Makes all of a move's writes or none of them, by two-phase commit. The writes are marked one at
 // a time, and the move commits in the step that saves its markers in `decided`. Nothing is saved
-// about a move that doesn't commit, so a marker that's unknown here is one to release.
+// about a move that doesn't commit, so a marker that's unknown here is one to release. Several
+// parts' moves can be made as one, with one serial number.
 import ./messages { Marker, MoveId, ToDesk, ToStore }
-import ./parts { Layout, Move, Write }
+import ./parts { Entry, Layout, Move, Write, are_apart }
 
 // A move that's collecting its markers. `held` has one for each of the first writes.
-pub data OpenMove { move: Move, writes: List<Write>, held: List<Marker> }
+pub data OpenMove { moves: List<Move>, writes: List<Write>, held: List<Marker> }
 
 pub type Coordinator {
   pub readonly desk: Text,
@@ -19,7 +20,8 @@ pub type Coordinator {
 }
   claim every marker in @decided { marker.move.desk == @desk and marker.move.serial < @serial }
   claim if @open is some(open) {
-    @layout.is_plan([open.move], open.writes)
+    @layout.is_plan(open.moves, open.writes)
+      and open.moves.size > 0
       and open.held.size < open.writes.size
       and every at, marker in open.held {
         marker.move == @move_id() and marker.write == open.writes[at]
@@ -31,11 +33,9 @@ pub spec fn Coordinator.counts_on(self, marker: Marker) -> Bool {
   @open is some(open) and open.held.has(marker)
 }
 
-// Whether the open move has this write, and has already marked its original row, if it has one.
-pub spec fn Coordinator.may_take_number(self, write: Write) -> Bool {
-  @open is some(open)
-    and open.writes.has(write)
-    and (open.move.before is none or open.held.size > 0)
+// Whether the open move has this write, and has already marked all of those before it.
+pub spec fn Coordinator.has_reached(self, write: Write) -> Bool {
+  @open is some(open) and any at, other in open.writes { other == write and at <= open.held.size }
 }
 
 // All that one step of a desk can do to its coordinator.
@@ -43,19 +43,20 @@ pub spec fn is_desk_step(
   before: Coordinator,
   after: Coordinator,
   heard: ToDesk?,
-  committed: Move?,
+  committed: [Move],
 ) -> Bool {
   counts_on_replies = every marker: Marker {
     if after.counts_on(marker) { before.counts_on(marker) or heard == ToDesk.marked(marker) }
   }
 
-  decides_rightly = match committed {
-    none => every marker: Marker {
+  decides_rightly = if committed.is_empty() {
+    every marker: Marker {
       after.decided.has(marker) == (before.decided.has(marker) and heard != ToDesk.applied(marker))
     }
-    some(move) => heard is some(:marked(last))
+  } else {
+    heard is some(:marked(last))
       and before.open is some(open)
-      and open.move == move
+      and open.moves == committed
       and open.held.size + 1 == open.writes.size
       and last.move == before.move_id()
       and last.write == open.writes[open.held.size]
@@ -84,10 +85,11 @@ pub fn Coordinator.new(desk: Str, layout: Layout) -> Coordinator { Coordinator {
 
 pub fn Coordinator.move_id(self) -> MoveId { MoveId { desk: @desk, serial: @serial } }
 
-pub fn Coordinator.begin(edit self, move: Move) {
+pub fn Coordinator.begin(edit self, take moves: List<Move>, suspect: Text? = none) {
   require @open is none
+  proved require moves.size > 0, are_apart(moves)
 
-  @open = OpenMove { move, writes: @layout.plan([move]), held: [] }
+  @open = OpenMove { writes: @layout.plan(moves, suspect), moves, held: [] }
 }
 
 // The request for the next marker that the open move needs.
@@ -100,13 +102,28 @@ pub fn Coordinator.awaits(self, move: MoveId, write: Write) -> Bool {
   @next_mark() == ToStore.mark(move, write)
 }
 
-// The supplier that the open move would bring its part to, if this marker says that it has closed.
-pub fn Coordinator.closed_supplier(self, marker: Marker) -> Text? {
-  if marker.is_after_closing { (try @open).move.new_supplier() } else { none }
+// If this is the open move's last marker, the first closed supplier that it would bring a part to.
+// Waiting for the last one lets every other reason to refuse come first.
+pub fn Coordinator.closed_supplier(self, last: Marker) -> Text? {
+  open = try @open
+  if open.held.size + 1 < open.writes.size { return none }
+  for move in open.moves {
+    if move.new_supplier() is some(supplier)
+        and (is_too_late(last, move) or open.held.any(marker => is_too_late(marker, move))) {
+      return supplier
+    }
+  }
+
+  none
 }
 
-// Returns the move if this was its last marker, in which case it has now committed.
-pub fn Coordinator.accept(edit self, marker: Marker) -> Move? {
+// Whether this is the marker for the move's new row, and that row's supplier had already closed.
+pub fn is_too_late(marker: Marker, move: Move) -> Bool {
+  marker.is_after_closing and marker.write.after == Entry.row(move.after)
+}
+
+// Returns the moves if this was their last marker, in which case they have now committed.
+pub fn Coordinator.accept(edit self, marker: Marker) -> List<Move>? {
   require @awaits(marker.move, marker.write)
   proved require @closed_supplier(marker) is none
 
@@ -119,7 +136,7 @@ pub fn Coordinator.accept(edit self, marker: Marker) -> Move? {
 
   @decided.extend(open.held)
   @serial += 1
-  open.move
+  open.moves
 }
 
 // Ends the open move without making it, and returns the messages that free its markers.

@@ -5,7 +5,7 @@ const renumbering = Move { before: bolt, after: Part { ..bolt, number: "B-2" } }
 
 fn with_open_move() -> Coordinator {
   var coordinator = Coordinator("ann", Layout { shards: 3, indexes: 2 })
-  coordinator.begin(renumbering)
+  coordinator.begin([renumbering])
   coordinator
 }
 
@@ -21,7 +21,8 @@ test "a move commits with its last marker, and is forgotten once every write is 
     expect markers.all(marker => coordinator.verdict(marker) is none)
     marker = coordinator.next_marker()
     markers.push(marker)
-    expect coordinator.accept(marker) == if step == 4 { renumbering } else { none }
+    made: List<Move>? = if step == 4 { [renumbering] } else { none }
+    expect coordinator.accept(marker) == made
     expect not coordinator.awaits(marker.move, marker.write)
   }
 
@@ -48,7 +49,49 @@ test "a marker from before a crash can't count toward the next try" {
   var coordinator = with_open_move()
   marker = coordinator.next_marker()
   coordinator.restart()
-  coordinator.begin(renumbering)
+  coordinator.begin([renumbering])
   expect not coordinator.awaits(marker.move, marker.write)
   expect coordinator.verdict(marker) == ToStore.release(marker)
+}
+
+// Elgin shares a shard with Acme, so the bolt's new row takes the place of its original.
+const to_elgin = Move { before: bolt, after: Part { ..bolt, supplier: "elgin" } }
+
+const add_nut = Move {
+  before: none,
+  after: Part { number: "B-2", supplier: "crane", description: "nut" },
+}
+
+// Returns a coordinator that has all but the last of its markers, and that one.
+fn almost_marked(moves: [Move], closed: [Text]) -> (Coordinator, Marker) {
+  var coordinator = Coordinator("ann", Layout { shards: 3, indexes: 2 })
+  coordinator.begin(moves)
+  loop {
+    var marker = coordinator.next_marker()
+    marker.is_after_closing = marker.write.after is some(:row(part)) and closed.has(part.supplier)
+    if coordinator.open is some(open) and open.held.size + 1 == open.writes.size {
+      return (coordinator, marker)
+    }
+
+    expect coordinator.closed_supplier(marker) is none
+    expect coordinator.accept(marker) is none and coordinator.decided.is_empty()
+  }
+}
+
+test "several moves commit together, with the last marker of them all" {
+  var (coordinator, last) = almost_marked([add_nut, to_elgin], closed: ["acme"])
+  expect coordinator.closed_supplier(last) is none
+  expect coordinator.accept(last) is some(made) and made == [add_nut, to_elgin]
+  expect coordinator.decided.size == 3
+}
+
+fn first_closed(moves: [Move], closed: [Text]) -> Text? {
+  (coordinator, last) = almost_marked(moves, closed)
+  coordinator.closed_supplier(last)
+}
+
+test "the first move to a closed supplier refuses them all, whenever its row was marked" {
+  expect first_closed([add_nut, to_elgin], closed: ["elgin"]) == "elgin"
+  expect first_closed([add_nut, to_elgin], closed: ["elgin", "crane"]) == "crane"
+  expect first_closed([to_elgin, add_nut], closed: ["elgin", "crane"]) == "elgin"
 }

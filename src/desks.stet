@@ -22,14 +22,15 @@ pub type News =
   | abandoned(MoveId, Move, Cause)
 
 // What one step of a desk sends and reports.
-pub data Output { sent: List<ToStore> = [], news: List<News> = [], committed: Move? = none }
+pub data Output { sent: List<ToStore> = [], news: List<News> = [], committed: List<Move> = [] }
 
 // A move is reported as made if it commits in this step, and only then. Nothing is refused in a
 // step that commits.
-pub spec fn reports_truly(news: [News], committed: Move?) -> Bool {
-  match committed {
-    some(move) => news is [:answered(_, :done(made)) | :moved(made)] and made == move
-    none => every item in news { item is not (:answered(_, :done(_)) | :moved(_)) }
+pub spec fn reports_truly(news: [News], committed: [Move]) -> Bool {
+  if committed.is_empty() {
+    every item in news { item is not (:answered(_, :done(_)) | :moved(_)) }
+  } else {
+    news is [:answered(_, :done(made)) | :moved(made)] and committed == [made]
   }
 }
 
@@ -60,7 +61,7 @@ pub type Desk {
 }
   // The only move that a desk tries is one that its first request calls for.
   claim if @coordinator.open is some(open) {
-    @requests.first() is some(request) and request.calls_for(open.move)
+    @requests.first() is some(request) and request.calls_for_all(open.moves)
   }
 
 // A request joins the end of the queue, and leaves its front just when it's answered. So each is
@@ -102,7 +103,7 @@ spec fn keeps_move(before: Desk, after: Desk) -> Bool {
   is_same = if before.coordinator.open is some(earlier) {
     after.turn() == before.turn()
       and after.coordinator.open is some(later)
-      and later.move == earlier.move
+      and later.moves == earlier.moves
       and later.writes == earlier.writes
       and later.held.size >= earlier.held.size
   } else {
@@ -123,7 +124,7 @@ pub spec fn Desk.may_ask(self, message: ToStore) -> Bool {
       and query.serial == @query_serial
       and @supplier_to_list() == supplier
     :mark(move, write) => not write.takes_number()
-      or (move == @coordinator.move_id() and @coordinator.may_take_number(write))
+      or (move == @coordinator.move_id() and @coordinator.has_reached(write))
     :commit(_) | :release(_) => true
   }
 }
@@ -376,19 +377,19 @@ fn Desk.act_on(edit self, current: Part?, edit output: Output) {
     (:look_up(_), some(part)) => @finish(:found(part), edit output)
     (:look_up(_) | :change(_, _), none) => @finish(:missing, edit output)
     (:add(_), some(part)) => @finish(:collision(part.number), edit output)
-    (:add(part), none) => @begin(Move { before: none, after: part })
-    (:change(_, change), some(part)) => @begin(Move { before: part, after: change.apply(part) })
+    (:add(part), none) => @begin([Move { before: none, after: part }])
+    (:change(_, change), some(part)) => @begin([Move { before: part, after: change.apply(part) }])
     (:merge(from, into), some(part)) if part.supplier == from =>
-      @begin(Move { before: part, after: Part { ..part, supplier: into } })
+      @begin([Move { before: part, after: Part { ..part, supplier: into } }])
     // Someone else has moved or renumbered it. If it's still this supplier's, the next list has it.
     (:merge(_, _), _) => @go_to_next_part()
   }
 }
 
-fn Desk.begin(edit self, move: Move) {
-  proved require @requests.first() is some(request) and request.calls_for(move)
+fn Desk.begin(edit self, take moves: List<Move>) {
+  proved require @requests.first() is some(request) and request.calls_for_all(moves)
 
-  @coordinator.begin(move)
+  @coordinator.begin(moves)
   @attempt.stalls = 0
   @next_query(none)
 }
@@ -399,16 +400,17 @@ fn Desk.hear_marked(edit self, marker: Marker, edit output: Output) {
     output.sent.extend(@coordinator.abandon())
     output.sent.push(:release(marker))
     @finish(:closed(supplier), edit output)
-  } else if @coordinator.accept(marker) is some(move) {
-    output.committed = move
+  } else if @coordinator.accept(marker) is some(moves) {
     output.sent.extend(@coordinator.commits())
     if @requests[0] is :merge(_, _) {
-      output.news.push(:moved(move))
+      output.news.push(:moved(moves[0]))
       @merger.moved += 1
       @go_to_next_part()
     } else {
-      @finish(:done(move), edit output)
+      @finish(:done(moves[0]), edit output)
     }
+
+    output.committed = moves
   }
 
   @ask(edit output)
@@ -433,7 +435,7 @@ fn Desk.abandon(edit self, cause: Cause, edit output: Output) {
 
 fn Desk.report_abandoned(self, cause: Cause, edit output: Output) {
   if @coordinator.open is some(open) {
-    output.news.push(:abandoned(@coordinator.move_id(), open.move, cause))
+    output.news.push(:abandoned(@coordinator.move_id(), open.moves[0], cause))
   }
 }
 

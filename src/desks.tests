@@ -51,7 +51,7 @@ test "while a shard is silent the index is asked too, and the shard's answer sti
 test "an edit is answered when it commits, and a crash doesn't repeat it" {
   var (desk, output) = start_renumbering()
   for _ in 0..4 { output = desk.receive(:marked(marker_for(output))) }
-  expect output.committed == renumbering
+  expect output.committed == [renumbering]
   expect output.news == [:answered(renumber, :done(renumbering))]
   expect desk.crash() == Output {}
   expect desk.on_timer().sent == output.sent
@@ -115,7 +115,7 @@ test "a move that keeps getting its markers isn't stuck, however long it takes" 
     output = desk.receive(:marked(marker_for(output)))
   }
 
-  expect output.committed == renumbering
+  expect output.committed == [renumbering]
 }
 
 test "the next request starts with the first patience again" {

@@ -3,7 +3,9 @@ import ./coordinators { is_desk_step }
 import ./desks { Desk }
 import ./messages { Marker, ToDesk, ToStore }
 import ./networks { Message }
-import ./parts { Entry, Layout, Move, Part, Place, Write, is_written, part_before }
+import ./parts {
+  Entry, Layout, Move, Part, Place, Write, are_apart, is_written, part_after, part_before, touches,
+}
 import ./stores { Store }
 
 pub type Stores = Map<Place, Store>
@@ -18,16 +20,28 @@ pub spec fn is_by_number(catalog: Catalog) -> Bool {
   }
 }
 
-// The move starts from the part as it is now, and takes no other part's number.
-pub spec fn can_make(catalog: Catalog, move: Move) -> Bool {
-  catalog.get(move.after.number) == part_before([move], move.after.number)
-    and if move.before is some(part) { catalog.get(part.number) == part }
+// Each move starts from its part as it is now, and takes no number that another part still has
+// once they're all made.
+pub spec fn can_make(catalog: Catalog, moves: [Move]) -> Bool {
+  are_apart(moves) and every move in moves {
+    catalog.get(move.after.number) == part_before(moves, move.after.number)
+      and if move.before is some(part) { catalog.get(part.number) == part }
+  }
 }
 
-pub spec fn after_move(catalog: Catalog, committed: Move?) -> Catalog {
-  move = committed else return catalog
-  rest = if move.before is some(part) { catalog.without(part.number) } else { catalog }
-  rest.with_entry(move.after.number, move.after)
+pub spec fn after_moves(catalog: Catalog, moves: [Move]) -> Catalog {
+  with_results(without_originals(catalog, moves), moves)
+}
+
+spec fn without_originals(catalog: Catalog, moves: [Move]) -> Catalog {
+  last = moves.last() else return catalog
+  rest = without_originals(catalog, moves[..moves.size - 1])
+  if last.before is some(part) { rest.without(part.number) } else { rest }
+}
+
+spec fn with_results(catalog: Catalog, moves: [Move]) -> Catalog {
+  last = moves.last() else return catalog
+  with_results(catalog, moves[..moves.size - 1]).with_entry(last.after.number, last.after)
 }
 
 pub spec fn is_held(stores: Stores, marker: Marker) -> Bool {
@@ -100,7 +114,7 @@ pub proof fn desk_keeps_reliable(
   after: Desks,
   name: Text,
   heard: ToDesk?,
-  committed: Move?,
+  committed: [Move],
   sent: [ToStore],
 ) {
   require promises_are_kept(stores, before)
@@ -122,14 +136,14 @@ pub proof fn desk_keeps_reliable(
 
 // If every write of a plan finds what it expects, then the move is a valid one, and its writes
 // make just the changes that it calls for.
-pub proof fn plan_makes_move(layout: Layout, catalog: Catalog, move: Move, writes: [Write]) {
-  require layout.is_plan([move], writes), is_by_number(catalog)
+pub proof fn plan_makes_move(layout: Layout, catalog: Catalog, moves: [Move], writes: [Write]) {
+  require layout.is_plan(moves, writes), is_by_number(catalog)
   require every write in writes {
     write.before == layout.entry_for(write.place, catalog.get(write.number))
   }
 
-  spec next = after_move(catalog, move)
-  claim can_make(catalog, move)
+  spec next = after_moves(catalog, moves)
+  claim can_make(catalog, moves)
   claim every write in writes {
     write.after == layout.entry_for(write.place, next.get(write.number))
   }
@@ -142,8 +156,8 @@ pub proof fn plan_makes_move(layout: Layout, catalog: Catalog, move: Move, write
   }
 }
 
-// A marker from after a closing is for a new row, which is marked last. So its move has all of its
-// markers in place, and could be made.
+// A closed supplier is only refused with the last marker. So the move has all of its markers in
+// place, and could be made.
 pub proof fn last_marker_is_current(
   layout: Layout,
   stores: Stores,
@@ -159,11 +173,12 @@ pub proof fn last_marker_is_current(
   require desks[name].coordinator.desk == name,
     every place, store in stores { store.place == place }
 
-  claim if last.is_after_closing and desks[name].coordinator.awaits(last.move, last.write) {
-    desks[name].coordinator.open is some(open) and can_make(catalog, open.move)
+  claim if desks[name].coordinator.closed_supplier(last) is not none
+      and desks[name].coordinator.awaits(last.move, last.write) {
+    desks[name].coordinator.open is some(open) and can_make(catalog, open.moves)
   }
 
-  if last.is_after_closing
+  if desks[name].coordinator.closed_supplier(last) is not none
       and desks[name].coordinator.awaits(last.move, last.write)
       and desks[name].coordinator.open is some(open) {
     prove is_held(stores, last)
@@ -179,7 +194,7 @@ pub proof fn last_marker_is_current(
         and write.before == layout.entry_for(write.place, catalog.get(write.number))
     }
 
-    plan_makes_move(layout, catalog, open.move, open.writes)
+    plan_makes_move(layout, catalog, open.moves, open.writes)
   }
 }
 
@@ -191,22 +206,27 @@ pub proof fn commit_keeps(
   after: Desks,
   catalog: Catalog,
   last: Marker,
-  move: Move,
+  moves: [Move],
 ) {
   spec name = last.move.desk
 
-  require is_by_number(catalog), nodes_keep(layout, stores, before, catalog)
+  require moves.size > 0, is_by_number(catalog), nodes_keep(layout, stores, before, catalog)
   require promises_are_kept(stores, before), is_reliable(stores, before, :to_desk(:marked(last)))
   require before.has(name), after.has(name), before[name].coordinator.layout == layout
   require before[name].coordinator.desk == name,
     every place, store in stores { store.place == place }
-  require is_desk_step(before[name].coordinator, after[name].coordinator, ToDesk.marked(last), move)
+  require is_desk_step(
+    before[name].coordinator,
+    after[name].coordinator,
+    ToDesk.marked(last),
+    moves,
+  )
   require every other: Text {
     other == name or identical(after.get(other), before.get(other))
   }
 
-  claim can_make(catalog, move)
-  claim nodes_keep(layout, stores, after, after_move(catalog, move))
+  claim can_make(catalog, moves)
+  claim nodes_keep(layout, stores, after, after_moves(catalog, moves))
 
   if before[name].coordinator.open is some(open) {
     markers = open.held + [last]
@@ -227,7 +247,7 @@ pub proof fn commit_keeps(
         and write.before == layout.entry_for(write.place, catalog.get(write.number))
     }
 
-    plan_makes_move(layout, catalog, move, open.writes)
+    plan_makes_move(layout, catalog, moves, open.writes)
     prove every at, write in open.writes {
       markers[at].write == write
         and current_entry(stores, after, write.place, write.number) == write.after

@@ -35,6 +35,11 @@ pub spec fn Request.calls_for(self, move: Move) -> Bool {
   }
 }
 
+// Whether these are all the moves of one commit that the request asks for.
+pub spec fn Request.calls_for_all(self, moves: [Move]) -> Bool {
+  moves is [move] and @calls_for(move)
+}
+
 spec fn is_set(before: Text, wanted: Text?, after: Text) -> Bool {
   wanted == after or (wanted is none and after == before)
 }
