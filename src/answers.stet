@@ -1,6 +1,7 @@
 // What it means for an answer to be right, and why a late reply can't make a desk give a wrong one.
 // Only proofs use this.
 import ./desks { Desk, News, Output, Turn, serves_buyer }
+import ./groups { Group, Line }
 import ./invariants {
   Catalog, Desks, Stores, can_make, current_entry, is_by_number, is_counted_on, is_decided, is_held,
   nodes_keep, promises_are_kept,
@@ -16,6 +17,35 @@ pub spec fn has_no_parts(catalog: Catalog, supplier: Text) -> Bool {
   }
 }
 
+spec fn has_parts(catalog: Catalog, group: Group) -> Bool {
+  every line in group.lines {
+    if line is :change(number, _) { catalog.has(number) }
+  }
+}
+
+// Whether a line asks for this number, and none of the group's own parts has it.
+spec fn needs_free(group: Group, wanted: Text) -> Bool {
+  is_asked_for = any line in group.lines {
+    match line {
+      :add(part) => part.number == wanted
+      :change(_, change) => change.number == wanted
+    }
+  }
+
+  is_asked_for and every line in group.lines {
+    if line is :change(number, _) { number != wanted }
+  }
+}
+
+spec fn brings_part(catalog: Catalog, line: Line, supplier: Text) -> Bool {
+  match line {
+    :add(part) => part.supplier == supplier
+    :change(number, change) => change.supplier == supplier
+      and catalog.get(number) is some(part)
+      and part.supplier != supplier
+  }
+}
+
 // Whether one machine that kept this catalog would end the request this way.
 pub spec fn is_right(catalog: Catalog, request: Request, outcome: Outcome) -> Bool {
   match outcome {
@@ -25,9 +55,15 @@ pub spec fn is_right(catalog: Catalog, request: Request, outcome: Outcome) -> Bo
     :merged(_) => request is :merge(from, _) and has_no_parts(catalog, from)
     :done(move) =>
       request is not :merge(_, _) and request.calls_for(move) and can_make(catalog, [move])
+    :group_done(moves) =>
+      request is :group(group) and group.calls_for(moves) and can_make(catalog, moves)
+    :part_missing(number) => request is :group(group)
+      and (any line in group.lines { line is :change(edited, _) and edited == number })
+      and catalog.get(number) is none
     :collision(taken) => catalog.has(taken) and match request {
       :add(part) => part.number == taken
       :change(number, change) => catalog.has(number) and change.number == taken and taken != number
+      :group(group) => has_parts(catalog, group) and needs_free(group, taken)
       :look_up(_) | :merge(_, _) => false
     }
     // It would have brought a part to this supplier, and there was no other reason to refuse it.
@@ -38,6 +74,11 @@ pub spec fn is_right(catalog: Catalog, request: Request, outcome: Outcome) -> Bo
         and part.supplier != supplier
         and if change.number is some(wanted) { wanted == number or not catalog.has(wanted) }
       :merge(_, into) => into == supplier
+      :group(group) => has_parts(catalog, group)
+        and (every number: Text {
+          if needs_free(group, number) { not catalog.has(number) }
+        })
+        and any line in group.lines { brings_part(catalog, line, supplier) }
       :look_up(_) => false
     }
   }
@@ -216,6 +257,10 @@ pub proof fn tells_rightly(
   require every item in news { desks[name].may_report(heard, item) }
   require every item in news {
     if item is :answered(_, :done(move)) { can_make(live, [move]) }
+  }
+
+  require every item in news {
+    if item is :answered(_, :group_done(moves)) { can_make(live, moves) }
   }
 
   require if heard is :marked(last)

@@ -1,4 +1,5 @@
 import random
+import ./groups { Group, Line }
 import ./messages { MoveId }
 import ./networks { Message }
 import ./parts { Write }
@@ -82,6 +83,44 @@ test "a crash at any point of a move leaves it made exactly once" {
 
   expect outcomes + cluster.settle() == [:done(Move { before: bolt, after: moved_bolt })]
   expect cluster.rows() == [(nut, :shard(1)), (moved_bolt, :shard(2))]
+}
+
+fn renumber(number: Str, wanted: Str) -> Line { :change(number, Change { number: wanted }) }
+
+const trade = Request.group(Group([renumber("B-1", "B-2"), renumber("B-2", "B-1")]))
+
+const traded: List<Move> = [
+  Move { before: bolt, after: Part { ..bolt, number: "B-2" } },
+  Move { before: nut, after: Part { ..nut, number: "B-1" } },
+]
+
+test "a crash at any point of a group leaves it made exactly once" {
+  var cluster = stocked(), outcomes = List<Outcome>()
+  _ = cluster.submit("ann", trade)
+
+  // It takes 32 messages: four questions, six marks and six commits, each with a reply.
+  for _ in 0..each(0..=32) {
+    if cluster.deliver_oldest().news is [:answered(_, outcome)] { outcomes.push(outcome) }
+  }
+
+  _ = cluster.crash(:desk("ann"))
+  if each(false, true) {
+    for packet in cluster.network.in_flight.keys() { cluster.drop_packet(packet) }
+  }
+
+  expect outcomes + cluster.settle() == [:group_done(traded)]
+  expect cluster.rows() == [(traded[1].after, :shard(1)), (traded[0].after, :shard(3))]
+}
+
+test "at no point of a trade is either number missing or free" {
+  var cluster = stocked()
+  _ = cluster.submit("ann", trade)
+  for _ in 0..each(0..=32) { _ = cluster.deliver_oldest() }
+  number = each("B-1", "B-2")
+  _ = cluster.submit("bob", :add(Part { ..bolt, number }))
+  _ = cluster.submit("bob", :look_up(number))
+  expect cluster.settle().filter(outcome => outcome is not :group_done(_))
+    is [:collision(_), :found(_)]
 }
 
 test "a part can't be added while a merger's empty list is on its way" {
@@ -246,6 +285,7 @@ fn Cluster.needs(self, request: Request, shard: Place) -> Bool {
     :add(part) => (part.number, [part.supplier])
     :change(number, change) => (number, if change.supplier is some(new) { [new] } else { [] })
     :merge(from, into) => (none, [from, into])
+    :group(group) => return group.lines.any(line => @needs(line.request(), shard))
   }
 
   named.any(supplier => @layout.shard_of(supplier) == shard)

@@ -1,9 +1,10 @@
 // The rules of a desk, which is the node that serves one buyer. It takes requests in order. Each
 // begins with a lookup, and one that changes a part goes on to a move. A merger does that for each
-// of its supplier's parts, until the shard lists none.
+// of its supplier's parts, until the shard lists none. A group looks up all of its numbers, and
+// then makes its parts' moves as one.
 import ./coordinators { Coordinator, is_desk_step }
 import ./messages { Answer, Marker, MoveId, Query, ToDesk, ToStore }
-import ./parts { Layout, Move, Part, Place, Write }
+import ./parts { Layout, Move, Part, Place, Write, are_apart }
 import ./requests { Outcome, Request }
 
 // How many times the timer may fire with no new marker before a move's first try is abandoned.
@@ -18,8 +19,8 @@ pub type Cause = crashed | timed_out | outdated
 pub type News =
   | answered(Request, Outcome)
   | told_to_wait(number: Text)
-  | moved(Move)  // One part of a merger.
-  | abandoned(MoveId, Move, Cause)
+  | moved(Move)                     // One part of a merger.
+  | abandoned(MoveId, Move, Cause)  // A group is known by its first move.
 
 // What one step of a desk sends and reports.
 pub data Output { sent: List<ToStore> = [], news: List<News> = [], committed: List<Move> = [] }
@@ -28,11 +29,18 @@ pub data Output { sent: List<ToStore> = [], news: List<News> = [], committed: Li
 // step that commits.
 pub spec fn reports_truly(news: [News], committed: [Move]) -> Bool {
   if committed.is_empty() {
-    every item in news { item is not (:answered(_, :done(_)) | :moved(_)) }
+    every item in news {
+      item is not (:answered(_, :done(_) | :group_done(_)) | :moved(_))
+    }
+  } else if news is [:answered(_, :group_done(made))] {
+    committed == made
   } else {
     news is [:answered(_, :done(made)) | :moved(made)] and committed == [made]
   }
 }
+
+// How many of a group's numbers have been looked up for its next try, and the parts that had them.
+data Survey { count: Size = 0, found: List<Part> = [] }
 
 // How far the first request has got. A crash loses this, and the request starts again.
 data Attempt {
@@ -42,6 +50,7 @@ data Attempt {
   stalls: Int = 0,
   patience: Int = first_patience,
   rest: Int = 0,  // How many more times the timer fires before the next try.
+  survey: Survey = Survey {},
 }
 
 // How far a merger has got.
@@ -142,6 +151,13 @@ spec fn Desk.may_answer(self, heard: ToDesk?, request: Request, outcome: Outcome
     :merged(_) => heard is some(:listed(query, [])) and @awaits(query)
     :done(move) =>
       heard is some(:marked(_)) and request is not :merge(_, _) and request.calls_for(move)
+    :group_done(moves) =>
+      heard is some(:marked(_)) and request is :group(group) and group.calls_for(moves)
+    :part_missing(number) => request is :group(group)
+      and group.edits(number)
+      and @number() == number
+      and heard is some(:answer(query, :missing))
+      and @awaits(query)
     :closed(supplier) => heard is some(:marked(marker))
       and @coordinator.awaits(marker.move, marker.write)
       and @coordinator.closed_supplier(marker) == supplier
@@ -278,6 +294,7 @@ pub fn Desk.number(self) -> Str? {
     :look_up(number) | :change(number, _) => number
     :add(part) => part.number
     :merge(_, _) => try @merger.to_move.first()
+    :group(group) => try group.numbers.get(@attempt.survey.count)
   }
 }
 
@@ -332,6 +349,11 @@ fn Desk.hear_answer(edit self, answer: Answer, edit output: Output) {
   match answer {
     :found(part) => @act_on(part, edit output)
     :missing => @act_on(none, edit output)
+    // The group will be refused, unless this number is freed while the group's own parts are
+    // marked.
+    :see(_)
+      if @requests[0] is :group(group) and @number() is some(number) and not group.edits(number) =>
+        @begin_group(suspect: number)
     :see(shard) if @attempt.shard == shard => return  // It has already been asked.
     :see(shard)
       if @requests[0] is :merge(from, _) and shard != @coordinator.layout.shard_of(from) =>
@@ -383,13 +405,37 @@ fn Desk.act_on(edit self, current: Part?, edit output: Output) {
       @begin([Move { before: part, after: Part { ..part, supplier: into } }])
     // Someone else has moved or renumbered it. If it's still this supplier's, the next list has it.
     (:merge(_, _), _) => @go_to_next_part()
+    (:group(_), _) => @go_on_with_survey(current, edit output)
   }
 }
 
-fn Desk.begin(edit self, take moves: List<Move>) {
-  proved require @requests.first() is some(request) and request.calls_for_all(moves)
+fn Desk.go_on_with_survey(edit self, current: Part?, edit output: Output) {
+  proved require @coordinator.open is none
 
-  @coordinator.begin(moves)
+  :group(group) = @requests[0] else panic("only a group has a survey")
+  number = group.numbers[@attempt.survey.count]
+  if current is none and group.edits(number) { return @finish(:part_missing(number), edit output) }
+  if current is some(part) { @attempt.survey.found.push(part) }
+  @attempt.survey.count += 1
+  if @attempt.survey.count < group.numbers.size {
+    @next_query(none)
+  } else {
+    @begin_group(suspect: none)
+  }
+}
+
+// This uses up the survey, so a later try looks everything up again.
+fn Desk.begin_group(edit self, take suspect: Text?) {
+  :group(group) = @requests[0] else panic("only a group has a survey")
+  survey = replace(edit @attempt.survey, Survey {})
+  @begin(group.moves(survey.found), suspect)
+}
+
+fn Desk.begin(edit self, take moves: List<Move>, suspect: Text? = none) {
+  proved require @requests.first() is some(request) and request.calls_for_all(moves)
+  proved require are_apart(moves)
+
+  @coordinator.begin(moves, suspect)
   @attempt.stalls = 0
   @next_query(none)
 }
@@ -406,6 +452,8 @@ fn Desk.hear_marked(edit self, marker: Marker, edit output: Output) {
       output.news.push(:moved(moves[0]))
       @merger.moved += 1
       @go_to_next_part()
+    } else if @requests[0] is :group(_) {
+      @finish(:group_done(moves), edit output)
     } else {
       @finish(:done(moves[0]), edit output)
     }

@@ -117,6 +117,7 @@ fn allows(catalog: Map<Text, Part>, closed: [Text], request: Request, outcome: O
 
       outcome == :done(Move { before, after })
     }
+    :group(_) => panic("no step has a group")
     :merge(from, into) => {
       theirs = catalog.values().filter(part => part.supplier == from)
       if outcome is :merged(_) { return theirs.is_empty() }

@@ -58,8 +58,8 @@ fn Printer.print_log(edit self, edit simulation: Simulation) {
     @tally.count(record.event)
     if @options.answers {
       for line in @answers.add(record, simulation.cluster.layout) { Console.print(line) }
-    } else if not @options.quiet and reports.line(record, simulation.cluster.layout) is some(line) {
-      Console.print(line)
+    } else if not @options.quiet {
+      for line in reports.lines(record, simulation.cluster.layout) { Console.print(line) }
     }
   }
 }

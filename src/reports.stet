@@ -6,18 +6,20 @@ import ./parts { Layout, Move, Part }
 import ./requests { Outcome, Request }
 import ./simulations { Event, Record, Simulation }
 
-// Returns none for an event that isn't worth a line.
-pub fn line(record: Record, layout: Layout) -> Text? {
-  text = match record.event {
-    :submitted(_) => return none
-    :news(news) => describe_news(news, layout)
-    :cleared(marker) => "cleanup: cleared the marker on {marker.write.number} ({marker.move.desk}, move {marker.move.serial})"
-    :crashed => "crashed"
-    :restarted => "restarted"
+// Returns no lines for an event that isn't worth one, and several for a group that's done.
+pub fn lines(record: Record, layout: Layout) -> List<Text> {
+  texts: List<Text> = match record.event {
+    :submitted(_) => return []
+    :news(news) => describe_lines(news, layout)
+    :cleared(marker) => [
+      "cleanup: cleared the marker on {marker.write.number} ({marker.move.desk}, move {marker.move.serial})",
+    ]
+    :crashed => ["crashed"]
+    :restarted => ["restarted"]
   }
 
   tick = "{record.tick}"
-  "{tick.pad_start(6)}  {record.node.name().pad_end(8)} {text}"
+  texts.map(text => "{tick.pad_start(6)}  {record.node.name().pad_end(8)} {text}")
 }
 
 // Puts the final answers in the order in which their requests were submitted.
@@ -42,11 +44,24 @@ pub fn AnswerQueue.add(edit self, record: Record, layout: Layout) -> List<Text> 
   var due = List<Text>()
   while @order.first() is some(desk)
       and @early.get_or_insert(desk, Deque()).pop_front() is some(news) {
-    due.push("{desk.name()}: {describe_news(news, layout)}")
+    for text in describe_lines(news, layout) { due.push("{desk.name()}: {text}") }
     @order.pop_front()
   }
 
   due
+}
+
+// Each line of a group says "done" as it would alone, and then the group does.
+fn describe_lines(news: News, layout: Layout) -> List<Text> {
+  var texts = List<Text>()
+  if news is :answered(:group(group), :group_done(moves)) {
+    for at, line in group.lines {
+      texts.push(describe_news(:answered(line.request(), :done(moves[at])), layout))
+    }
+  }
+
+  texts.push(describe_news(news, layout))
+  texts
 }
 
 fn describe_news(news: News, layout: Layout) -> Text {
@@ -72,6 +87,7 @@ fn describe_request(request: Request) -> Text {
     :add(part) => "add {part.number}"
     :change(number, _) => "edit {number}"
     :merge(from, into) => "merge {from} into {into}"
+    :group(_) => "group"
   }
 }
 
@@ -83,6 +99,8 @@ fn describe_outcome(outcome: Outcome, layout: Layout) -> Text {
     :collision(number) => "refused, {number} is taken"
     :closed(supplier) => "refused, {supplier} is closed"
     :merged(count) => "done, {count.with_noun("part", "parts")} moved"
+    :group_done(moves) => "done, {moves.size.with_noun("part", "parts")}"
+    :part_missing(number) => "refused, {number} is missing"
   }
 }
 

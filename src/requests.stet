@@ -1,4 +1,5 @@
 // What a buyer can ask for, and how it can end.
+import ./groups { Group }
 import ./parts { Move, Part }
 
 // The fields that an edit sets. It leaves the others as they are.
@@ -17,12 +18,13 @@ pub type Request =
   | add(Part)
   | change(number: Text, Change)
   | merge(from: Text, into: Text)
+  | group(Group)
 
-// Whether this is a move that the request asks for. It doesn't use `Change.apply`, which it checks.
+// Whether the request asks for this move alone. It doesn't use `Change.apply`, which it checks.
 pub spec fn Request.calls_for(self, move: Move) -> Bool {
   after = move.after
   match self {
-    :look_up(_) => false
+    :look_up(_) | :group(_) => false
     :add(part) => move.before is none and after == part
     :change(number, change) => move.before is some(before)
       and before.number == number
@@ -37,7 +39,7 @@ pub spec fn Request.calls_for(self, move: Move) -> Bool {
 
 // Whether these are all the moves of one commit that the request asks for.
 pub spec fn Request.calls_for_all(self, moves: [Move]) -> Bool {
-  moves is [move] and @calls_for(move)
+  if self is :group(group) { group.calls_for(moves) } else { moves is [move] and @calls_for(move) }
 }
 
 spec fn is_set(before: Text, wanted: Text?, after: Text) -> Bool {
@@ -51,3 +53,5 @@ pub type Outcome =
   | collision(number: Text)
   | closed(supplier: Text)
   | merged(part_count: Int)
+  | group_done(List<Move>)      // One for each line, in order.
+  | part_missing(number: Text)  // A group edits this number.

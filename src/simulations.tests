@@ -1,3 +1,4 @@
+import ./groups { Group, Line }
 import ./parts { Move, Part }
 import ./requests { Change }
 
@@ -205,4 +206,66 @@ test "a merger doesn't wait for the shard of a part that someone else has taken 
   simulation.advance(30)
   expect simulation.take_log().last()?.event
     == :news(:answered(:merge("acme", "bolton"), :merged(1)))
+}
+
+// Ann has as many parts as there are numbers, on all three shards.
+fn stocked_with(numbers: [Text], faults: Faults, seed: Int) -> Simulation {
+  var simulation = Simulation(layout, ["ann", "bob", "cy"], faults, seed)
+  for at, number in numbers {
+    supplier = ["acme", "bolton", "crane"][at % 3]
+    simulation.submit("ann", :add(Part { number, supplier, description: number }))
+  }
+
+  simulation.settle()
+  _ = simulation.take_log()
+  simulation
+}
+
+// With no faults, the desks run in step, so they'd deadlock again on every try if they ever did.
+test "groups that want the same parts and numbers, in any order, are all answered" (seed: Int) {
+  var simulation = stocked_with(["A", "B", "C"], each(Faults {}, stormy), seed)
+  var rng = random.new(seed)
+  var lines = List<Line>()
+  adds = each(false, true)
+  for (number, wanted) in [("A", "B"), ("B", "C"), ("C", "A")] {
+    lines.push(
+      if adds {
+        :add(Part { ..bolt, number: "new-{number}" })
+      } else {
+        :change(number, Change { number: wanted })
+      }
+    )
+  }
+
+  for desk in ["ann", "bob", "cy"] {
+    rng.shuffle(edit lines)
+    simulation.submit(desk, :group(Group(lines)))
+  }
+
+  simulation.finish()
+  expect simulation.take_log().count(record => record.event is :news(:answered(_, :group_done(_))))
+    == if adds { 1 } else { 3 }
+  expect simulation.cluster.rows().size == if adds { 6 } else { 3 }
+  expect simulation.cluster.rows()[..3].map(row => row.0.description) == ["A", "B", "C"]
+}
+
+test "a group that's stuck doesn't keep its parts hidden" (seed: Int) {
+  var simulation = stocked_with(["A", "B"], Faults { max_delay: 3 }, seed)
+  simulation.crash(:store(:shard(1)), 2000)
+  simulation.submit("ann", :group(Group([
+    :change("B", Change { number: "A" }),
+    :change("A", Change { number: "B", supplier: "crane" }),
+  ])))
+  simulation.advance(60)
+  for number in ["A", "B"] { simulation.submit("bob", :look_up(number)) }
+  simulation.advance(1900)
+  log = simulation.take_log()
+  expect log.count(
+    record => record.event is :news(:answered(_, :found(part))) and part.number == part.description
+  ) == 2
+  expect log.any(
+    record => record.event is :news(:abandoned(_, move, :timed_out)) and move.before?.number == "B"
+  )
+  simulation.finish()
+  expect simulation.cluster.rows().map(row => row.0.description) == ["B", "A"]
 }
