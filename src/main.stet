@@ -71,7 +71,8 @@ fn main() -> u8 {
   }
 
   script = scripts.parse(input, options.layout()) catch bad {
-    return io.report(1, "parts: line {bad.line_number}: {bad.problem.message}")
+    context: LogLine = if bad.is_unreadable_in_group { "in a group: " } else { "" }
+    return io.report(1, "parts: line {bad.line_number}: {context}{bad.problem.message}")
   }
 
   play(script, options)

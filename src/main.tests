@@ -242,6 +242,24 @@ test "a number that only looks like another is a mistake in the script" with sce
   })
 }
 
+test "a mistake in a group gives its line, and says that it's in a group" with scenarios {
+  (lines, message) = each(
+    (
+      "ann: edit B-1 number=B-2\nann: edit B-2 supplier=bolton",
+      "an earlier line of this group leaves its part with the same number",
+    ),
+    (
+      "ann: add B-1 acme\nbob: add B-2 acme",
+      "a group may hold only its own buyer's adds and edits",
+    ),
+    ("ann: add B-1 acme\nann: add B-2", "in a group: expected add NUMBER SUPPLIER [DESCRIPTION]"),
+  )
+  with_tool(() => {
+    expect run_command("", input: "ann: begin\n{lines}\nann: end\n")
+      == CommandResult { exit_code: 1, stderr: "parts: line 3: {message}\n" }
+  })
+}
+
 test "an empty script leaves an empty catalog" with scenarios {
   with_tool(() => {
     expect run_command("-q", input: "").stdout.ends_with("markers left: 0\nlive parts: 0\n")

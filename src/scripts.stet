@@ -1,4 +1,5 @@
 // Reads a script, which has one step on each line. README.md describes the language.
+import ./groups { Group, Line }
 import ./networks { Node }
 import ./parts { Layout, Part }
 import ./requests { Change, Request }
@@ -7,6 +8,8 @@ import ./simulations { Simulation, Ticks, keep_log }
 // One desk takes every merger in turn. Two that ran at once could pass parts back and forth
 // forever.
 pub const merger_desk = "mergers"
+
+const max_group_lines = 100
 
 pub type Step = submit(desk: Text, Request) | crash(Node, downtime: Ticks) | advance(Ticks) | settle
 
@@ -35,21 +38,47 @@ pub table Problem | message: LogLine {
   bad_crash       | "expected crash NODE TICKS"
   unknown_node    | "there's no such node"
   bad_ticks       | "expected a number of ticks from 1 to 1000000"
+  not_for_group   | "a group may hold only its own buyer's adds and edits"
+  no_begin        | "this end has no begin, so there's no group to end"
+  no_end          | "this group has no end"
+  bad_group_size  | "a group holds from 1 to 100 adds and edits"
+  same_part       | "an earlier line of this group edits the same number"
+  same_number     | "an earlier line of this group leaves its part with the same number"
 }
 
-pub data BadLine { line_number: Int, problem: Problem }
+pub data BadLine {
+  line_number: Int,
+  problem: Problem,
+  is_unreadable_in_group: Bool = false,  // Its problem's message then doesn't mention the group.
+}
+
+// What one line says.
+type Item = step(Step) | begin(desk: Text) | end(desk: Text)
+
+// A group whose `end` hasn't been read yet.
+data Draft { desk: Text, line_number: Int, lines: List<Line> = [] }
 
 pub fn parse(input: [u8], layout: Layout) -> Script {
   var desk_names = Set<Text>(), numbered_steps = List<(Int, Step)>(), closed = Set<Text>()
+  var draft: Draft? = none
   for index, line in input.split('\n').list() {
     parsed = parse_line(line, layout, closed) catch problem {
+      fail BadLine { line_number: index + 1, problem, is_unreadable_in_group: draft is not none }
+    }
+
+    item = parsed else continue
+    gathered = gather(edit draft, item, index + 1) catch problem {
       fail BadLine { line_number: index + 1, problem }
     }
 
-    step = parsed else continue
+    step = gathered else continue
     if step is :submit(desk, _) { desk_names.add(desk) }
     if step is :submit(_, :merge(from, _)) { closed.add(from) }
     numbered_steps.push((index + 1, step))
+  }
+
+  if draft is some(open) {
+    fail BadLine { line_number: open.line_number, problem: :no_end }
   }
 
   // A desk may crash before its first request, so this waits until all of them are known.
@@ -62,8 +91,49 @@ pub fn parse(input: [u8], layout: Layout) -> Script {
   Script { desk_names: desk_names.keys(), steps: numbered_steps.map(((_, step)) => step) }
 }
 
+// Returns the step that this line completes, if any.
+fn gather(edit draft: Draft?, take item: Item, line_number: Int) -> Step? {
+  edit open = draft else {
+    match item {
+      :step(step) => return step
+      :begin(desk) => draft = Draft { desk, line_number }
+      :end(_) => fail Problem.no_begin
+    }
+
+    return none
+  }
+
+  match item {
+    :step(:submit(desk, :add(part))) if desk == open.desk => open.push(:add(part))
+    :step(:submit(desk, :change(number, change))) if desk == open.desk =>
+      open.push(:change(number, change))
+    :end(desk) if desk == open.desk => {
+      if open.lines.is_empty() { fail Problem.bad_group_size }
+      group = Group(open.lines)
+      draft = none
+      return Step.submit(desk, :group(group))
+    }
+    else => fail Problem.not_for_group
+  }
+
+  none
+}
+
+fn Draft.push(edit self, take line: Line) {
+  if @lines.size == max_group_lines { fail Problem.bad_group_size }
+  for earlier in @lines {
+    match line.clash_with(earlier) {
+      some(:same_part) => fail Problem.same_part
+      some(:same_number) => fail Problem.same_number
+      none => {}
+    }
+  }
+
+  @lines.push(line)
+}
+
 // Returns none for a blank line or a comment.
-fn parse_line(line: [u8], layout: Layout, closed: Set<Text>) -> Step? {
+fn parse_line(line: [u8], layout: Layout, closed: Set<Text>) -> Item? {
   // Scripts may be joined, so any line can begin with a file's byte-order mark.
   decoded = line.utf8_lossy()
   text = decoded.trim_prefix("\u{feff}").trim()
@@ -74,12 +144,20 @@ fn parse_line(line: [u8], layout: Layout, closed: Set<Text>) -> Step? {
   // refused.
   is_text = is_utf8 and text.char_list().all(c => c == '\t' or not c.is_unsafe_to_print())
   words = text.split_in(ascii_set(" \t")).filter(word => not word.is_empty())
-  step = parse_step(words, layout, closed) catch problem {
+  item = parse_item(words, layout, closed) catch problem {
     fail if is_text or problem is :bad_number { problem } else { Problem.not_text }
   }
 
   if not is_text { fail Problem.not_text }
-  step
+  item
+}
+
+fn parse_item(words: [Str], layout: Layout, closed: Set<Text>) -> Item {
+  match words {
+    [buyer, "begin"] if buyer.ends_with(":") => :begin(parse_buyer(buyer))
+    [buyer, "end"] if buyer.ends_with(":") => :end(parse_buyer(buyer))
+    else => :step(parse_step(words, layout, closed))
+  }
 }
 
 fn parse_step(words: [Str], layout: Layout, closed: Set<Text>) -> Step {
