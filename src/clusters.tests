@@ -197,8 +197,12 @@ test "a merger that meets a stray marker waits for its timer" {
 }
 
 // Unlike the simulator, this keeps no time, so it may hold a message for as long as it likes.
-fn check_recovery(seed: Int) {
+fn check_recovery(seed: Int, groups: [Request] = []) {
   var cluster = stocked(), rng = random.new(seed), answers = 0
+  for group in groups {
+    for desk in ["ann", "bob"] { _ = cluster.submit(desk, group) }
+  }
+
   for request in [to_bolton, :look_up("B-4"), :change("B-2", Change { number: "B-1" })] {
     _ = cluster.submit("ann", request)
   }
@@ -222,13 +226,15 @@ fn check_recovery(seed: Int) {
     }
   }
 
-  expect answers + cluster.settle().size == 5
+  expect answers + cluster.settle().size == 5 + 2 * groups.size
   expect cluster.stores.all((_, store) => store.markers.is_empty()) and cluster.rows().size == 2
 }
 
 test "after any order of steps, a working network answers all and clears every marker" (seed: Int) {
   check_recovery(seed)
 }
+
+test "so it does with groups" (seed: Int) { check_recovery(seed, groups: [trade]) }
 
 test "so it does when a stray marker keeps a merger asking" { check_recovery(38654705672) }
 
@@ -240,12 +246,20 @@ fn pick(edit rng: random.Rng, names: [Text]) -> Text { names[rng.below(names.siz
 fn random_request(edit rng: random.Rng) -> Request {
   number = pick(edit rng, ["B-1", "B-2", "B-3"])
   supplier = pick(edit rng, suppliers)
-  match rng.below(6) {
+  match rng.below(7) {
     0 => :look_up(number)
     1 => :add(Part { number, supplier, description: "washer" })
     2 => :change(number, Change { description: "steel" })
     3 => :change(number, Change { supplier })
     4 => :change(number, Change { supplier, number: pick(edit rng, ["B-1", "B-2", "B-3"]) })
+    5 => {
+      var numbers: List<Text> = ["B-1", "B-2", "B-3"]
+      rng.shuffle(edit numbers)
+      :group(Group([
+        renumber(numbers[0], numbers[1 + rng.below(2)]),
+        :change(numbers[1], Change { supplier, number: numbers[0] }),
+      ]))
+    }
     else => :merge(supplier, pick(edit rng, suppliers.filter(other => other != supplier)))
   }
 }

@@ -1,6 +1,7 @@
 // Judges whole runs from the outside. Every answer has to be one that a single, plain catalog could
 // have given at some instant between the request and its answer (linearizability).
 import random
+import ./groups { Group, Line }
 import ./parts { Entry, Layout, Move, Part }
 import ./requests { Change, Outcome, Request }
 import ./scripts { Step, merger_desk }
@@ -51,8 +52,33 @@ fn random_step(edit rng: random.Rng, edit suppliers: Suppliers, description: Str
   }
 }
 
+// Up to four lines, which take their old numbers from one shuffle and their new ones from another.
+fn random_group(edit rng: random.Rng, suppliers: Suppliers, description: Str) -> Step {
+  var old_numbers = copy numbers, new_numbers = copy numbers, lines = List<Line>()
+  rng.shuffle(edit old_numbers)
+  rng.shuffle(edit new_numbers)
+  size = rng.between(1, 4)
+  if rng.below(2) == 0 {
+    new_numbers = copy old_numbers[..size]
+    rng.shuffle(edit new_numbers)
+  }
+
+  for at in 0..size {
+    (old_number, number) = (old_numbers[at], new_numbers[at])
+    supplier = pick(edit rng, suppliers.names())
+    lines.push(match rng.below(6) {
+      0 => :add(Part { number, supplier, description })
+      1..=2 => :change(old_number, Change { number })
+      3 if number == old_number => :change(old_number, Change { supplier })
+      else => :change(old_number, Change { number, supplier, description })
+    })
+  }
+
+  :submit(pick(edit rng, desk_names[..3]), :group(Group(lines)))
+}
+
 // A request's outcome, or one move of a merger, between two positions in the log. One with no
-// outcome is a merger's closing of its supplier.
+// outcome is a merger's closing of its supplier, or a group's finding that its suppliers are open.
 data Operation { request: Request, outcome: Outcome?, start: Int, end: Int }
 
 // One desk's operations. This also checks that it answers all of its requests, in order.
@@ -82,6 +108,10 @@ fn operations_of(desk: Str, log: [Record]) -> Deque<Operation> {
       :news(:answered(request, outcome)) => {
         expect waiting.pop_front() == request
         if outcome is :merged(count) { expect count == moved }
+        if outcome is :group_done(_) {
+          operations.push_back(Operation { request, outcome: none, start, end: at })
+        }
+
         operations.push_back(Operation { request, outcome, start, end: at })
         (start, moved) = (at, 0)
       }
@@ -91,6 +121,41 @@ fn operations_of(desk: Str, log: [Record]) -> Deque<Operation> {
 
   expect waiting.is_empty()
   operations
+}
+
+fn changed(part: Part, change: Change) -> Part {
+  var after = copy part
+  if change.number is some(new_number) { after.number = new_number }
+  if change.supplier is some(supplier) { after.supplier = supplier }
+  if change.description is some(description) { after.description = description }
+  after
+}
+
+// The model of a group: its reasons to refuse of the highest rank, in the lines' order, or else its
+// moves.
+fn outcomes_of(catalog: Map<Text, Part>, closed: [Text], lines: [Line]) -> List<Outcome> {
+  var others = copy catalog, moves = List<Move>(), missing = List<Outcome>()
+  for line in lines {
+    match line {
+      :add(part) => moves.push(Move { before: none, after: part })
+      :change(number, change) => match others.swap_remove(number) {
+        some(before) => moves.push(Move { before, after: changed(before, change) })
+        none => missing.push(:part_missing(number))
+      }
+    }
+  }
+
+  if not missing.is_empty() { return missing }
+  taken = moves.filter(move => others.has(move.after.number))
+  if not taken.is_empty() {
+    return taken.map(move => Outcome.collision(move.after.number))
+  }
+
+  late = moves.filter(
+    move => closed.has(move.after.supplier) and move.before?.supplier != move.after.supplier
+  )
+  if not late.is_empty() { return late.map(move => Outcome.closed(move.after.supplier)) }
+  [:group_done(moves)]
 }
 
 // The model: whether a plain catalog could give this outcome now.
@@ -103,10 +168,7 @@ fn allows(catalog: Map<Text, Part>, closed: [Text], request: Request, outcome: O
     :add(part) => outcome == :done(Move { before: none, after: part })
     :change(number, change) => {
       before = catalog.get(number) else return outcome == :missing
-      var after = copy before
-      if change.number is some(new_number) { after.number = new_number }
-      if change.supplier is some(supplier) { after.supplier = supplier }
-      if change.description is some(description) { after.description = description }
+      after = changed(before, change)
       if after.number != number and catalog.has(after.number) {
         return outcome == :collision(after.number)
       }
@@ -117,7 +179,7 @@ fn allows(catalog: Map<Text, Part>, closed: [Text], request: Request, outcome: O
 
       outcome == :done(Move { before, after })
     }
-    :group(_) => panic("no step has a group")
+    :group(group) => outcomes_of(catalog, closed, group.lines).has(outcome)
     :merge(from, into) => {
       theirs = catalog.values().filter(part => part.supplier == from)
       if outcome is :merged(_) { return theirs.is_empty() }
@@ -130,7 +192,14 @@ fn allows(catalog: Map<Text, Part>, closed: [Text], request: Request, outcome: O
 }
 
 // How many of each desk's operations have been put in order, and what they left.
-data Progress { done: List<Int>, parts: List<Part> = [], closed: List<Text> = [] }
+data Progress {
+  done: List<Int>,
+  parts: List<Part> = [],
+  closed: List<Text> = [],
+  // What each desk's group found closed. It may commit after one of its suppliers closes, if that
+  // row was marked in time.
+  found_closed: List<List<Text>>,
+}
 
 // Searches for an order of the remaining operations that the model allows, and that leaves `rows`.
 fn can_order(
@@ -147,20 +216,39 @@ fn can_order(
     operation = candidate else continue
     var catalog = Map.of(now.parts, part => (part.number, part))
     if operation.start > first_end { continue }
+    closed = if operation.outcome is some(:group_done(_)) {
+      now.found_closed[desk]
+    } else {
+      now.closed
+    }
+
     if operation.outcome is some(outcome)
-        and not allows(catalog, now.closed, operation.request, outcome) {
+        and not allows(catalog, closed, operation.request, outcome) {
       continue
     }
 
-    if operation.outcome is some(:done(move)) {
-      if move.before is some(before) { catalog.swap_remove(before.number) }
-      catalog[move.after.number] = move.after
+    moves: List<Move> = match operation.outcome {
+      some(:done(move)) => [move]
+      some(:group_done(made)) => made
+      else => []
     }
+
+    for move in moves {
+      if move.before is some(before) { catalog.swap_remove(before.number) }
+    }
+
+    for move in moves { catalog[move.after.number] = move.after }
 
     var after = Progress { ..now, parts: catalog.values().sorted_by(part => part.number[..]) }
 
     if operation.outcome is none and operation.request is :merge(from, _) {
       after.closed.push(from)
+    }
+
+    after.found_closed[desk] = if operation.outcome is none and operation.request is :group(_) {
+      now.closed
+    } else {
+      []
     }
 
     after.done[desk] += 1
@@ -172,7 +260,15 @@ fn can_order(
 
 fn is_linearizable(desks: [Deque<Operation>], rows: [Part]) -> Bool {
   var tried = Set<Progress>()
-  can_order(desks, Progress { done: List.filled(desks.size, 0) }, rows, edit tried)
+  can_order(
+    desks,
+    Progress {
+      done: List.filled(desks.size, 0),
+      found_closed: List.filled(desks.size, List<Text>()),
+    },
+    rows,
+    edit tried,
+  )
 }
 
 // While its desk is up, a lookup is answered or says to wait within 10 delays of its turn coming or
@@ -205,10 +301,14 @@ fn check_lookups_speak(desk: Str, log: [Record], max_delay: Int) {
   }
 }
 
-fn check_run(layout: Layout, faults: Faults, seed: Int) {
+fn check_run(layout: Layout, faults: Faults, seed: Int, has_groups: Bool = false) {
   var rng = random.stream(seed, 1), simulation = Simulation(layout, desk_names, faults, seed)
   var suppliers = Suppliers {}
   for n in 0..40 {
+    if has_groups and rng.below(2) == 0 {
+      random_group(edit rng, suppliers, "group {n}").run(edit simulation)
+    }
+
     random_step(edit rng, edit suppliers, "version {n}").run(edit simulation)
   }
 
@@ -242,6 +342,56 @@ test "racing buyers and mergers see one plain catalog" (seed: Int, weather: Weat
 
 test "so they do when every write goes to one of two nodes" (seed: Int, weather: Weather) {
   check_run(Layout { shards: 1, indexes: 1 }, weather.faults, seed)
+}
+
+test "so they do when groups race with them too" (seed: Int, weather: Weather) {
+  layout = each(Layout { shards: 3, indexes: 2 }, Layout { shards: 1, indexes: 1 })
+  check_run(layout, weather.faults, seed, has_groups: true)
+}
+
+test "a group that nothing races with gives its first reason to refuse" (
+  seed: Int,
+  weather: Weather,
+) {
+  var simulation = Simulation(Layout { shards: 3, indexes: 2 }, desk_names, weather.faults, seed)
+  var rng = random.stream(seed, 1), suppliers = Suppliers {}, closed = List<Text>()
+  for n in 0..20 {
+    step = random_step(edit rng, edit suppliers, "version {n}")
+    if step is :submit(_, :merge(from, _)) { closed.push(from) }
+    step.run(edit simulation)
+    simulation.settle()
+
+    // Any supplier may be named, so that several may be closed.
+    catalog = Map.of(simulation.cluster.rows(), row => (row.0.number, row.0))
+    :submit(desk, :group(group)) = random_group(
+      edit rng,
+      Suppliers { open: suppliers.open + closed },
+      "group {n}",
+    ) else panic("it isn't a group")
+    simulation.submit(desk, :group(group))
+    simulation.settle()
+    answer =
+      simulation.take_log().last_where(record => record.event is :news(:answered(_, _)))?.event
+    expect answer == :news(:answered(:group(group), outcomes_of(catalog, closed, group.lines)[0]))
+  }
+}
+
+test "the judge refuses a run in which half of a group is seen" {
+  parts = ["B-1", "B-2"].map(number => Part { number, supplier: "acme", description: "" })
+  request = Request.group(Group([:add(parts[0]), :add(parts[1])]))
+  moves = List.filled_by(2, at => Move { before: none, after: parts[at] })
+  group = Operation { request, outcome: :group_done(moves), start: 0, end: 9 }
+  (hit_at, miss_at) = each((1, 3), (3, 1))
+  hit = Operation {
+    request: :look_up("B-1"),
+    outcome: :found(parts[0]),
+    start: hit_at,
+    end: hit_at + 1,
+  }
+
+  miss = Operation { request: :look_up("B-2"), outcome: :missing, start: miss_at, end: miss_at + 1 }
+  expect is_linearizable([Deque.of([group]), Deque.of([hit]), Deque.of([miss])], parts)
+    == (miss_at < hit_at)
 }
 
 test "the judge refuses a lookup that misses a part, unless it overlaps the add" {
