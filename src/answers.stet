@@ -8,7 +8,7 @@ import ./invariants {
 }
 import ./messages { Answer, MoveId, Query, ToDesk, ToStore }
 import ./networks { Message }
-import ./parts { Layout, Write, part_before }
+import ./parts { Layout, Move, Part, Write, part_after, part_before }
 import ./requests { Outcome, Request }
 
 pub spec fn has_no_parts(catalog: Catalog, supplier: Text) -> Bool {
@@ -270,6 +270,24 @@ pub proof fn tells_rightly(
   }
 
   claim are_right(past, desks[name], news)
+
+  spec now = past[past.size - 1]
+  if desks[name].turn() is some(turn) {
+    prove now.is_during(turn)
+    if heard is :marked(last)
+        and desks[name].coordinator.awaits(last.move, last.write)
+        and desks[name].coordinator.closed_supplier(last) is some(supplier)
+        and desks[name].coordinator.open is some(open) {
+      closing_is_right(live, turn.request, open.moves, supplier)
+      prove was_right(past, turn, :closed(supplier))
+    }
+
+    prove every item in news {
+      if item is :answered(_, :part_missing(number)) {
+        was_right(past, turn, :part_missing(number))
+      }
+    }
+  }
 }
 
 // A part that's found for a desk's latest question has the number that the desk wants.
@@ -282,8 +300,8 @@ pub proof fn finds_wanted_part(past: [Snapshot], desks: Desks, heard: ToDesk) {
   }
 }
 
-// A move asks for its new number only while it holds the original row. So if the index has that
-// number, both parts are live at this one instant.
+// A move asks for a new number only while it holds every original row. So if the index has that
+// number, all of those parts are live at this one instant.
 pub proof fn conflict_is_apt(
   layout: Layout,
   stores: Stores,
@@ -314,18 +332,102 @@ pub proof fn conflict_is_apt(
     prove live.has(write.number) and write.place == layout.index_of(write.number)
     prove write.before == layout.entry_for(write.place, part_before(open.moves, write.number))
 
-    // The number that's taken is the new one, and not the part's own.
+    // The number that's taken is a new one, and not one of the parts' own.
     prove part_before(open.moves, write.number) is none
-      and write.number == open.moves[0].after.number
-    if open.moves[0].before is some(part) {
-      row = open.held[0]
-      prove is_counted_on(desks, row)
-      prove row.write == open.writes[0]
-      prove current_entry(stores, desks, row.write.place, part.number) == row.write.before
-      prove live.has(part.number)
+      and part_after(open.moves, write.number) is not none
+    prove every move_made in open.moves {
+      if move_made.before is some(part) { live.has(part.number) }
+    } by {
+      if move_made.before is some(part) {
+        original_is_live(layout, stores, live, desks, move.desk, write, move_made, part)
+      }
     }
+
+    collision_is_right(live, turn.request, open.moves, write.number)
 
     // So the latest snapshot is an instant at which the refusal is right.
     prove is_right(live, turn.request, :collision(write.number))
+  }
+}
+
+proof fn original_is_live(
+  layout: Layout,
+  stores: Stores,
+  live: Catalog,
+  desks: Desks,
+  name: Text,
+  taking: Write,
+  move: Move,
+  part: Part,
+) {
+  require is_by_number(live),
+    nodes_keep(layout, stores, desks, live),
+    promises_are_kept(stores, desks)
+  require desks.has(name),
+    desks[name].coordinator.desk == name,
+    desks[name].coordinator.layout == layout
+  require taking.takes_number(), desks[name].coordinator.has_reached(taking)
+  require desks[name].coordinator.open is some(open) and open.moves.has(move), move.before == part
+
+  claim live.has(part.number)
+
+  if desks[name].coordinator.open is some(open) {
+    home = layout.shard_of(part.supplier)
+    prove part_before(open.moves, part.number) == part
+    prove layout.covers(open.writes, part.number, part, part_after(open.moves, part.number))
+    if open.writes.find_where(write => write.place == home and write.number == part.number)
+        is some(at) {
+      prove open.writes[at].before is some(:row(_))
+      prove at < open.held.size
+      row = open.held[at]
+      prove is_counted_on(desks, row)
+      prove row.write == open.writes[at]
+      prove current_entry(stores, desks, home, part.number) == row.write.before
+    }
+  }
+}
+
+proof fn collision_is_right(live: Catalog, request: Request, moves: [Move], taken: Text) {
+  require request.calls_for_all(moves), live.has(taken)
+  require part_before(moves, taken) is none, part_after(moves, taken) is not none
+  require every move in moves {
+    if move.before is some(part) { live.has(part.number) }
+  }
+
+  claim is_right(live, request, :collision(taken))
+
+  if request is :group(group) {
+    prove every at, line in group.lines {
+      line.request().calls_for(moves[at])
+        and if line is :change(number, _) { live.has(number) and number != taken }
+    }
+
+    if moves.find_where(move => move.after.number == taken) is some(at) {
+      prove group.lines[at].request().calls_for(moves[at])
+    }
+  }
+}
+
+proof fn closing_is_right(live: Catalog, request: Request, moves: [Move], supplier: Text) {
+  require request.calls_for_all(moves), can_make(live, moves)
+  require any move in moves { move.new_supplier() == supplier }
+
+  claim is_right(live, request, :closed(supplier))
+
+  if request is :group(group) {
+    prove has_parts(live, group)
+    prove every number: Text {
+      if needs_free(group, number) { not live.has(number) }
+    } by {
+      prove every at, move in moves {
+        group.lines[at].request().calls_for(move) and move.before?.number != number
+      }
+
+      prove any move in moves { move.after.number == number }
+    }
+
+    if moves.find_where(move => move.new_supplier() == supplier) is some(at) {
+      prove brings_part(live, group.lines[at], supplier)
+    }
   }
 }

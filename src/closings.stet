@@ -3,10 +3,13 @@
 import ./answers { has_no_parts }
 import ./coordinators { Coordinator, is_desk_step }
 import ./desks { Desk, Output, serves_buyer }
-import ./invariants { Catalog, Desks, Stores, after_moves, can_make, is_held }
+import ./invariants {
+  Catalog, Desks, Stores, after_moves, can_make, is_counted_on, is_held, is_reliable,
+  promises_are_kept,
+}
 import ./messages { Marker, ToDesk }
 import ./networks { Message }
-import ./parts { Layout, Move }
+import ./parts { Entry, Layout, Move, part_after, part_before }
 
 pub type Suppliers = SpecSet<Text>
 
@@ -40,8 +43,8 @@ pub spec fn is_backed(begun: Suppliers, gone: Suppliers, desks: Desks, message: 
   }
 }
 
-// A move's last marker is for its new row. So if that supplier is shut, the move only commits if
-// the part was already there.
+// Each new row has a marker. So if its supplier is shut, the move only commits if the part was
+// already there.
 pub proof fn commit_keeps_empty(
   layout: Layout,
   stores: Stores,
@@ -51,12 +54,66 @@ pub proof fn commit_keeps_empty(
   last: Marker,
   moves: [Move],
 ) {
-  require before.layout == layout, is_desk_step(before, after, ToDesk.marked(last), moves)
+  require moves.size > 0,
+    before.layout == layout,
+    is_desk_step(before, after, ToDesk.marked(last), moves)
   require is_held(stores, last), can_make(catalog, moves)
+  require every marker: Marker {
+    if before.counts_on(marker) { is_held(stores, marker) }
+  }
 
   claim every supplier: Text {
     if is_shut(layout, stores, supplier) and has_no_parts(catalog, supplier) {
       has_no_parts(after_moves(catalog, moves), supplier)
     }
+  }
+
+  invariants.moves_are_made(catalog, moves)
+  if before.open is some(open) {
+    prove every move in moves {
+      if is_shut(layout, stores, move.after.supplier) { open.has_late_row(last, move) }
+    } by {
+      part = move.after
+      home = layout.shard_of(part.supplier)
+      prove part_after(moves, part.number) == part
+      prove layout.covers(open.writes, part.number, part_before(moves, part.number), part)
+      if open.writes.find_where(write => write.place == home and write.number == part.number)
+          is some(at) {
+        row = (open.held + [last])[at]
+        prove row.write == open.writes[at] and is_held(stores, row)
+        prove row.write.after == Entry.row(part)
+        prove row.is_after_closing
+      }
+    }
+
+    prove every move in moves {
+      if is_shut(layout, stores, move.after.supplier) {
+        not has_no_parts(catalog, move.after.supplier)
+      }
+    }
+  }
+}
+
+// A supplier is only refused as closed if some store has closed it.
+pub proof fn refusal_is_backed(stores: Stores, desks: Desks, begun: Suppliers, last: Marker) {
+  spec name = last.move.desk
+
+  require desks.has(name), desks[name].coordinator.desk == name
+  require promises_are_kept(stores, desks), is_reliable(stores, desks, :to_desk(:marked(last)))
+  require every _, store in stores {
+    every supplier: Text {
+      if store.closed.has(supplier) { begun.has(supplier) }
+    }
+  }
+
+  claim if desks[name].coordinator.awaits(last.move, last.write)
+      and desks[name].coordinator.closed_supplier(last) is some(supplier) {
+    begun.has(supplier)
+  }
+
+  if desks[name].coordinator.awaits(last.move, last.write)
+      and desks[name].coordinator.open is some(open) {
+    prove every marker in open.held { is_counted_on(desks, marker) }
+    prove every marker in open.held + [last] { is_held(stores, marker) }
   }
 }

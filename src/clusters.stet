@@ -4,8 +4,8 @@ import ./answers { Snapshot, are_right, ends_with, has_no_parts, is_apt }
 import ./closings { Suppliers, is_backed, is_shut, merging }
 import ./desks { Desk, News, keeps_queue, reports_truly }
 import ./invariants {
-  Catalog, Desks, after_moves, can_make, current_entry, is_by_number, is_reliable, nodes_keep,
-  promises_are_kept,
+  Catalog, Desks, after_moves, can_make, changes_only, current_entry, is_by_number, is_reliable,
+  nodes_keep, promises_are_kept,
 }
 import ./messages { Marker, ToDesk, ToStore }
 import ./networks { Network, Node }
@@ -118,6 +118,7 @@ pub fn Cluster.deliver(edit self, packet: Int) -> Report {
   // collide. So no other part is touched, and none is lost.
   claim identical(@live, after_moves(old @live, result.committed))
   claim can_make(old @live, result.committed)
+  claim changes_only(old @live, @live, result.committed)
   claim @live.size() == (old @live).size() + result.committed.count(move => move.before is none)
 
   // A move is reported as made just when it commits, and a step that refuses one changes no part.
@@ -201,6 +202,7 @@ fn Cluster.step_desk(edit self, name: Str, input: Input) -> Report {
     result.news,
   )
   claim can_make(old @live, result.committed)
+  claim changes_only(old @live, @live, result.committed)
 
   proof if input is :message(message) { answers.finds_wanted_part(@past, @desks, message) }
   edit desk = @desks[name]
@@ -224,6 +226,8 @@ fn Cluster.step_desk(edit self, name: Str, input: Input) -> Report {
     )
   }
 
+  proof invariants.moves_are_made(@live, output.committed)
+  proof invariants.moves_keep_count(@live, output.committed)
   spec heard: ToDesk? = if input is :message(message) { message } else { none }
   proof invariants.desk_keeps_reliable(
     @stores,
@@ -237,6 +241,7 @@ fn Cluster.step_desk(edit self, name: Str, input: Input) -> Report {
   proof answers.desk_keeps_apt(@past, old @desks, @desks, name, heard, output)
   proof if heard is some(:marked(last)) {
     invariants.last_marker_is_current(@layout, @stores, old @desks, @live, last)
+    closings.refusal_is_backed(@stores, old @desks, @begun, last)
   }
 
   proof if heard is some(message) {

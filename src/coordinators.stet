@@ -8,6 +8,13 @@ import ./parts { Entry, Layout, Move, Write, are_apart }
 // A move that's collecting its markers. `held` has one for each of the first writes.
 pub data OpenMove { moves: List<Move>, writes: List<Write>, held: List<Marker> }
 
+// Whether this move's new row was marked after its supplier had closed.
+pub spec fn OpenMove.has_late_row(self, last: Marker, move: Move) -> Bool {
+  any marker in @held + [last] {
+    marker.is_after_closing and marker.write.after == Entry.row(move.after)
+  }
+}
+
 pub type Coordinator {
   pub readonly desk: Text,
   pub readonly layout: Layout,
@@ -105,6 +112,18 @@ pub fn Coordinator.awaits(self, move: MoveId, write: Write) -> Bool {
 // If this is the open move's last marker, the first closed supplier that it would bring a part to.
 // Waiting for the last one lets every other reason to refuse come first.
 pub fn Coordinator.closed_supplier(self, last: Marker) -> Text? {
+  claim if result is some(supplier) {
+    @open is some(open) and open.held.size + 1 == open.writes.size and any move in open.moves {
+      move.new_supplier() == supplier and open.has_late_row(last, move)
+    }
+  }
+
+  claim if result is none and @open is some(open) and open.held.size + 1 == open.writes.size {
+    every move in open.moves {
+      move.new_supplier() is none or not open.has_late_row(last, move)
+    }
+  }
+
   open = try @open
   if open.held.size + 1 < open.writes.size { return none }
   for move in open.moves {
@@ -118,7 +137,7 @@ pub fn Coordinator.closed_supplier(self, last: Marker) -> Text? {
 }
 
 // Whether this is the marker for the move's new row, and that row's supplier had already closed.
-pub fn is_too_late(marker: Marker, move: Move) -> Bool {
+fn is_too_late(marker: Marker, move: Move) -> Bool {
   marker.is_after_closing and marker.write.after == Entry.row(move.after)
 }
 

@@ -30,18 +30,100 @@ pub spec fn can_make(catalog: Catalog, moves: [Move]) -> Bool {
 }
 
 pub spec fn after_moves(catalog: Catalog, moves: [Move]) -> Catalog {
+  opaque
+
   with_results(without_originals(catalog, moves), moves)
 }
 
 spec fn without_originals(catalog: Catalog, moves: [Move]) -> Catalog {
+  claim every number: Text {
+    result.get(number)
+      == if any move in moves { move.before?.number == number } {
+        none
+      } else {
+        catalog.get(number)
+      }
+  }
+
   last = moves.last() else return catalog
   rest = without_originals(catalog, moves[..moves.size - 1])
   if last.before is some(part) { rest.without(part.number) } else { rest }
 }
 
 spec fn with_results(catalog: Catalog, moves: [Move]) -> Catalog {
+  claim every number: Text {
+    (any move in moves { move.after.number == number }) or result.get(number) == catalog.get(number)
+  }
+
+  claim if are_apart(moves) {
+    every move in moves { result.get(move.after.number) == move.after }
+  }
+
   last = moves.last() else return catalog
   with_results(catalog, moves[..moves.size - 1]).with_entry(last.after.number, last.after)
+}
+
+// All of the moves are made, and nothing else is. So a number is only freed if its part has left it
+// and no other has come to it.
+pub spec fn changes_only(before: Catalog, after: Catalog, moves: [Move]) -> Bool {
+  opaque
+
+  are_all_made = every move in moves { after.get(move.after.number) == move.after }
+  are_all_kept = every number: Text {
+    (any move in moves { move.after.number == number })
+      or after.get(number)
+        == if any move in moves { move.before?.number == number } {
+          none
+        } else {
+          before.get(number)
+        }
+  }
+
+  are_all_made and are_all_kept
+}
+
+// The moves change the numbers that they touch, and no others.
+pub proof fn moves_are_made(catalog: Catalog, moves: [Move]) {
+  require are_apart(moves)
+
+  claim changes_only(catalog, after_moves(catalog, moves), moves)
+  claim if is_by_number(catalog) { is_by_number(after_moves(catalog, moves)) }
+  claim if moves.is_empty() { identical(after_moves(catalog, moves), catalog) }
+  claim every number: Text {
+    after_moves(catalog, moves).get(number)
+      == if touches(moves, number) { part_after(moves, number) } else { catalog.get(number) }
+  }
+}
+
+// No part is lost or doubled.
+pub proof fn moves_keep_count(catalog: Catalog, moves: [Move]) {
+  require can_make(catalog, moves)
+
+  claim after_moves(catalog, moves).size()
+    == catalog.size() + moves.count(move => move.before is none)
+
+  originals_are_counted(catalog, moves)
+  results_are_counted(without_originals(catalog, moves), moves)
+}
+
+proof fn originals_are_counted(catalog: Catalog, moves: [Move]) {
+  require are_apart(moves),
+    every move in moves {
+      if move.before is some(part) { catalog.has(part.number) }
+    }
+
+  claim without_originals(catalog, moves).size()
+    == catalog.size() - moves.size + moves.count(move => move.before is none)
+
+  if moves.size > 0 { originals_are_counted(catalog, moves[..moves.size - 1]) }
+}
+
+proof fn results_are_counted(catalog: Catalog, moves: [Move]) {
+  require are_apart(moves), every move in moves { not catalog.has(move.after.number) }
+
+  claim with_results(catalog, moves).size() == catalog.size() + moves.size
+
+  if moves.size > 0 { results_are_counted(catalog, moves[..moves.size - 1]) }
 }
 
 pub spec fn is_held(stores: Stores, marker: Marker) -> Bool {
@@ -153,6 +235,19 @@ pub proof fn plan_makes_move(layout: Layout, catalog: Catalog, moves: [Move], wr
       is_written(writes, place, number)
         or layout.entry_for(place, next.get(number)) == layout.entry_for(place, catalog.get(number))
     }
+  }
+
+  moves_are_made(catalog, moves)
+  prove every number: Text {
+    layout.covers(writes, number, part_before(moves, number), part_after(moves, number))
+  }
+
+  prove every number: Text {
+    if part_before(moves, number) is some(part) { catalog.get(number) == part }
+  }
+
+  prove every number: Text {
+    if touches(moves, number) { catalog.get(number) == part_before(moves, number) }
   }
 }
 

@@ -98,11 +98,7 @@ pub spec fn is_written(writes: [Write], place: Place, number: Text) -> Bool {
 pub spec fn Layout.is_plan(self, moves: [Move], writes: [Write]) -> Bool {
   opaque
 
-  is_each_right = every write in writes {
-    touches(moves, write.number)
-      and write.before == @entry_for(write.place, part_before(moves, write.number))
-      and write.after == @entry_for(write.place, part_after(moves, write.number))
-  }
+  is_each_right = every write in writes { @is_needed(moves, write) }
 
   covers_all = every number: Text {
     @covers(writes, number, part_before(moves, number), part_after(moves, number))
@@ -115,6 +111,12 @@ pub spec fn Layout.is_plan(self, moves: [Move], writes: [Write]) -> Bool {
   }
 
   are_apart(moves) and is_each_right and covers_all and starts_with_originals
+}
+
+spec fn Layout.is_needed(self, moves: [Move], write: Write) -> Bool {
+  touches(moves, write.number)
+    and write.before == @entry_for(write.place, part_before(moves, write.number))
+    and write.after == @entry_for(write.place, part_after(moves, write.number))
 }
 
 // The old row and the new row under a number are both written, and so is its index entry, unless
@@ -165,13 +167,54 @@ pub fn Layout.plan(self, moves: [Move], suspect: Text? = none) -> List<Write> {
   claim if moves.size > 0 { result.size > 0 }
 
   var writes = List<Write>()
-  for move in moves {
+  for at, move in moves {
+    invariant every write in writes { @is_needed(moves, write) }
+    invariant every done in moves[..at] {
+      if done.before is some(part) {
+        @covers(writes, part.number, part, part_after(moves, part.number))
+      }
+    }
+
+    invariant every done in moves[..at] {
+      if part_before(moves, done.after.number) is none {
+        @covers(writes, done.after.number, none, done.after)
+      }
+    }
+
     if move.before is some(part) {
       writes += @writes_under(part.number, part, part_after(moves, part.number))
     }
 
     if part_before(moves, move.after.number) is none {
       writes += @writes_under(move.after.number, none, move.after)
+    }
+  }
+
+  spec unsorted = writes
+  prove every number: Text {
+    @covers(writes, number, part_before(moves, number), part_after(moves, number))
+  }
+
+  writes = in_marking_order(writes, suspect)
+  prove every write in writes { @is_needed(moves, write) }
+  prove every place: Place {
+    every number: Text {
+      is_written(writes, place, number) == is_written(unsorted, place, number)
+    }
+  }
+
+  prove if moves.size > 0 {
+    is_written(writes, @shard_of(moves[0].after.supplier), moves[0].after.number)
+  }
+
+  writes
+}
+
+fn in_marking_order(take writes: List<Write>, suspect: Text?) -> List<Write> {
+  claim is_permutation(result, old writes)
+  claim every i, earlier in result {
+    every j, later in result {
+      if earlier.takes_number() and later.place is :shard(_) and later.before is not none { j < i }
     }
   }
 
@@ -183,6 +226,16 @@ pub fn Layout.plan(self, moves: [Move], suspect: Text? = none) -> List<Write> {
 
 // The writes that pass a number from one part to another, or to the same part as it will be.
 fn Layout.writes_under(self, number: Str, before: Part?, after: Part?) -> List<Write> {
+  proved require before is not none or after is not none
+  proved require if before is some(part) { part.number == number }
+  proved require if after is some(part) { part.number == number }
+  claim @covers(result, number, before, after)
+  claim every write in result {
+    write.number == number
+      and write.before == @entry_for(write.place, before)
+      and write.after == @entry_for(write.place, after)
+  }
+
   old_home = before.map(part => @shard_of(part.supplier))
   home = after.map(part => @shard_of(part.supplier))
   old_row = before.map(part => Entry.row(part))
