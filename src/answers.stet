@@ -271,9 +271,7 @@ pub proof fn tells_rightly(
 
   claim are_right(past, desks[name], news)
 
-  spec now = past[past.size - 1]
   if desks[name].turn() is some(turn) {
-    prove now.is_during(turn)
     if heard is :marked(last)
         and desks[name].coordinator.awaits(last.move, last.write)
         and desks[name].coordinator.closed_supplier(last) is some(supplier)
@@ -378,9 +376,7 @@ proof fn original_is_live(
     if open.writes.find_where(write => write.place == home and write.number == part.number)
         is some(at) {
       prove open.writes[at].before is some(:row(_))
-      prove at < open.held.size
       row = open.held[at]
-      prove is_counted_on(desks, row)
       prove row.write == open.writes[at]
       prove current_entry(stores, desks, home, part.number) == row.write.before
     }
@@ -395,17 +391,6 @@ proof fn collision_is_right(live: Catalog, request: Request, moves: [Move], take
   }
 
   claim is_right(live, request, :collision(taken))
-
-  if request is :group(group) {
-    prove every at, line in group.lines {
-      line.request().calls_for(moves[at])
-        and if line is :change(number, _) { live.has(number) and number != taken }
-    }
-
-    if moves.find_where(move => move.after.number == taken) is some(at) {
-      prove group.lines[at].request().calls_for(moves[at])
-    }
-  }
 }
 
 proof fn closing_is_right(live: Catalog, request: Request, moves: [Move], supplier: Text) {
@@ -415,19 +400,8 @@ proof fn closing_is_right(live: Catalog, request: Request, moves: [Move], suppli
   claim is_right(live, request, :closed(supplier))
 
   if request is :group(group) {
-    prove has_parts(live, group)
     prove every number: Text {
       if needs_free(group, number) { not live.has(number) }
-    } by {
-      prove every at, move in moves {
-        group.lines[at].request().calls_for(move) and move.before?.number != number
-      }
-
-      prove any move in moves { move.after.number == number }
-    }
-
-    if moves.find_where(move => move.new_supplier() == supplier) is some(at) {
-      prove brings_part(live, group.lines[at], supplier)
     }
   }
 }

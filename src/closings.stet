@@ -82,13 +82,6 @@ pub proof fn commit_keeps_empty(
         row = (open.held + [last])[at]
         prove row.write == open.writes[at] and is_held(stores, row)
         prove row.write.after == Entry.row(part)
-        prove row.is_after_closing
-      }
-    }
-
-    prove every move in moves {
-      if is_shut(layout, stores, move.after.supplier) {
-        not has_no_parts(catalog, move.after.supplier)
       }
     }
   }

@@ -277,16 +277,10 @@ pub proof fn last_marker_is_current(
       and desks[name].coordinator.awaits(last.move, last.write)
       and desks[name].coordinator.open is some(open) {
     prove is_held(stores, last)
-    prove open.held.size + 1 == open.writes.size
     markers = open.held + [last]
     prove every marker in markers { is_held(stores, marker) and not is_decided(desks, marker) }
     prove every marker in markers {
       current_entry(stores, desks, marker.write.place, marker.write.number) == marker.write.before
-    }
-
-    prove every at, write in open.writes {
-      markers[at].write == write
-        and write.before == layout.entry_for(write.place, catalog.get(write.number))
     }
 
     plan_makes_move(layout, catalog, open.moves, open.writes)

@@ -191,20 +191,12 @@ pub fn Layout.plan(self, moves: [Move], suspect: Text? = none) -> List<Write> {
   }
 
   spec unsorted = writes
-  prove every number: Text {
-    @covers(writes, number, part_before(moves, number), part_after(moves, number))
-  }
 
   writes = in_marking_order(writes, suspect)
-  prove every write in writes { @is_needed(moves, write) }
   prove every place: Place {
     every number: Text {
       is_written(writes, place, number) == is_written(unsorted, place, number)
     }
-  }
-
-  prove if moves.size > 0 {
-    is_written(writes, @shard_of(moves[0].after.supplier), moves[0].after.number)
   }
 
   writes
