@@ -1,7 +1,10 @@
 # Notes
 
 ## Open questions about the spec
-None.
+- **Should a large group keep its progress when its desk crashes?** Here it starts again, as a move
+  does, and it needs some 1,000 ticks without one, or more on a bad network. So if random crashes
+  keep coming, a group of 100 may only get through when they stop: with `--loss 30 --delay 4
+  --crashes 1000000`, one took 54 million ticks, or 10 seconds.
 
 ## Rules that must always hold
 1. No two live parts share a number, even when renumberings race.
@@ -49,6 +52,7 @@ Rules 1 to 8 hold with groups too.
   supplier can't be merged into itself.
 - A supplier closes when its merger's first question reaches its shard. A part whose new row was
   marked before then still arrives, so its "done" may follow one of the merger's "moved" lines.
+  In a group, that's so even if the group's other parts and numbers were marked after the closing.
 - Closing costs no ticks or messages in a run where nothing is refused as closed.
 - "missing" and "is taken" come before "is closed", which isn't counted as a collision. Until a
   closed supplier's part is moved, it can be looked up and edited, even by an edit that names that

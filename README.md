@@ -1,9 +1,9 @@
 # Parts that change shards
 
 A simulated parts catalog. Rows are sharded by supplier, and an index of part numbers is sharded by
-number on other nodes. The command plays a script of lookups, edits, renumberings and supplier
-mergers through crashes and lost, repeated and reordered messages. It prints each answer, refused
-collision, abandoned move and cleanup, and then the catalog and some totals.
+number on other nodes. The command plays a script of lookups, edits, renumberings, groups and
+supplier mergers through crashes and lost, repeated and reordered messages. It prints each answer,
+refused collision, abandoned move and cleanup, and then the catalog and some totals.
 
     stet build
     tmp/main examples/tour.txt
@@ -21,6 +21,9 @@ The first run's whole output is in examples/tour.out. Here a crash interrupts a 
         64  bob      lookup B-100: found B-100 (acme, shard-3), "hex bolt"
         70  ann      edit B-100: done, B-100 (acme, shard-3) -> B-100 (bolton, shard-2)
 
+`--answers` prints just each request's final answer, in the script's order, and then the catalog. So
+two runs can be compared with `diff`, to see whether faults changed anything. It can't go with `-q`.
+
 It exits with 1 for a mistake in the script, with 2 for a bad option or a file it can't read, and
 with 101 if it can't write its output.
 
@@ -33,6 +36,7 @@ with other buyers' and with mergers. A line that starts with `#` is a comment.
 | `ann: add B-100 acme hex bolt` | Adds a part, with its number, supplier and description. |
 | `ann: lookup B-100` | Looks one up. If it's held up, it says "wait", and asks again until it has an answer. |
 | `ann: edit B-100 supplier=bolton number=B-7 description=M8 bolt` | Sets any of these at once. A description goes last. |
+| `ann: begin` and `ann: end` | Make the lines between them a group, which happens all at once or not at all. |
 | `merge acme bolton` | Closes Acme for good, and moves all of its parts to Bolton. No later `merge` may name Acme. |
 | `crash shard-2 50` | Takes a node down for 50 ticks: `shard-N`, `index-N`, a buyer's desk or `mergers`. |
 | `wait 7` | Lets 7 ticks pass. |
@@ -40,6 +44,20 @@ with other buyers' and with mergers. A line that starts with `#` is a comment.
 
 A part number may hold only the ASCII characters `!` to `~`. Any other is a mistake in the script.
 Suppliers, buyers and descriptions have no such limit, so `Würth` works.
+
+### Groups
+    ann: begin
+    ann: edit L-1 number=R-1
+    ann: edit R-1 number=L-1
+    ann: end
+
+A group holds 1 to 100 of one buyer's adds and edits, and nothing else but blanks and comments. Each
+edit names its part by the number that it has before the group, and collisions are judged on the
+catalog after it. So parts can trade numbers, and an add can take a number that the group frees. No
+two lines may edit one number, or leave their parts with the same one.
+
+Each line prints its usual "done", and then comes `group: done, 2 parts`. Or else nothing changes,
+and the answer is one line, such as `group: refused, L-1 is missing`.
 
 ## How a part moves
 Each buyer has a node, a *desk*, which runs a two-phase commit (src/desks.stet and
@@ -51,6 +69,11 @@ src/coordinators.stet). The shards and index nodes are *stores* (src/stores.stet
 3. With every marker in place, it saves its decision, and the stores make the writes.
 4. A store asks about any marker that gets old. If the desk has moved on with no decision saved for
    that marker, as after a crash, the store clears it.
+
+A group is one such commit for all of its parts (src/groups.stet). Its desk first looks up each part
+and each new number. It then marks the original rows, and then the new numbers, each in the numbers'
+order, so two groups don't wait for each other. It all goes a message at a time, so a group of 100
+takes about 1,000 ticks, and lookups of its parts wait for much of that.
 
 A merger asks the old supplier's shard for its parts, and moves them until the shard lists none. Its
 first question closes the supplier. From then on the shard flags each new marker for a row of that
@@ -69,8 +92,10 @@ src/invariants.stet, src/answers.stet and src/closings.stet.
 **The parts**
 - Each live part has exactly one row, on its supplier's shard, and one index entry that points to
   it, counting writes that have committed and are still on their way. No two share a number.
-- Parts change only by a whole move, which starts from the current part and takes no other part's
-  number. No part is lost, and a move that doesn't commit changes none.
+- Parts change only by a whole move or a whole group, at one instant. Each starts from the current
+  parts and takes no other part's number. No part is lost, and one that doesn't commit changes none.
+- So a number that's in use before and after a group is in use throughout. No store calls it
+  missing, and no other request can take it.
 - If a part has no markers, its index node points to its shard, and that shard returns it.
 - The catalog and its count are printed only once the cluster has settled. `Cluster.rows`, which
   they're printed from, then gives just the live parts, each once and with its supplier's shard.
@@ -93,7 +118,13 @@ src/invariants.stet, src/answers.stet and src/closings.stet.
 - "is closed" names the supplier that the add or the edit asked for, and its merger has begun. At
   some instant during the request no other part had the number that was wanted, and the part to be
   edited was with another supplier.
-- An add or an edit that's refused changes no part.
+- A group commits just the moves that its lines ask for, and is answered in that same step, so it's
+  never made twice.
+- A group's refusal was true at some instant during its turn. For "is missing", no part had a number
+  that it edits. For "is taken", all of its parts were there, and another had a number that it
+  wanted. For "is closed", nothing was missing or taken, a line would have brought a part to that
+  supplier, and its merger has begun.
+- An add, an edit or a group that's refused changes no part.
 - From the moment a merger says "done", no part has the old supplier, ever again.
 
 Other answers are only right at "some instant", since another buyer may change a part while a reply
@@ -101,7 +132,9 @@ is on its way. The proofs stop at a desk's requests and answers as values, and d
 answer ever comes. So these are only tested:
 
 - Every request is answered in the end, and every marker is cleared, both in the simulator and after
-  steps in random order. So is the doubling of a stuck move's wait and rest.
+  steps in random order. So is the doubling of a stuck move's wait and rest, and that groups which
+  want the same parts are all answered.
+- Which reason a group gives, if it has several.
 - While its desk is up, a lookup is answered or says "wait" within 10 times `--delay` ticks of its
   turn coming.
 - A request doesn't wait for a shard that it no longer needs, and only a timer makes a node try
@@ -109,11 +142,13 @@ answer ever comes. So these are only tested:
 - Each abandoned move and each cleared marker is reported.
 - The answers of a whole run fit one order, as the simulator logs them. src/histories.tests checks
   random racing runs against one plain catalog, and also checks a merger's count of parts, and that
-  its supplier closes before its first line.
+  its supplier closes before its first line. For a group that's done, it only asks that the new
+  suppliers were open at some earlier point of its turn.
 - The hash that picks a supplier's shard and a number's index node.
 - The simulator really loses, reorders and repeats messages and crashes nodes, and each option
   reaches it.
-- The rest of reading scripts, and turning answers, rows and totals into the printed text.
+- The rest of reading scripts, and turning answers, rows and totals into the printed text, including
+  the order of `--answers`.
 
 Overflow, out-of-range indexes and the few `require` and `panic` lines are checked at run time where
 the compiler couldn't rule them out. No claim says that a step never panics.
