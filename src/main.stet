@@ -18,7 +18,7 @@ data Options {
   seed: Int = 1,           // the same seed gives the same run
   quiet: Bool,             // print only the totals
   answers: Bool,           // print only the answers, in the script's order, and the catalog
-} where not (quiet and answers), "--answers can't be used with --quiet"
+}
 
 Options is cli.Cli { script as "SCRIPT", quiet as "-q --quiet" }
 
@@ -66,6 +66,10 @@ fn Printer.print_log(edit self, edit simulation: Simulation) {
 
 fn main() -> u8 {
   options = cli.read<Options>("parts") catch e { return cli.report(e) }
+  if options.quiet and options.answers {
+    return cli.report(cli.invalid("parts", "--answers can't be used with --quiet"))
+  }
+
   input = io.reader_or_stdin(options.script?.path()).read_all() catch e {
     return io.report(2, "parts: {e}")
   }
