@@ -1,10 +1,11 @@
 # Notes
 
 ## Open questions about the spec
-- **Should a large group keep its progress when its desk crashes?** Here it starts again, as a move
-  does, and it needs some 1,000 ticks without one, or more on a bad network. So if random crashes
-  keep coming, a group of 100 may only get through when they stop: with `--loss 30 --delay 4
-  --crashes 1000000`, one took 54 million ticks, or 10 seconds.
+- **May a list wait for a change to its supplier's parts?** The ticket has it answered even while
+  the other nodes are down. But if one of the supplier's rows is marked, only the desk that marked
+  it knows whether the change was made. A guess could show half of a group, leave out a part whose
+  add is "done", or show one that now has another supplier, against rules 4, 9 and 12. So those win:
+  the list says "wait" until that marker is gone, and so waits for that desk if it's down.
 
 ## Rules that must always hold
 1. No two live parts share a number, even when renumberings race.
@@ -19,11 +20,13 @@
    is gone, even those of abandoned moves.
 7. A request that's refused as closed leaves every part intact, and is refused only if that
    supplier's merger has begun.
-8. While my desk is up, my lookup soon gives me an answer or tells me to wait, counting from its
-   turn. One that's queued behind my own stuck edit is silent until then.
+8. While my desk is up, my lookup or list soon gives me an answer or tells me to wait, counting from
+   its turn. One that's queued behind my own stuck edit is silent until then.
 9. A group happens whole and exactly once, or not at all, whatever crashes and whatever the network
    does. Once any buyer has been shown one of its changes, no later request finds another unmade.
 10. A group never makes a number look missing or free if it's in use both before and after.
+11. A list changes nothing in the catalog.
+12. A list shows no other supplier's part, and none twice.
 
 Rules 1 to 8 hold with groups too.
 
@@ -43,9 +46,15 @@ Rules 1 to 8 hold with groups too.
   node of each number that it names, and a merger needs that of each number on its list.
 - While a desk is down, lookups of the part that it was moving wait for it. A request that's given
   to a desk that's down is kept until it comes back.
-- A lookup prints "wait" when a store tells it to, or else if it's still unanswered at some point
-  between 4 and 10 times `--delay` ticks after its turn came or its desk restarted. It prints that
-  only once, and once more after each crash of its desk.
+- A lookup or a list prints "wait" when a store tells it to, or else if it's still unanswered at
+  some point between 4 and 10 times `--delay` ticks after its turn came or its desk restarted. It
+  prints that only once, and once more after each crash of its desk. Both count among the lookups
+  told to wait.
+- A list shows all of its supplier's parts as they were at one instant of its turn. It's one
+  request, in its buyer's queue and in the totals.
+- A list asks only its supplier's shard. It waits while a marker there would add, change or remove
+  one of that supplier's rows, and for no other marker. It holds nothing up itself, so changes that
+  keep overlapping, or stuck moves that take turns, can keep it waiting for as long as they last.
 - A merger isn't atomic: its parts move one at a time. It waits for every marker on a row of its
   supplier, even one whose move will be refused, and even while that move's desk is down. So
   refused requests may hold up its "done". Mergers run one after another, in the script's order. A
@@ -66,6 +75,8 @@ Rules 1 to 8 hold with groups too.
   still moves it, under its new number.
 - A group is abandoned, cleaned up and tried again as one move, which is named by its first line's
   part number. Groups that want the same parts, in any order, are all answered.
+- A group starts again when its desk crashes, so under constant crashes a large one may only get
+  through when they stop.
 - A mistake in a group is reported at the line that shows it: the second of two that clash, the
   101st, the `end` of an empty group, or a `begin` that has no `end`. Its message says "group".
 - `--answers` changes only what's printed, and not the run.
