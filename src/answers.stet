@@ -108,7 +108,8 @@ pub spec fn are_right(past: [Snapshot], desk: Desk, news: [News]) -> Bool {
         desk.turn() is some(turn) and turn.request == request and was_right(past, turn, outcome)
       :moved(move) =>
         desk.turn() is some(turn) and turn.request is :merge(_, _) and turn.request.calls_for(move)
-      :told_to_wait(number) => desk.turn() is some(turn) and turn.request == :look_up(number)
+      :told_to_wait(request) =>
+        desk.turn() is some(turn) and turn.request == request and request is :look_up(_)
       :abandoned(_, _, _) => true
     }
   }

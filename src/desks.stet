@@ -18,7 +18,7 @@ pub type Cause = crashed | timed_out | outdated
 
 pub type News =
   | answered(Request, Outcome)
-  | told_to_wait(number: Text)
+  | told_to_wait(Request)
   | moved(Move)                     // One part of a merger.
   | abandoned(MoveId, Move, Cause)  // A group is known by its first move.
 
@@ -178,8 +178,9 @@ pub spec fn Desk.may_report(self, heard: ToDesk?, news: News) -> Bool {
       and @requests.first() is some(request)
       and request is :merge(_, _)
       and request.calls_for(move)
-    :told_to_wait(number) =>
-      heard is none | some(:answer(_, :wait)) and @requests.first() == Request.look_up(number)
+    :told_to_wait(request) => heard is none | some(:answer(_, :wait))
+      and @requests.first() == request
+      and request.only_reads()
     :abandoned(_, _, _) => true
   }
 }
@@ -263,7 +264,7 @@ pub fn Desk.on_timer(edit self) -> Output {
     }
   }
 
-  if @requests.first() is some(:look_up(_)) {
+  if @requests.first() is some(request) and request.only_reads() {
     @attempt.age += 1
     if @attempt.age == lookup_patience { @tell_to_wait(edit output) }
   }
@@ -371,8 +372,8 @@ fn Desk.hear_answer(edit self, answer: Answer, edit output: Output) {
 }
 
 fn Desk.tell_to_wait(edit self, edit output: Output) {
-  if not @attempt.has_waited and @requests[0] is :look_up(number) {
-    output.news.push(:told_to_wait(number))
+  if not @attempt.has_waited and @requests[0].only_reads() {
+    output.news.push(:told_to_wait(@requests[0]))
   }
 
   @attempt.has_waited = true

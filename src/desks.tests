@@ -30,7 +30,7 @@ test "a lookup that's told to wait starts again at the index, and ignores late a
   at_index = desk.submit(:look_up("B-1"))
   at_shard = desk.reply(at_index, :see(:shard(3)))
   expect at_shard.sent.map(message => message.place()) == [:shard(3)]
-  expect desk.reply(at_shard, :wait) == Output { news: [:told_to_wait("B-1")] }
+  expect desk.reply(at_shard, :wait) == Output { news: [:told_to_wait(:look_up("B-1"))] }
   expect desk.reply(at_index, :missing) == Output {}
 
   again = desk.on_timer()
@@ -133,7 +133,7 @@ test "a lookup says to wait only once, and once more after a crash" {
   _ = desk.submit(:look_up("B-1"))
   for _ in 0..2 {
     first = desk.on_timer()
-    expect desk.reply(first, :wait).news == [:told_to_wait("B-1")]
+    expect desk.reply(first, :wait).news == [:told_to_wait(:look_up("B-1"))]
     second = desk.on_timer()
     expect desk.reply(second, :wait).news.is_empty()
     _ = desk.crash()

@@ -286,8 +286,8 @@ fn check_lookups_speak(desk: Str, log: [Record], max_delay: Int) {
         if waiting.is_empty() { since = record.tick }
         waiting.push_back(request)
       }
-      :news(:told_to_wait(number)) => {
-        expect waiting.first() == Request.look_up(number) and is_up and not has_spoken
+      :news(:told_to_wait(request)) => {
+        expect waiting.first() == request and request is :look_up(_) and is_up and not has_spoken
         has_spoken = true
       }
       :news(:answered(_, _)) => {

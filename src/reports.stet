@@ -68,7 +68,7 @@ fn describe_news(news: News, layout: Layout) -> Text {
   match news {
     :answered(request, outcome) =>
       "{describe_request(request)}: {describe_outcome(outcome, layout)}"
-    :told_to_wait(number) => "lookup {number}: wait"
+    :told_to_wait(request) => "{describe_request(request)}: wait"
     :moved(move) => "moved {describe_move(move, layout)}"
     :abandoned(id, move, cause) =>
       "abandoned move {id.serial} of {(move.before else move.after).number}: {reason(cause)}"

@@ -20,6 +20,9 @@ pub type Request =
   | merge(from: Text, into: Text)
   | group(Group)
 
+// Only such a request tells its buyer to wait when it's held up.
+pub fn Request.only_reads(self) -> Bool { self is :look_up(_) }
+
 // Whether the request asks for this move alone. It doesn't use `Change.apply`, which it checks.
 pub spec fn Request.calls_for(self, move: Move) -> Bool {
   after = move.after

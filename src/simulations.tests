@@ -45,7 +45,7 @@ test "a lookup waits for a move whose desk has crashed, and the markers are then
   simulation.submit("bob", :look_up("B-1"))
   simulation.advance(49)
   expect simulation.cluster.rows() == [(bolt, :shard(3))]
-  expect simulation.take_log().last()?.event == :news(:told_to_wait("B-1"))
+  expect simulation.take_log().last()?.event == :news(:told_to_wait(:look_up("B-1")))
 
   simulation.finish()
   log = simulation.take_log()
