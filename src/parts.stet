@@ -89,6 +89,15 @@ pub data Write { place: Place, number: Text, before: Entry?, after: Entry? }
 // Whether this write takes a number that has to be free in the index.
 pub fn Write.takes_number(self) -> Bool { @place is :index(_) and @before is none }
 
+// Whether this write adds, alters or removes one of the supplier's rows.
+pub fn Write.changes_row_of(self, supplier: Str) -> Bool {
+  @before != @after and (is_row_of(@before, supplier) or is_row_of(@after, supplier))
+}
+
+fn is_row_of(entry: Entry?, supplier: Str) -> Bool {
+  entry is some(:row(part)) and part.supplier == supplier
+}
+
 pub spec fn is_written(writes: [Write], place: Place, number: Text) -> Bool {
   any write in writes { write.place == place and write.number == number }
 }

@@ -1,7 +1,7 @@
 // The rules of a shard or an index node. A store saves each change before it replies, so all that
 // a crash costs it is the messages that it misses.
 import ./messages { Answer, Marker, MoveId, ToDesk, ToStore }
-import ./parts { Entry, Layout, Place, Write }
+import ./parts { Entry, Layout, Part, Place, Write }
 
 pub type Store {
   pub readonly place: Place,
@@ -145,6 +145,20 @@ pub fn Store.numbers_of(self, supplier: Str) -> List<Text> {
   }
 
   numbers
+}
+
+// The supplier's rows, by number, or none if a marker may change them. Only that marker's desk
+// knows whether it has committed, so any answer could be out of date, or show half of a group.
+pub fn Store.rows_of(self, supplier: Str) -> List<Part>? {
+  if @markers.any((_, marker) => marker.write.changes_row_of(supplier)) { return none }
+
+  var rows = List<Part>()
+  for _, entry in @entries {
+    if entry is :row(part) and part.supplier == supplier { rows.push(part) }
+  }
+
+  rows.sort_by(part => part.number[..])
+  rows
 }
 
 // If another move has the number, there's no reply, and the desk will ask again.
