@@ -17,6 +17,23 @@ pub spec fn has_no_parts(catalog: Catalog, supplier: Text) -> Bool {
   }
 }
 
+// These are all of the supplier's parts and no others, each once, in the order of their numbers.
+pub spec fn is_list_of(catalog: Catalog, supplier: Text, parts: [Part]) -> Bool {
+  are_theirs = every part in parts {
+    part.supplier == supplier and catalog.get(part.number) == part
+  }
+
+  are_all = every number: Text {
+    if catalog.get(number) is some(part) and part.supplier == supplier { parts.has(part) }
+  }
+
+  are_in_order = every i in 0..parts.size {
+    every j in 0..i { parts[j].number < parts[i].number }
+  }
+
+  are_theirs and are_all and are_in_order
+}
+
 spec fn has_parts(catalog: Catalog, group: Group) -> Bool {
   every line in group.lines {
     if line is :change(number, _) { catalog.has(number) }
@@ -52,6 +69,7 @@ pub spec fn is_right(catalog: Catalog, request: Request, outcome: Outcome) -> Bo
     :found(part) =>
       request is :look_up(number) and part.number == number and catalog.get(number) == part
     :missing => request is :look_up(number) | :change(number, _) and catalog.get(number) is none
+    :listed(parts) => request is :list(supplier) and is_list_of(catalog, supplier, parts)
     :merged(_) => request is :merge(from, _) and has_no_parts(catalog, from)
     :done(move) =>
       request is not :merge(_, _) and request.calls_for(move) and can_make(catalog, [move])
@@ -64,7 +82,7 @@ pub spec fn is_right(catalog: Catalog, request: Request, outcome: Outcome) -> Bo
       :add(part) => part.number == taken
       :change(number, change) => catalog.has(number) and change.number == taken and taken != number
       :group(group) => has_parts(catalog, group) and needs_free(group, taken)
-      :look_up(_) | :merge(_, _) => false
+      :look_up(_) | :list(_) | :merge(_, _) => false
     }
     // It would have brought a part to this supplier, and there was no other reason to refuse it.
     :closed(supplier) => match request {
@@ -79,7 +97,7 @@ pub spec fn is_right(catalog: Catalog, request: Request, outcome: Outcome) -> Bo
           if needs_free(group, number) { not catalog.has(number) }
         })
         and any line in group.lines { brings_part(catalog, line, supplier) }
-      :look_up(_) => false
+      :look_up(_) | :list(_) => false
     }
   }
 }
@@ -109,7 +127,7 @@ pub spec fn are_right(past: [Snapshot], desk: Desk, news: [News]) -> Bool {
       :moved(move) =>
         desk.turn() is some(turn) and turn.request is :merge(_, _) and turn.request.calls_for(move)
       :told_to_wait(request) =>
-        desk.turn() is some(turn) and turn.request == request and request is :look_up(_)
+        desk.turn() is some(turn) and turn.request == request and request is :look_up(_) | :list(_)
       :abandoned(_, _, _) => true
     }
   }

@@ -1,7 +1,7 @@
 // The rules of a desk, which is the node that serves one buyer. It takes requests in order. Each
 // begins with a lookup, and one that changes a part goes on to a move. A merger does that for each
 // of its supplier's parts, until the shard lists none. A group looks up all of its numbers, and
-// then makes its parts' moves as one.
+// then makes its parts' moves as one. A buyer's list needs no lookup, and just reads one shard.
 import ./coordinators { Coordinator, is_desk_step }
 import ./messages { Answer, Marker, MoveId, Query, ToDesk, ToStore }
 import ./parts { Layout, Move, Part, Place, Write, are_apart }
@@ -11,7 +11,7 @@ import ./requests { Outcome, Request }
 const first_patience = 4
 
 // An unanswered lookup says to wait when the timer has fired this often. That's after two whole
-// periods, which is time enough to ask an index node and then a shard.
+// periods, which is time enough to ask an index node and then a shard. A list has as long.
 const lookup_patience = 3
 
 pub type Cause = crashed | timed_out | outdated
@@ -46,7 +46,7 @@ data Survey { count: Size = 0, found: List<Part> = [] }
 data Attempt {
   shard: Place? = none,  // Where the index said to look.
   has_waited: Bool = false,
-  age: Int = 0,  // How many times the timer has fired during a lookup.
+  age: Int = 0,  // How many times the timer has fired during a lookup or a list.
   stalls: Int = 0,
   patience: Int = first_patience,
   rest: Int = 0,  // How many more times the timer fires before the next try.
@@ -132,6 +132,10 @@ pub spec fn Desk.may_ask(self, message: ToStore) -> Bool {
       and query.desk == @coordinator.desk
       and query.serial == @query_serial
       and @supplier_to_list() == supplier
+    :read_rows(query, supplier) => query.place == @coordinator.layout.shard_of(supplier)
+      and query.desk == @coordinator.desk
+      and query.serial == @query_serial
+      and @requests.first() == Request.list(supplier)
     :mark(move, write) => not write.takes_number()
       or (move == @coordinator.move_id() and @coordinator.has_reached(write))
     :commit(_) | :release(_) => true
@@ -147,6 +151,10 @@ spec fn Desk.may_answer(self, heard: ToDesk?, request: Request, outcome: Outcome
       and @awaits(query)
     :missing => request is :look_up(_) | :change(_, _)
       and heard is some(:answer(query, :missing))
+      and @awaits(query)
+    :listed(parts) => request is :list(_)
+      and heard is some(:rows(query, some(rows)))
+      and rows == parts
       and @awaits(query)
     :merged(_) => heard is some(:listed(query, [])) and @awaits(query)
     :done(move) =>
@@ -178,7 +186,7 @@ pub spec fn Desk.may_report(self, heard: ToDesk?, news: News) -> Bool {
       and @requests.first() is some(request)
       and request is :merge(_, _)
       and request.calls_for(move)
-    :told_to_wait(request) => heard is none | some(:answer(_, :wait))
+    :told_to_wait(request) => heard is none | some(:answer(_, :wait) | :rows(_, none))
       and @requests.first() == request
       and request.only_reads()
     :abandoned(_, _, _) => true
@@ -229,6 +237,7 @@ pub fn Desk.receive(edit self, message: ToDesk) -> Output {
   match message {
     :answer(query, answer) => if @awaits(query) { @hear_answer(answer, edit output) }
     :listed(query, numbers) => if @awaits(query) { @hear_listed(numbers, edit output) }
+    :rows(query, rows) => if @awaits(query) { @hear_rows(rows, edit output) }
     :marked(marker) => if @coordinator.awaits(marker.move, marker.write) {
       @hear_marked(marker, edit output)
     }
@@ -293,6 +302,7 @@ pub fn Desk.crash(edit self) -> Output {
 pub fn Desk.number(self) -> Str? {
   match try @requests.first() {
     :look_up(number) | :change(number, _) => number
+    :list(_) => none
     :add(part) => part.number
     :merge(_, _) => try @merger.to_move.first()
     :group(group) => try group.numbers.get(@attempt.survey.count)
@@ -308,10 +318,15 @@ pub fn Desk.supplier_to_list(self) -> Str? {
   }
 }
 
+// The supplier whose rows the first request has to read. Unlike a merger, that closes nothing.
+fn Desk.supplier_to_read(self) -> Str? {
+  if @requests.first() is some(:list(supplier)) { supplier } else { none }
+}
+
 // The question that this desk is waiting to have answered, if any.
 fn Desk.query(self) -> Query? {
   if @coordinator.open is not none { return none }
-  place = match @supplier_to_list() {
+  place = match @supplier_to_list() else @supplier_to_read() {
     some(supplier) => @coordinator.layout.shard_of(supplier)
     none => @attempt.shard else @coordinator.layout.index_of(try @number())
   }
@@ -333,6 +348,7 @@ fn Desk.ask(self, edit output: Output) {
   query = @query() else return
   if @number() is some(number) { output.sent.push(:look_up(query, number)) }
   if @supplier_to_list() is some(supplier) { output.sent.push(:list(query, supplier)) }
+  if @supplier_to_read() is some(supplier) { output.sent.push(:read_rows(query, supplier)) }
 }
 
 // A shard that hasn't answered may be down, and the part may have left it.
@@ -392,6 +408,18 @@ fn Desk.hear_listed(edit self, numbers: [Text], edit output: Output) {
   @ask(edit output)
 }
 
+fn Desk.hear_rows(edit self, rows: List<Part>?, edit output: Output) {
+  proved require @coordinator.open is none
+
+  if rows is some(parts) {
+    @finish(:listed(parts), edit output)
+    @ask(edit output)
+  } else {
+    @tell_to_wait(edit output)
+    @next_query(none)  // The timer asks again.
+  }
+}
+
 // Goes on with the first request, now that its lookup has ended.
 fn Desk.act_on(edit self, current: Part?, edit output: Output) {
   proved require @coordinator.open is none, if current is some(part) { @number() == part.number }
@@ -407,6 +435,7 @@ fn Desk.act_on(edit self, current: Part?, edit output: Output) {
     // Someone else has moved or renumbered it. If it's still this supplier's, the next list has it.
     (:merge(_, _), _) => @go_to_next_part()
     (:group(_), _) => @go_on_with_survey(current, edit output)
+    (:list(_), _) => panic("a list looks up no number")
   }
 }
 

@@ -139,3 +139,23 @@ test "a lookup says to wait only once, and once more after a crash" {
     _ = desk.crash()
   }
 }
+
+fn Desk.reply_rows(edit self, asked: Output, rows: List<Part>?) -> Output {
+  [:read_rows(query, "acme")] = asked.sent else panic("it didn't just ask for Acme's rows")
+  expect query.place == :shard(3)
+  @receive(:rows(query, rows))
+}
+
+test "a list says to wait only once, asks again on its timer, and ignores late replies" {
+  var desk = Desk("ann", layout)
+  first = desk.submit(:list("acme"))
+  expect desk.reply_rows(first, none) == Output { news: [:told_to_wait(:list("acme"))] }
+  second = desk.on_timer()
+  expect desk.reply_rows(second, none) == Output {}
+  third = desk.on_timer()
+  expect desk.reply_rows(third, [bolt])
+    == Output { news: [:answered(:list("acme"), :listed([bolt]))] }
+
+  _ = desk.submit(:list("acme"))
+  expect desk.reply_rows(third, [bolt]) == Output {}
+}

@@ -163,6 +163,9 @@ fn allows(catalog: Map<Text, Part>, closed: [Text], request: Request, outcome: O
   match request {
     :look_up(number) => outcome
       == if catalog.get(number) is some(part) { :found(part) } else { :missing }
+    :list(supplier) => outcome == :listed(
+      catalog.values().filter(part => part.supplier == supplier).sorted_by(part => part.number[..])
+    )
     :add(part) if catalog.has(part.number) => outcome == :collision(part.number)
     :add(part) if closed.has(part.supplier) => outcome == :closed(part.supplier)
     :add(part) => outcome == :done(Move { before: none, after: part })

@@ -26,6 +26,7 @@ pub type Answer =
 pub type ToStore =
   | look_up(Query, number: Text)
   | list(Query, supplier: Text)  // Only a merger asks this, and it closes the supplier for good.
+  | read_rows(Query, supplier: Text)  // A buyer's list asks this, and it changes nothing.
   | mark(MoveId, Write)
   | commit(Marker)
   | release(Marker)  // This marker's write will never be made.
@@ -33,6 +34,7 @@ pub type ToStore =
 pub type ToDesk =
   | answer(Query, Answer)
   | listed(Query, numbers: List<Text>)
+  | rows(Query, List<Part>?)  // With none, they may be changing, so ask again.
   | marked(Marker)
   | conflict(MoveId, Write)  // The store doesn't hold what this write would replace.
   | applied(Marker)
@@ -40,7 +42,7 @@ pub type ToDesk =
 
 pub fn ToStore.place(self) -> Place {
   match self {
-    :look_up(query, _) | :list(query, _) => query.place
+    :look_up(query, _) | :list(query, _) | :read_rows(query, _) => query.place
     :mark(_, write) => write.place
     :commit(marker) | :release(marker) => marker.write.place
   }
@@ -48,7 +50,7 @@ pub fn ToStore.place(self) -> Place {
 
 pub fn ToDesk.desk(self) -> Str {
   match self {
-    :answer(query, _) | :listed(query, _) => query.desk
+    :answer(query, _) | :listed(query, _) | :rows(query, _) => query.desk
     :conflict(move, _) => move.desk
     :marked(marker) | :applied(marker) | :inquire(marker) => marker.move.desk
   }

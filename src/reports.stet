@@ -6,7 +6,8 @@ import ./parts { Layout, Move, Part }
 import ./requests { Outcome, Request }
 import ./simulations { Event, Record, Simulation }
 
-// Returns no lines for an event that isn't worth one, and several for a group that's done.
+// Returns no lines for an event that isn't worth one, and several for a list, or a group that's
+// done.
 pub fn lines(record: Record, layout: Layout) -> List<Text> {
   texts: List<Text> = match record.event {
     :submitted(_) => return []
@@ -51,12 +52,19 @@ pub fn AnswerQueue.add(edit self, record: Record, layout: Layout) -> List<Text> 
   due
 }
 
-// Each line of a group says "done" as it would alone, and then the group does.
+// Each line of a group says "done" as it would alone, and then the group does. Each part of a list
+// is "found" as by a lookup, and then comes their count.
 fn describe_lines(news: News, layout: Layout) -> List<Text> {
   var texts = List<Text>()
   if news is :answered(:group(group), :group_done(moves)) {
     for at, line in group.lines {
       texts.push(describe_news(:answered(line.request(), :done(moves[at])), layout))
+    }
+  }
+
+  if news is :answered(request, :listed(parts)) {
+    for part in parts {
+      texts.push(describe_news(:answered(copy request, :found(part)), layout))
     }
   }
 
@@ -84,6 +92,7 @@ table reason(cause: Cause) -> Str {
 fn describe_request(request: Request) -> Text {
   match request {
     :look_up(number) => "lookup {number}"
+    :list(supplier) => "list {supplier}"
     :add(part) => "add {part.number}"
     :change(number, _) => "edit {number}"
     :merge(from, into) => "merge {from} into {into}"
@@ -95,6 +104,7 @@ fn describe_outcome(outcome: Outcome, layout: Layout) -> Text {
   match outcome {
     :found(part) => "found {locate(part, layout)}, \"{part.description}\""
     :missing => "missing"
+    :listed(parts) => "done, {parts.size.with_noun("part", "parts")}"
     :done(move) => "done, {describe_move(move, layout)}"
     :collision(number) => "refused, {number} is taken"
     :closed(supplier) => "refused, {supplier} is closed"

@@ -15,19 +15,20 @@ pub fn Change.apply(self, part: Part) -> Part {
 
 pub type Request =
   | look_up(number: Text)
+  | list(supplier: Text)
   | add(Part)
   | change(number: Text, Change)
   | merge(from: Text, into: Text)
   | group(Group)
 
 // Only such a request tells its buyer to wait when it's held up.
-pub fn Request.only_reads(self) -> Bool { self is :look_up(_) }
+pub fn Request.only_reads(self) -> Bool { self is :look_up(_) | :list(_) }
 
 // Whether the request asks for this move alone. It doesn't use `Change.apply`, which it checks.
 pub spec fn Request.calls_for(self, move: Move) -> Bool {
   after = move.after
   match self {
-    :look_up(_) | :group(_) => false
+    :look_up(_) | :list(_) | :group(_) => false
     :add(part) => move.before is none and after == part
     :change(number, change) => move.before is some(before)
       and before.number == number
@@ -52,6 +53,7 @@ spec fn is_set(before: Text, wanted: Text?, after: Text) -> Bool {
 pub type Outcome =
   | found(Part)
   | missing
+  | listed(List<Part>)  // By number.
   | done(Move)
   | collision(number: Text)
   | closed(supplier: Text)

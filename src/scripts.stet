@@ -207,7 +207,7 @@ spec fn has_visible_numbers(request: Request) -> Bool {
     :add(part) => is_visible_ascii(part.number)
     :change(number, change) => is_visible_ascii(number)
       and if change.number is some(wanted) { is_visible_ascii(wanted) }
-    :merge(_, _) => true
+    :list(_) | :merge(_, _) => true
     :group(_) => false  // A group is read a line at a time.
   }
 }

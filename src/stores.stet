@@ -93,6 +93,7 @@ pub fn Store.receive(edit self, message: ToStore) -> Reaction {
       @closed.add(supplier)
       :reply(:listed(query, numbers))
     }
+    :read_rows(query, supplier) => :reply(:rows(query, @rows_of(supplier)))
     :mark(move, write) => @mark(move, write)
     :commit(marker) => @commit(marker)
     :release(marker) => @release(marker)
