@@ -28,8 +28,9 @@ pub table Problem | message: LogLine {
   not_text        | "the line isn't UTF-8, or has a control character"
   unknown_step    | "expected BUYER: REQUEST, merge, crash or wait"
   bad_buyer       | "a buyer's name can't be empty, or be that of another kind of node"
-  unknown_request | "expected lookup, add or edit after the buyer's name"
+  unknown_request | "expected lookup, list, add, edit, begin or end after the buyer's name"
   bad_lookup      | "expected lookup NUMBER"
+  bad_list        | "expected list SUPPLIER"
   bad_add         | "expected add NUMBER SUPPLIER [DESCRIPTION]"
   bad_edit        | "expected edit NUMBER and some of supplier=NAME number=NUMBER description=TEXT"
   bad_number      | "a part number may hold only the ASCII characters from ! to ~"
@@ -222,6 +223,8 @@ fn parse_request(words: [Str]) -> Request {
   match words {
     ["lookup", number] => :look_up(number)
     ["lookup", ..] => fail Problem.bad_lookup
+    ["list", supplier] => :list(supplier)
+    ["list", ..] => fail Problem.bad_list
     ["add", number, supplier, ..] =>
       :add(Part { number, supplier, description: words[3..].join(" ") })
     ["add", ..] => fail Problem.bad_add

@@ -8,6 +8,7 @@ test "every kind of step is read" {
     ann: add B-1 acme hex  bolt\r
       bob:\tlookup B-1
     ann: edit B-1 number=B-2 supplier=bolton description=size=M8 bolt
+    bob: list Würth
     merge acme bolton
     wait 7
     crash index-2 1000000
@@ -24,6 +25,7 @@ test "every kind of step is read" {
         supplier: "bolton",
         description: "size=M8 bolt",
       })),
+      :submit("bob", :list("Würth")),
       :submit("mergers", :merge("acme", "bolton")),
       :advance(7),
       :crash(:store(:index(2)), 1_000_000),
@@ -51,6 +53,8 @@ test problem_of {
   "shard-1: lookup B-1"                 => :bad_buyer
   "ann:"                                => :unknown_request
   "ann: lookup B-1 B-2"                 => :bad_lookup
+  "ann: list"                           => :bad_list
+  "ann: list acme bolton"               => :bad_list
   "ann: add B-1"                        => :bad_add
   "ann: edit B-1"                       => :bad_edit
   "ann: edit B-1 color=red"             => :bad_edit
@@ -106,6 +110,7 @@ test mistake_in {
 test "a group holds only its own buyer's adds and edits" {
   line = each(
     "a: lookup B",
+    "a: list s",
     "a: begin",
     "b: begin",
     "b: end",
@@ -140,6 +145,7 @@ test "a merge can't name a supplier that an earlier one closes" {
 test "other lines can, and a merger's new supplier stays open" {
   line = each(
     "ann: add B-1 acme",
+    "ann: list acme",
     "ann: edit B-1 supplier=acme",
     "merge bolton crane",
     "merge crane bolton",
