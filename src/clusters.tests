@@ -273,7 +273,7 @@ fn pick(edit rng: random.Rng, names: [Text]) -> Text { names[rng.below(names.siz
 fn random_request(edit rng: random.Rng) -> Request {
   number = pick(edit rng, ["B-1", "B-2", "B-3"])
   supplier = pick(edit rng, suppliers)
-  match rng.below(7) {
+  match rng.below(8) {
     0 => :look_up(number)
     1 => :add(Part { number, supplier, description: "washer" })
     2 => :change(number, Change { description: "steel" })
@@ -287,6 +287,7 @@ fn random_request(edit rng: random.Rng) -> Request {
         :change(numbers[1], Change { supplier, number: numbers[0] }),
       ]))
     }
+    6 => :list(supplier)
     else => :merge(supplier, pick(edit rng, suppliers.filter(other => other != supplier)))
   }
 }
@@ -345,7 +346,8 @@ test "a request waits only for a shard that it needs, however its parts have mov
   // Bob's next question is lost while Ann moves parts about.
   for _ in 0..4 { _ = cluster.submit("ann", random_request(edit rng)) }
   cluster.run_losing(
-    message => message is :to_store(:look_up(query, _) | :list(query, _)) and query.desk == "bob"
+    message => message is :to_store(:look_up(query, _) | :list(query, _) | :read_rows(query, _))
+      and query.desk == "bob"
   )
   expect cluster.desks["ann"].is_idle()
 

@@ -274,13 +274,13 @@ fn is_linearizable(desks: [Deque<Operation>], rows: [Part]) -> Bool {
   )
 }
 
-// While its desk is up, a lookup is answered or says to wait within 10 delays of its turn coming or
-// of a restart. It says so only once, and once more after each crash.
+// While its desk is up, a lookup or a list is answered or says to wait within 10 delays of its turn
+// coming or of a restart. It says so only once, and once more after each crash.
 fn check_lookups_speak(desk: Str, log: [Record], max_delay: Int) {
   var waiting = Deque<Request>(), since = 0, is_up = true, has_spoken = false
   for record in log {
     if record.node != :desk(desk) { continue }
-    if waiting.first() is some(:look_up(_)) and is_up and not has_spoken {
+    if waiting.first() is some(:look_up(_) | :list(_)) and is_up and not has_spoken {
       expect record.tick - since <= 10 * max_delay
     }
 
@@ -290,7 +290,10 @@ fn check_lookups_speak(desk: Str, log: [Record], max_delay: Int) {
         waiting.push_back(request)
       }
       :news(:told_to_wait(request)) => {
-        expect waiting.first() == request and request is :look_up(_) and is_up and not has_spoken
+        expect waiting.first() == request
+          and request is :look_up(_) | :list(_)
+          and is_up
+          and not has_spoken
         has_spoken = true
       }
       :news(:answered(_, _)) => {
@@ -304,7 +307,13 @@ fn check_lookups_speak(desk: Str, log: [Record], max_delay: Int) {
   }
 }
 
-fn check_run(layout: Layout, faults: Faults, seed: Int, has_groups: Bool = false) {
+fn check_run(
+  layout: Layout,
+  faults: Faults,
+  seed: Int,
+  has_groups: Bool = false,
+  has_lists: Bool = false,
+) {
   var rng = random.stream(seed, 1), simulation = Simulation(layout, desk_names, faults, seed)
   var suppliers = Suppliers {}
   for n in 0..40 {
@@ -313,6 +322,9 @@ fn check_run(layout: Layout, faults: Faults, seed: Int, has_groups: Bool = false
     }
 
     random_step(edit rng, edit suppliers, "version {n}").run(edit simulation)
+    if has_lists and rng.below(2) == 0 {
+      simulation.submit(pick(edit rng, desk_names[..3]), :list(pick(edit rng, suppliers.names())))
+    }
   }
 
   simulation.finish()
@@ -350,6 +362,11 @@ test "so they do when every write goes to one of two nodes" (seed: Int, weather:
 test "so they do when groups race with them too" (seed: Int, weather: Weather) {
   layout = each(Layout { shards: 3, indexes: 2 }, Layout { shards: 1, indexes: 1 })
   check_run(layout, weather.faults, seed, has_groups: true)
+}
+
+test "so they do when lists race with all of those" (seed: Int, weather: Weather) {
+  layout = each(Layout { shards: 3, indexes: 2 }, Layout { shards: 1, indexes: 1 })
+  check_run(layout, weather.faults, seed, has_groups: true, has_lists: true)
 }
 
 test "a group that nothing races with gives its first reason to refuse" (

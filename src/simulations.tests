@@ -181,12 +181,13 @@ test "a lookup doesn't wait for a shard that its part has left" {
     == :news(:answered(:look_up("B-1"), :found(moved_bolt)))
 }
 
-// Nothing is moving, so no store says to wait. The lookups' turns come at all points of the timer.
+// Nothing is moving, so no store says to wait. The requests' turns come at all points of the timer.
 test "a desk says to wait after 4 delays at the soonest, and 10 at the latest" (seed: Int) {
   max_delay = each(1, 2, 9)
   var simulation = stocked(Faults { loss: 30, max_delay }, seed)
   var since = simulation.now, has_spoken = false
-  for _ in 0..40 { simulation.submit("bob", :look_up("B-1")) }
+  request = each(Request.look_up("B-1"), Request.list("acme"))
+  for _ in 0..40 { simulation.submit("bob", request) }
   simulation.settle()
   for record in simulation.take_log() {
     if not has_spoken { expect record.tick - since <= 10 * max_delay }
@@ -268,4 +269,40 @@ test "a group that's stuck doesn't keep its parts hidden" (seed: Int) {
   )
   simulation.finish()
   expect simulation.cluster.rows().map(row => row.0.description) == ["B", "A"]
+}
+
+// What Bob has been told since the log was last taken.
+fn Simulation.news_for_bob(edit self) -> List<Event> {
+  @take_log()
+    .filter(record => record.node == :desk("bob"))
+    .map(record => record.event)
+    .filter(event => event is :news(_))
+}
+
+test "a marker whose desk is down holds up its own supplier's list, and no other on that shard" {
+  var simulation = stocked(Faults {}, 1)
+  simulation.submit("ann", to_bolton)
+  simulation.advance(7)  // By now the row and the index entry are marked.
+  simulation.crash(:desk("ann"), 500)
+
+  // Elgin shares a shard with Acme.
+  for supplier in ["elgin", "bolton", "acme"] { simulation.submit("bob", :list(supplier)) }
+  simulation.advance(499)
+  expect simulation.news_for_bob() == [
+    :news(:answered(:list("elgin"), :listed([]))),
+    :news(:answered(:list("bolton"), :listed([]))),
+    :news(:told_to_wait(:list("acme"))),
+  ]
+  simulation.finish()
+  expect simulation.news_for_bob() == [:news(:answered(:list("acme"), :listed([bolt])))]
+}
+
+test "a move to a shard that's down doesn't keep its supplier from being listed" (seed: Int) {
+  var simulation = stocked(Faults { max_delay: 3 }, seed)
+  simulation.crash(:store(:shard(2)), 1000)
+  simulation.submit("ann", each(to_bolton, :merge("acme", "bolton")))
+  simulation.advance(24)
+  simulation.submit("bob", :list("acme"))
+  simulation.advance(900)
+  expect simulation.news_for_bob().last() == :news(:answered(:list("acme"), :listed([bolt])))
 }
