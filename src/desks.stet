@@ -3,7 +3,7 @@
 // of its supplier's parts, until the shard lists none. A group looks up all of its numbers, and
 // then makes its parts' moves as one. A buyer's list needs no lookup, and just reads one shard.
 import ./coordinators { Coordinator, is_desk_step }
-import ./messages { Answer, Marker, MoveId, Query, ToDesk, ToStore }
+import ./messages { Answer, Marker, MoveId, Query, Rows, Stamp, ToDesk, ToStore }
 import ./parts { Layout, Move, Part, Place, Write, are_apart }
 import ./requests { Outcome, Request }
 
@@ -45,6 +45,7 @@ data Survey { count: Size = 0, found: List<Part> = [] }
 // How far the first request has got. A crash loses this, and the request starts again.
 data Attempt {
   shard: Place? = none,  // Where the index said to look.
+  stamp: Stamp? = none,  // When the shard held up a list.
   has_waited: Bool = false,
   age: Int = 0,  // How many times the timer has fired during a lookup or a list.
   stalls: Int = 0,
@@ -132,10 +133,11 @@ pub spec fn Desk.may_ask(self, message: ToStore) -> Bool {
       and query.desk == @coordinator.desk
       and query.serial == @query_serial
       and @supplier_to_list() == supplier
-    :read_rows(query, supplier) => query.place == @coordinator.layout.shard_of(supplier)
+    :read_rows(query, supplier, stamp) => query.place == @coordinator.layout.shard_of(supplier)
       and query.desk == @coordinator.desk
       and query.serial == @query_serial
       and @requests.first() == Request.list(supplier)
+      and @attempt.stamp == stamp
     :mark(move, write) => not write.takes_number()
       or (move == @coordinator.move_id() and @coordinator.has_reached(write))
     :commit(_) | :release(_) => true
@@ -153,7 +155,7 @@ spec fn Desk.may_answer(self, heard: ToDesk?, request: Request, outcome: Outcome
       and heard is some(:answer(query, :missing))
       and @awaits(query)
     :listed(parts) => request is :list(_)
-      and heard is some(:rows(query, some(rows)))
+      and heard is some(:rows(query, :found(rows)))
       and rows == parts
       and @awaits(query)
     :merged(_) => heard is some(:listed(query, [])) and @awaits(query)
@@ -186,7 +188,7 @@ pub spec fn Desk.may_report(self, heard: ToDesk?, news: News) -> Bool {
       and @requests.first() is some(request)
       and request is :merge(_, _)
       and request.calls_for(move)
-    :told_to_wait(request) => heard is none | some(:answer(_, :wait) | :rows(_, none))
+    :told_to_wait(request) => heard is none | some(:answer(_, :wait) | :rows(_, :wait(_)))
       and @requests.first() == request
       and request.only_reads()
     :abandoned(_, _, _) => true
@@ -348,7 +350,9 @@ fn Desk.ask(self, edit output: Output) {
   query = @query() else return
   if @number() is some(number) { output.sent.push(:look_up(query, number)) }
   if @supplier_to_list() is some(supplier) { output.sent.push(:list(query, supplier)) }
-  if @supplier_to_read() is some(supplier) { output.sent.push(:read_rows(query, supplier)) }
+  if @supplier_to_read() is some(supplier) {
+    output.sent.push(:read_rows(query, supplier, @attempt.stamp))
+  }
 }
 
 // A shard that hasn't answered may be down, and the part may have left it.
@@ -408,15 +412,19 @@ fn Desk.hear_listed(edit self, numbers: [Text], edit output: Output) {
   @ask(edit output)
 }
 
-fn Desk.hear_rows(edit self, rows: List<Part>?, edit output: Output) {
+fn Desk.hear_rows(edit self, rows: Rows, edit output: Output) {
   proved require @coordinator.open is none
 
-  if rows is some(parts) {
-    @finish(:listed(parts), edit output)
-    @ask(edit output)
-  } else {
-    @tell_to_wait(edit output)
-    @next_query(none)  // The timer asks again.
+  match rows {
+    :found(parts) => {
+      @finish(:listed(parts), edit output)
+      @ask(edit output)
+    }
+    :wait(stamp) => {
+      @tell_to_wait(edit output)
+      @attempt.stamp = stamp
+      @next_query(none)  // The timer asks again.
+    }
   }
 }
 

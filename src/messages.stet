@@ -23,10 +23,18 @@ pub type Answer =
   | wait        // The part may be moving, so ask again.
   | see(Place)  // Ask this shard.
 
+// An instant at which a shard held up a list: the version of the supplier's rows, and the ticket of
+// the next marker.
+pub data Stamp { version: Int, next_ticket: Int }
+
+pub type Rows =
+  | found(List<Part>)
+  | wait(Stamp)  // They may be changing, so ask again with this.
+
 pub type ToStore =
   | look_up(Query, number: Text)
   | list(Query, supplier: Text)  // Only a merger asks this, and it closes the supplier for good.
-  | read_rows(Query, supplier: Text)  // A buyer's list asks this, and it changes nothing.
+  | read_rows(Query, supplier: Text, Stamp?)  // A buyer's list asks this, and it changes nothing.
   | mark(MoveId, Write)
   | commit(Marker)
   | release(Marker)  // This marker's write will never be made.
@@ -34,7 +42,7 @@ pub type ToStore =
 pub type ToDesk =
   | answer(Query, Answer)
   | listed(Query, numbers: List<Text>)
-  | rows(Query, List<Part>?)  // With none, they may be changing, so ask again.
+  | rows(Query, Rows)
   | marked(Marker)
   | conflict(MoveId, Write)  // The store doesn't hold what this write would replace.
   | applied(Marker)
@@ -42,7 +50,7 @@ pub type ToDesk =
 
 pub fn ToStore.place(self) -> Place {
   match self {
-    :look_up(query, _) | :list(query, _) | :read_rows(query, _) => query.place
+    :look_up(query, _) | :list(query, _) | :read_rows(query, _, _) => query.place
     :mark(_, write) => write.place
     :commit(marker) | :release(marker) => marker.write.place
   }

@@ -306,3 +306,22 @@ test "a move to a shard that's down doesn't keep its supplier from being listed"
   simulation.advance(900)
   expect simulation.news_for_bob().last() == :news(:answered(:list("acme"), :listed([bolt])))
 }
+
+// Each part has two buyers, so one marks it while the other rests, and some row is always marked.
+test "nor do stuck moves that take turns" {
+  nut = Part { ..bolt, number: "B-2" }
+  var simulation = Simulation(layout, ["ann", "bob", "cy", "di", "ed"], Faults {}, 1)
+  for part in [bolt, nut] { simulation.submit("ann", :add(part)) }
+  simulation.settle()
+  simulation.crash(:store(:shard(2)), 1000)
+  for desk in ["ann", "cy"] { simulation.submit(desk, to_bolton) }
+  simulation.advance(each(1..=30))
+  for desk in ["di", "ed"] {
+    simulation.submit(desk, :change("B-2", Change { supplier: "bolton" }))
+  }
+
+  simulation.advance(30)
+  simulation.submit("bob", :list("acme"))
+  simulation.advance(100)
+  expect simulation.news_for_bob().last() == :news(:answered(:list("acme"), :listed([bolt, nut])))
+}

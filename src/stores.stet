@@ -1,6 +1,6 @@
 // The rules of a shard or an index node. A store saves each change before it replies, so all that
 // a crash costs it is the messages that it misses.
-import ./messages { Answer, Marker, MoveId, ToDesk, ToStore }
+import ./messages { Answer, Marker, MoveId, Rows, Stamp, ToDesk, ToStore }
 import ./parts { Entry, Layout, Part, Place, Write }
 
 pub type Store {
@@ -12,6 +12,8 @@ pub type Store {
   pub readonly next_ticket: Int = 0,
   // The suppliers that a merger has asked this shard to list.
   pub readonly closed: Set<Text> = Set(),
+  // A supplier's goes up with each write to one of its rows.
+  pub readonly versions: Map<Text, Int> = Map(),
   // Markers with a lower ticket were already here at the last sweep.
   first_young_ticket: Int = 0,
 }
@@ -93,7 +95,7 @@ pub fn Store.receive(edit self, message: ToStore) -> Reaction {
       @closed.add(supplier)
       :reply(:listed(query, numbers))
     }
-    :read_rows(query, supplier) => :reply(:rows(query, @rows_of(supplier)))
+    :read_rows(query, supplier, last_try) => :reply(:rows(query, @read_rows(supplier, last_try)))
     :mark(move, write) => @mark(move, write)
     :commit(marker) => @commit(marker)
     :release(marker) => @release(marker)
@@ -148,11 +150,23 @@ pub fn Store.numbers_of(self, supplier: Str) -> List<Text> {
   numbers
 }
 
-// The supplier's rows, by number, or none if a marker may change them. Only that marker's desk
-// knows whether it has committed, so any answer could be out of date, or show half of a group.
-pub fn Store.rows_of(self, supplier: Str) -> List<Part>? {
-  if @markers.any((_, marker) => marker.write.changes_row_of(supplier)) { return none }
+pub fn Store.version(self, supplier: Str) -> Int { @versions.get(supplier) else 0 }
 
+// A list waits for each marker that may change its rows. Only that marker's desk knows whether it
+// has committed, so an answer could be out of date, or show half of a group. But if those from its
+// last try have all gone with the rows unchanged, none had committed, and the rows were right then.
+// So it needn't wait for newer ones, which stuck moves may keep making.
+pub fn Store.read_rows(self, supplier: Str, last_try: Stamp?) -> Rows {
+  now = Stamp { version: @version(supplier), next_ticket: @next_ticket }
+  since = if last_try is some(stamp) and stamp.version == now.version { stamp } else { now }
+  is_held_up = @markers.any(
+    (_, marker) => marker.ticket < since.next_ticket and marker.write.changes_row_of(supplier)
+  )
+
+  if is_held_up { :wait(since) } else { :found(@rows_of(supplier)) }
+}
+
+fn Store.rows_of(self, supplier: Str) -> List<Part> {
   var rows = List<Part>()
   for _, entry in @entries {
     if entry is :row(part) and part.supplier == supplier { rows.push(part) }
@@ -184,6 +198,8 @@ fn Store.commit(edit self, marker: Marker) -> Reaction {
   if @holds(marker) {
     number = marker.write.number
     @markers.swap_remove(number)
+    if marker.write.before is some(:row(part)) { @versions.increment(part.supplier) }
+    if marker.write.after is some(:row(part)) { @versions.increment(part.supplier) }
     match marker.write.after {
       some(entry) => @entries[number] = entry
       none => { @entries.swap_remove(number) }
