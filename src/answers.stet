@@ -6,9 +6,9 @@ import ./invariants {
   Catalog, Desks, Stores, can_make, current_entry, is_by_number, is_counted_on, is_decided, is_held,
   nodes_keep, promises_are_kept,
 }
-import ./messages { Answer, MoveId, Query, ToDesk, ToStore }
+import ./messages { Answer, MoveId, Query, Rows, Stamp, ToDesk, ToStore }
 import ./networks { Message }
-import ./parts { Layout, Move, Part, Write, part_after, part_before }
+import ./parts { Layout, Move, Part, Write, are_by_number, part_after, part_before }
 import ./requests { Outcome, Request }
 
 pub spec fn has_no_parts(catalog: Catalog, supplier: Text) -> Bool {
@@ -27,11 +27,7 @@ pub spec fn is_list_of(catalog: Catalog, supplier: Text, parts: [Part]) -> Bool 
     if catalog.get(number) is some(part) and part.supplier == supplier { parts.has(part) }
   }
 
-  are_in_order = every i in 0..parts.size {
-    every j in 0..i { parts[j].number < parts[i].number }
-  }
-
-  are_theirs and are_all and are_in_order
+  are_theirs and are_all and are_by_number(parts)
 }
 
 spec fn has_parts(catalog: Catalog, group: Group) -> Bool {
@@ -161,8 +157,8 @@ spec fn is_stale(desk: Desk, query: Query) -> Bool { query.serial < desk.query_s
 // The desk on whose behalf a message was sent, if the message can affect what its buyer is told.
 spec fn asker(message: Message) -> Text? {
   match message {
-    :to_store(:look_up(query, _) | :list(query, _)) => query.desk
-    :to_desk(:answer(query, _) | :listed(query, _)) => query.desk
+    :to_store(:look_up(query, _) | :list(query, _) | :read_rows(query, _, _)) => query.desk
+    :to_desk(:answer(query, _) | :listed(query, _) | :rows(query, :found(_))) => query.desk
     :to_store(:mark(move, write)) | :to_desk(:conflict(move, write)) if write.takes_number() =>
       move.desk
     else => none
@@ -177,6 +173,12 @@ spec fn is_apt_for(past: [Snapshot], desk: Desk, message: Message) -> Bool {
       is_stale(desk, query) or desk.may_ask(:look_up(query, number))
     :to_store(:list(query, supplier)) =>
       is_stale(desk, query) or desk.may_ask(:list(query, supplier))
+    :to_store(:read_rows(query, supplier, stamp)) =>
+      is_stale(desk, query) or desk.may_ask(:read_rows(query, supplier, stamp))
+    :to_desk(:rows(query, :found(parts))) => is_stale(desk, query)
+      or (query.serial == desk.query_serial
+        and desk.turn() is some(turn)
+        and was_right(past, turn, :listed(parts)))
     :to_desk(:answer(query, answer)) => is_stale(desk, query)
       or (query.serial == desk.query_serial
         and desk.turn() is some(turn)
@@ -231,11 +233,32 @@ pub proof fn reply_is_apt(
       and (numbers.size > 0
         or query.place != layout.shard_of(supplier)
         or has_no_parts(live, supplier))
-    :conflict(_, _) => false
+    :conflict(_, _) | :rows(_, _) => false
     else => true
   }
 
   claim is_apt(past, desks, :to_desk(reply))
+}
+
+// A list's question is the desk's latest or a stale one, and rows that were right are an apt reply.
+pub proof fn read_is_apt(
+  past: [Snapshot],
+  desks: Desks,
+  query: Query,
+  supplier: Text,
+  stamp: Stamp?,
+  reply: Rows,
+) {
+  require is_apt(past, desks, :to_store(:read_rows(query, supplier, stamp)))
+
+  claim desks.get(query.desk) is some(desk)
+    and (query.serial < desk.query_serial or desk.may_ask(:read_rows(query, supplier, stamp)))
+  claim is_apt(past, desks, :to_desk(:rows(query, reply)))
+    or (reply is :found(parts)
+      and desks.get(query.desk) is some(desk)
+      and query.serial == desk.query_serial
+      and desk.turn() is some(turn)
+      and not was_right(past, turn, :listed(parts)))
 }
 
 // A desk's step leaves every message apt, and so is what it sends.

@@ -11,6 +11,7 @@ import ./messages { Marker, ToDesk, ToStore }
 import ./networks { Network, Node }
 import ./parts { Entry, Layout, Move, Part, Place }
 import ./requests { Request }
+import ./stamps { brings_sound_stamp, desks_are_sound }
 import ./stores { Store }
 
 // What happened in one step.
@@ -51,6 +52,10 @@ pub type Cluster {
   claim promises_are_kept(@stores, @desks)
   claim every _, message in @network.in_flight { is_reliable(@stores, @desks, message) }
   claim every _, message in @network.in_flight { is_apt(@past, @desks, message) }
+  claim desks_are_sound(@layout, @past, @stores, @desks)
+  claim every _, message in @network.in_flight {
+    brings_sound_stamp(@layout, @past, @stores, @desks, message)
+  }
   // From the moment that a merger says "done", no part has the old supplier, ever again.
   claim every supplier: Text {
     if @merged.has(supplier) { has_no_parts(@live, supplier) }
@@ -88,7 +93,12 @@ pub type Cluster {
 pub fn Cluster.new(layout: Layout, desk_names: [Text]) -> Cluster {
   var stores = Map<Place, Store>(), desks = Map<Text, Desk>()
   for place in layout.places() { stores[place] = Store(place, layout) }
-  for name in desk_names { desks[name] = Desk(name, layout) }
+  for name in desk_names {
+    invariant every _, desk in desks { desk.stamp() is none }
+
+    desks[name] = Desk(name, layout)
+  }
+
   Cluster { layout, stores, desks }
 }
 
@@ -135,11 +145,18 @@ pub fn Cluster.deliver(edit self, packet: Int) -> Report {
 
   claim @backs(result.news)
 
+  // A desk that's serving a list changes no part.
+  claim if (old @network).in_flight[packet] is :to_desk(message)
+      and (old @desks)[message.desk()].requests.first() is some(:list(_)) {
+    identical(@live, old @live)
+  }
+
   // No other buyer's queue gains or loses a request.
   claim keeps_other_queues(old @desks, @desks, (old @network).in_flight[packet].receiver())
 
   spec now = Snapshot { live: @live, desks: @desks }
   proof answers.time_keeps_apt(@past, now)
+  proof stamps.time_keeps_sound(@layout, @past, @stores, now)
   @past = proof_only(@past + [now])
 
   match copy @network.in_flight[packet] {
@@ -158,6 +175,7 @@ pub fn Cluster.fire_timer(edit self, node: Node) -> Report {
     :desk(name) => @step_desk(name, :timer)
     :store(place) => {
       inquiries = @stores[place].sweep()
+      proof stamps.store_keeps_sound(@layout, @past, old @stores, @stores, @desks, place, none)
       @network.send_to_desks(inquiries)
       Report {}
     }
@@ -185,6 +203,7 @@ fn Cluster.step_desk(edit self, name: Str, input: Input) -> Report {
 
   proved require if input is :message(message) {
     is_backed(@begun, @merged, @desks, :to_desk(message))
+      and brings_sound_stamp(@layout, @past, @stores, @desks, :to_desk(message))
   }
 
   claim are_right(@past, (old @desks)[name], result.news), @backs(result.news)
@@ -239,6 +258,7 @@ fn Cluster.step_desk(edit self, name: Str, input: Input) -> Report {
     output.sent,
   )
   proof answers.desk_keeps_apt(@past, old @desks, @desks, name, heard, output)
+  proof stamps.desk_keeps_sound(@layout, @past, @stores, old @desks, @desks, name, heard, output)
   proof if heard is some(:marked(last)) {
     invariants.last_marker_is_current(@layout, @stores, old @desks, @live, last)
     closings.refusal_is_backed(@stores, old @desks, @begun, last)
@@ -262,10 +282,24 @@ fn Cluster.step_store(edit self, message: ToStore) -> Report {
   proved require is_backed(@begun, @merged, @desks, :to_store(message))
 
   proof if message is :list(_, supplier) { empty_lists_are_true(self, supplier) }
-  match @stores[message.place()].receive(message) {
+  reaction = @stores[message.place()].receive(message)
+  proof stamps.store_keeps_sound(
+    @layout,
+    @past,
+    old @stores,
+    @stores,
+    @desks,
+    message.place(),
+    message,
+  )
+  match take reaction {
     :reply(reply) => {
       proof if reply is :conflict(move, write) {
         answers.conflict_is_apt(@layout, old @stores, @past, @live, @desks, move, write)
+      } else if message is :read_rows(query, supplier, last_try) and reply is :rows(_, rows) {
+        stamps.reply_is_sound(
+          @layout, @past, @stores, @desks, @live, query, supplier, last_try, rows,
+        )
       } else {
         answers.reply_is_apt(@layout, @past, @live, @desks, message, reply)
       }

@@ -98,11 +98,14 @@ pub spec fn Desk.turn(self) -> Turn? {
   Turn { desk: @coordinator.desk, earlier_answers: @answer_count, request }
 }
 
+pub spec fn Desk.stamp(self) -> Stamp? { @attempt.stamp }
+
 // What a desk wants to know never changes without a new serial number.
 pub spec fn keeps_question(before: Desk, after: Desk) -> Bool {
   is_same = after.turn() == before.turn()
     and after.number() == before.number()
     and after.supplier_to_list() == before.supplier_to_list()
+    and after.stamp() == before.stamp()
 
   after.query_serial > before.query_serial
     or (after.query_serial == before.query_serial and (before.turn() is none or is_same))
@@ -122,6 +125,15 @@ spec fn keeps_move(before: Desk, after: Desk) -> Bool {
 
   after.coordinator.serial > before.coordinator.serial
     or (after.coordinator.serial == before.coordinator.serial and is_same)
+}
+
+// A stamp comes from the reply to the latest question, and is only kept for that request.
+pub spec fn keeps_stamp(before: Desk, after: Desk, heard: ToDesk?) -> Bool {
+  stamp = after.stamp() else return true
+  is_heard = heard is some(:rows(query, :wait(given)))
+    and given == stamp
+    and query.serial == before.query_serial
+  (before.stamp() == stamp or is_heard) and (before.turn() is none or after.turn() == before.turn())
 }
 
 // A desk asks only for what it wants to know now.
@@ -154,10 +166,7 @@ spec fn Desk.may_answer(self, heard: ToDesk?, request: Request, outcome: Outcome
     :missing => request is :look_up(_) | :change(_, _)
       and heard is some(:answer(query, :missing))
       and @awaits(query)
-    :listed(parts) => request is :list(_)
-      and heard is some(:rows(query, :found(rows)))
-      and rows == parts
-      and @awaits(query)
+    :listed(parts) => heard is some(:rows(query, :found(rows))) and rows == parts and @awaits(query)
     :merged(_) => heard is some(:listed(query, [])) and @awaits(query)
     :done(move) =>
       heard is some(:marked(_)) and request is not :merge(_, _) and request.calls_for(move)
@@ -201,7 +210,11 @@ pub spec fn serves_buyer(before: Desk, after: Desk, heard: ToDesk?, output: Outp
 
   asks_rightly = every sent in output.sent { after.may_ask(sent) }
   tells_rightly = every news in output.news { before.may_report(heard, news) }
-  keeps_question(before, after) and keeps_move(before, after) and asks_rightly and tells_rightly
+  keeps_question(before, after)
+    and keeps_move(before, after)
+    and keeps_stamp(before, after, heard)
+    and asks_rightly
+    and tells_rightly
 }
 
 pub fn Desk.new(name: Str, layout: Layout) -> Desk {

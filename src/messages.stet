@@ -27,6 +27,10 @@ pub type Answer =
 // the next marker.
 pub data Stamp { version: Int, next_ticket: Int }
 
+pub fn Stamp.waits_for(self, marker: Marker, supplier: Str) -> Bool {
+  marker.ticket < @next_ticket and marker.write.changes_row_of(supplier)
+}
+
 pub type Rows =
   | found(List<Part>)
   | wait(Stamp)  // They may be changing, so ask again with this.

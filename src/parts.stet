@@ -3,6 +3,13 @@ import crc
 
 pub data Part { number: Text, supplier: Text, description: Text }
 
+// They're in the order of their numbers, and no number comes twice.
+pub spec fn are_by_number(parts: [Part]) -> Bool {
+  every i in 0..parts.size {
+    every j in 0..i { parts[j].number < parts[i].number }
+  }
+}
+
 // A node that keeps data. Shards keep the rows, and index nodes say which shard has each number.
 pub type Place = shard(Int) | index(Int)
 

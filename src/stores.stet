@@ -1,7 +1,7 @@
 // The rules of a shard or an index node. A store saves each change before it replies, so all that
 // a crash costs it is the messages that it misses.
 import ./messages { Answer, Marker, MoveId, Rows, Stamp, ToDesk, ToStore }
-import ./parts { Entry, Layout, Part, Place, Write }
+import ./parts { Entry, Layout, Part, Place, Write, are_by_number }
 
 pub type Store {
   pub readonly place: Place,
@@ -68,6 +68,18 @@ pub spec fn is_store_step(before: Store, after: Store, message: ToStore) -> Bool
     and only_lists_close
 }
 
+pub spec fn keeps_versions(before: Store, after: Store, message: ToStore) -> Bool {
+  every supplier: Text {
+    if message is :commit(marker)
+        and before.holds(marker)
+        and marker.write.changes_row_of(supplier) {
+      after.version(supplier) > before.version(supplier)
+    } else {
+      after.version(supplier) >= before.version(supplier)
+    }
+  }
+}
+
 pub fn Store.receive(edit self, message: ToStore) -> Reaction {
   require message.place() == @place
   claim if message is :look_up(query, number) {
@@ -78,13 +90,21 @@ pub fn Store.receive(edit self, message: ToStore) -> Reaction {
     result == :reply(:listed(query, (old self).numbers_of(supplier)))
   }
 
+  // A buyer's list leaves no trace: it marks nothing, and closes nothing.
+  claim if message is :read_rows(query, supplier, last_try) {
+    identical(self, old self)
+      and result is :reply(:rows(same, rows))
+      and same == query
+      and @may_read(supplier, last_try, rows)
+  }
+
   claim if result is :reply(:conflict(move, write)) {
     message == :mark(move, write)
       and not (old @markers).has(write.number)
       and (old @entries).get(write.number) != write.before
   }
 
-  claim is_store_step(old self, self, message)
+  claim is_store_step(old self, self, message), keeps_versions(old self, self, message)
   claim if result is :reply(:marked(marker)) { @holds(marker) }
   claim if result is :reply(:applied(marker)) { message == :commit(marker) and not @holds(marker) }
 
@@ -152,27 +172,74 @@ pub fn Store.numbers_of(self, supplier: Str) -> List<Text> {
 
 pub fn Store.version(self, supplier: Str) -> Int { @versions.get(supplier) else 0 }
 
+pub fn Store.stamp(self, supplier: Str) -> Stamp {
+  Stamp { version: @version(supplier), next_ticket: @next_ticket }
+}
+
 // A list waits for each marker that may change its rows. Only that marker's desk knows whether it
 // has committed, so an answer could be out of date, or show half of a group. But if those from its
 // last try have all gone with the rows unchanged, none had committed, and the rows were right then.
 // So it needn't wait for newer ones, which stuck moves may keep making.
 pub fn Store.read_rows(self, supplier: Str, last_try: Stamp?) -> Rows {
-  now = Stamp { version: @version(supplier), next_ticket: @next_ticket }
-  since = if last_try is some(stamp) and stamp.version == now.version { stamp } else { now }
-  is_held_up = @markers.any(
-    (_, marker) => marker.ticket < since.next_ticket and marker.write.changes_row_of(supplier)
-  )
+  claim @may_read(supplier, last_try, result)
 
-  if is_held_up { :wait(since) } else { :found(@rows_of(supplier)) }
+  now = @stamp(supplier)
+  since = if last_try is some(stamp) and stamp.version == now.version { stamp } else { now }
+  if @markers.any((_, marker) => since.waits_for(marker, supplier)) { return :wait(since) }
+  :found(@rows_of(supplier))
+}
+
+pub spec fn Store.may_read(self, supplier: Text, last_try: Stamp?, reply: Rows) -> Bool {
+  now = @stamp(supplier)
+  since = if last_try is some(stamp) and stamp.version == now.version { stamp } else { now }
+  is_held_up = any _, marker in @markers { since.waits_for(marker, supplier) }
+  match reply {
+    :found(parts) => not is_held_up and @are_rows(supplier, parts)
+    :wait(stamp) => is_held_up and stamp == since
+  }
+}
+
+pub spec fn Store.row(self, supplier: Text, number: Text) -> Part? {
+  if @entries.get(number) is some(:row(part)) and part.supplier == supplier { part } else { none }
+}
+
+// If the supplier's rows are kept under their own numbers, these are all of them, in order.
+pub spec fn Store.are_rows(self, supplier: Text, parts: [Part]) -> Bool {
+  are_theirs = every part in parts { @row(supplier, part.number) == part }
+  are_all = every number: Text {
+    if @row(supplier, number) is some(part) { parts.has(part) }
+  }
+
+  not @is_by_number(supplier) or (are_theirs and are_all and are_by_number(parts))
+}
+
+pub spec fn Store.is_by_number(self, supplier: Text) -> Bool {
+  every number: Text {
+    if @row(supplier, number) is some(part) { part.number == number }
+  }
 }
 
 fn Store.rows_of(self, supplier: Str) -> List<Part> {
+  claim @are_rows(supplier, result)
+
   var rows = List<Part>()
   for _, entry in @entries {
+    invariant if @is_by_number(supplier) {
+      rows.all_distinct(part => part.number) and every part in rows {
+        @row(supplier, part.number) == part and not _rest.has(part.number)
+      }
+    }
+
+    invariant every number: Text {
+      if @row(supplier, number) is some(part) { _rest.has(number) or rows.has(part) }
+    }
+
     if entry is :row(part) and part.supplier == supplier { rows.push(part) }
   }
 
+  spec unsorted = rows
   rows.sort_by(part => part.number[..])
+  proof permutation_distinct(unsorted, rows, part => part.number)
   rows
 }
 
@@ -198,8 +265,8 @@ fn Store.commit(edit self, marker: Marker) -> Reaction {
   if @holds(marker) {
     number = marker.write.number
     @markers.swap_remove(number)
-    if marker.write.before is some(:row(part)) { @versions.increment(part.supplier) }
-    if marker.write.after is some(:row(part)) { @versions.increment(part.supplier) }
+    if marker.write.before is some(:row(part)) { @versions.get_or_insert(part.supplier, 0) += 1 }
+    if marker.write.after is some(:row(part)) { @versions.get_or_insert(part.supplier, 0) += 1 }
     match marker.write.after {
       some(entry) => @entries[number] = entry
       none => { @entries.swap_remove(number) }
