@@ -319,13 +319,6 @@ pub proof fn tells_rightly(
         and desks[name].coordinator.closed_supplier(last) is some(supplier)
         and desks[name].coordinator.open is some(open) {
       closing_is_right(live, turn.request, open.moves, supplier)
-      prove was_right(past, turn, :closed(supplier))
-    }
-
-    prove every item in news {
-      if item is :answered(_, :part_missing(number)) {
-        was_right(past, turn, :part_missing(number))
-      }
     }
   }
 }
@@ -419,7 +412,6 @@ proof fn original_is_live(
         is some(at) {
       prove open.writes[at].before is some(:row(_))
       row = open.held[at]
-      prove row.write == open.writes[at]
       prove current_entry(stores, desks, home, part.number) == row.write.before
     }
   }
@@ -440,10 +432,4 @@ proof fn closing_is_right(live: Catalog, request: Request, moves: [Move], suppli
   require any move in moves { move.new_supplier() == supplier }
 
   claim is_right(live, request, :closed(supplier))
-
-  if request is :group(group) {
-    prove every number: Text {
-      if needs_free(group, number) { not live.has(number) }
-    }
-  }
 }

@@ -210,6 +210,7 @@ proof fn read_is_right(
     :wait(stamp) => is_sound(layout, past, stores, desks, turn, stamp)
   }
 
+  // Unless a marker on one of the supplier's rows has committed, those rows are right now.
   store = stores[shard]
   if not awaits_commit(store, desks, supplier, store.stamp(supplier)) {
     prove every number: Text {
@@ -219,12 +220,7 @@ proof fn read_is_right(
     prove shows(store, live, supplier)
   }
 
-  if reply is :found(parts) {
-    prove was_shown(past, turn, store, supplier)
-    prove every then in past {
-      if shows(store, then.live, supplier) { is_list_of(then.live, supplier, parts) }
-    }
-  }
+  if reply is :found(parts) { prove was_shown(past, turn, store, supplier) }
 }
 
 // So the reply is one that its desk can rely on, whenever it comes.

@@ -237,9 +237,7 @@ fn Store.rows_of(self, supplier: Str) -> List<Part> {
     if entry is :row(part) and part.supplier == supplier { rows.push(part) }
   }
 
-  spec unsorted = rows
   rows.sort_by(part => part.number[..])
-  proof permutation_distinct(unsorted, rows, part => part.number)
   rows
 }
 
