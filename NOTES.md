@@ -53,9 +53,9 @@ Rules 1 to 8 hold with groups too.
 - A list shows all of its supplier's parts as they were at one instant of its turn. It's one
   request, in its buyer's queue and in the totals.
 - A list asks only its supplier's shard. It waits while a marker there would add, change or remove
-  one of that supplier's rows, and for no other marker. It waits for newer markers only if the
-  supplier's rows have changed meanwhile. So a stuck move holds it up for one try at most, but
-  changes that keep overlapping can do so for as long as they last. It holds nothing up itself.
+  one of that supplier's rows, and for no other marker. It waits for newer markers only if one of
+  the supplier's rows is written meanwhile. Failing that, a stuck move holds it up for one try at
+  most. Changes that keep overlapping can do so for as long as they last. It holds nothing up.
 - A count of 1,000 parts or more has commas, in a list's "done" as in a merger's.
 - A merger isn't atomic: its parts move one at a time. It waits for every marker on a row of its
   supplier, even one whose move will be refused, and even while that move's desk is down. So

@@ -1,9 +1,9 @@
 # Parts that change shards
 
 A simulated parts catalog. Rows are sharded by supplier, and an index of part numbers is sharded by
-number on other nodes. The command plays a script of lookups, edits, renumberings, groups and
-supplier mergers through crashes and lost, repeated and reordered messages. It prints each answer,
-refused collision, abandoned move and cleanup, and then the catalog and some totals.
+number on other nodes. The command plays a script of lookups, lists, edits, renumberings, groups
+and supplier mergers through crashes and lost, repeated and reordered messages. It prints each
+answer, refused collision, abandoned move and cleanup, and then the catalog and some totals.
 
     stet build
     tmp/main examples/tour.txt
@@ -35,6 +35,7 @@ with other buyers' and with mergers. A line that starts with `#` is a comment.
 |-|-|
 | `ann: add B-100 acme hex bolt` | Adds a part, with its number, supplier and description. |
 | `ann: lookup B-100` | Looks one up. If it's held up, it says "wait", and asks again until it has an answer. |
+| `ann: list acme` | Shows all of a supplier's parts. If it's held up, it says "wait" as a lookup does. |
 | `ann: edit B-100 supplier=bolton number=B-7 description=M8 bolt` | Sets any of these at once. A description goes last. |
 | `ann: begin` and `ann: end` | Make the lines between them a group, which happens all at once or not at all. |
 | `merge acme bolton` | Closes Acme for good, and moves all of its parts to Bolton. No later `merge` may name Acme. |
@@ -44,6 +45,17 @@ with other buyers' and with mergers. A line that starts with `#` is a comment.
 
 A part number may hold only the ASCII characters `!` to `~`. Any other is a mistake in the script.
 Suppliers, buyers and descriptions have no such limit, so `Würth` works.
+
+### Lists
+    list acme: found B-100 (acme, shard-3), "hex bolt"
+    list acme: found W-7 (acme, shard-3), "washer"
+    list acme: done, 2 parts
+
+The parts are in the catalog's order, as they all were at one instant. An unknown supplier has
+`0 parts`, and a closed one is listed like any other.
+
+A list asks only its supplier's shard, so other nodes may be down. But it waits for a change to one
+of that supplier's parts that's under way, and so for the desk that's making it, if that's down.
 
 ### Groups
     ann: begin
@@ -80,6 +92,10 @@ first question closes the supplier. From then on the shard flags each new marker
 supplier, and a desk that would bring it a part releases its markers and says
 `add B-2: refused, acme is closed`. A part that was already arriving is listed, and so is moved.
 
+A buyer's list puts no marker on anything. If it meets markers on its supplier's rows, the shard
+gives it a *stamp* to ask again with. Once those markers are gone, with no row of the supplier
+written meanwhile, the shard answers, whatever newer markers it has. Otherwise the list starts over.
+
 A node's step is atomic in this simulation, so a crash comes between steps and never tears a save.
 No disk is simulated. The proofs take it as given that a crash costs a store nothing, and a desk
 only its open move and its progress on the first request.
@@ -87,7 +103,7 @@ only its open move and its progress on the first request.
 ## What's proved, and what's tested
 These are proved of the nodes' real code, for any layout, any order of steps, and any crashes and
 lost or repeated messages. The main claims are in src/clusters.stet, and their terms in
-src/invariants.stet, src/answers.stet and src/closings.stet.
+src/invariants.stet, src/answers.stet, src/closings.stet and src/stamps.stet.
 
 **The parts**
 - Each live part has exactly one row, on its supplier's shard, and one index entry that points to
@@ -110,6 +126,9 @@ src/invariants.stet, src/answers.stet and src/closings.stet.
 - A lookup's answer is for the number that was asked. The part that it gives was the current one at
   some instant during that request. If a lookup or an edit ends with "missing", no live part had
   that number at some such instant.
+- A list has all the parts that its supplier had at some one instant during that request, and no
+  others, each once and in the order of their numbers. So it never shows half of a group.
+- A list changes no part, and its question leaves the shard just as it was, so it closes nothing.
 - A move commits only if it's the one that was asked for, and it's reported just when it commits.
   An add or an edit is answered in that same step, so it's never made twice. A merger moves only
   the old supplier's parts, and changes only their supplier.
@@ -135,8 +154,10 @@ answer ever comes. So these are only tested:
   steps in random order. So is the doubling of a stuck move's wait and rest, and that groups which
   want the same parts are all answered.
 - Which reason a group gives, if it has several.
-- While its desk is up, a lookup is answered or says "wait" within 10 times `--delay` ticks of its
-  turn coming.
+- While its desk is up, a lookup or a list is answered or says "wait" within 10 times `--delay`
+  ticks of its turn coming.
+- A list is answered while the other nodes are down, despite stuck moves and other suppliers'
+  markers.
 - A request doesn't wait for a shard that it no longer needs, and only a timer makes a node try
   again.
 - Each abandoned move and each cleared marker is reported.
