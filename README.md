@@ -96,39 +96,40 @@ A buyer's list puts no marker on anything. If it meets markers on its supplier's
 gives it a *stamp* to ask again with. Once those markers are gone, with no row of the supplier
 written meanwhile, the shard answers, whatever newer markers it has. Otherwise the list starts over.
 
-A node's step is atomic in this simulation, so a crash comes between steps and never tears a save.
-No disk is simulated. The proofs take it as given that a crash costs a store nothing, and a desk
-only its open move and its progress on the first request.
-
 ## What's proved, and what's tested
 These are proved of the nodes' real code, for any layout, any order of steps, and any crashes and
 lost or repeated messages. The main claims are in src/clusters.stet, and their terms in
 src/invariants.stet, src/answers.stet, src/closings.stet and src/stamps.stet.
 
+No disk is simulated. The proofs take it as given that a crash comes between a node's steps, and that
+it costs a store nothing, and a desk only its open move and its progress on the current request.
+
 **The parts**
 - Each live part has exactly one row, on its supplier's shard, and one index entry that points to
   it, counting writes that have committed and are still on their way. No two share a number.
 - Parts change only by a whole move or a whole group, at one instant. Each starts from the current
-  parts and takes no other part's number. No part is lost, and one that doesn't commit changes none.
+  parts, and takes no number that another part keeps. No part is lost, and a move that doesn't
+  commit changes nothing.
 - So a number that's in use before and after a group is in use throughout. No store calls it
   missing, and no other request can take it.
 - If a part has no markers, its index node points to its shard, and that shard returns it.
-- The catalog and its count are printed only once the cluster has settled. `Cluster.rows`, which
-  they're printed from, then gives just the live parts, each once and with its supplier's shard.
+- The catalog and its count are printed only once every request is answered and every marker is
+  gone. They're made from just the live parts, each once and with its supplier's shard.
 
 **The command**
-- The words after a buyer's name become a request only if its numbers hold just `!` to `~`.
+- A lookup, add or edit line is accepted only if its part numbers hold just `!` to `~`.
 - Each tick's events are taken from the simulator's log before the next tick, so the log doesn't
-  grow with the length of a run.
+  grow with the length of a run. `--answers` still keeps each answer until the earlier ones are out.
 
 **What a desk tells its buyer**
-- Requests are answered in order, each at most once, and none is dropped.
+- Each buyer's requests are answered in order, each at most once, and none is dropped.
 - A lookup's answer is for the number that was asked. The part that it gives was the current one at
   some instant during that request. If a lookup or an edit ends with "missing", no live part had
   that number at some such instant.
 - A list has all the parts that its supplier had at some one instant during that request, and no
-  others, each once and in the order of their numbers. So it never shows half of a group.
-- A list changes no part, and its question leaves the shard just as it was, so it closes nothing.
+  others, each once and in the order of their numbers. So it never shows half of a group. It may
+  show half of a merger, whose parts move one at a time.
+- A list changes no part and closes no supplier. It leaves the shard just as it was.
 - A move commits only if it's the one that was asked for, and it's reported just when it commits.
   An add or an edit is answered in that same step, so it's never made twice. A merger moves only
   the old supplier's parts, and changes only their supplier.
@@ -146,9 +147,11 @@ src/invariants.stet, src/answers.stet, src/closings.stet and src/stamps.stet.
 - An add, an edit or a group that's refused changes no part.
 - From the moment a merger says "done", no part has the old supplier, ever again.
 
-Other answers are only right at "some instant", since another buyer may change a part while a reply
-is on its way. The proofs stop at a desk's requests and answers as values, and don't say that an
-answer ever comes. So these are only tested:
+An answer that was right at "some instant" may be out of date when it's printed, since another buyer
+may have changed a part meanwhile.
+
+The proofs cover what a desk answers, and not how that's printed. Nor do they say that an answer
+ever comes. So these are only tested:
 
 - Every request is answered in the end, and every marker is cleared, both in the simulator and after
   steps in random order. So is the doubling of a stuck move's wait and rest, and that groups which
@@ -156,8 +159,9 @@ answer ever comes. So these are only tested:
 - Which reason a group gives, if it has several.
 - While its desk is up, a lookup or a list is answered or says "wait" within 10 times `--delay`
   ticks of its turn coming.
-- A list is answered while the other nodes are down, despite stuck moves and other suppliers'
-  markers.
+- A list is answered while the other nodes are down, if none of its supplier's rows is marked. A
+  move that's stuck on one of them holds it up until that try ends, which can be the rest of a long
+  crash. REVIEWS.md has examples.
 - A request doesn't wait for a shard that it no longer needs, and only a timer makes a node try
   again.
 - Each abandoned move and each cleared marker is reported.
@@ -168,8 +172,9 @@ answer ever comes. So these are only tested:
 - The hash that picks a supplier's shard and a number's index node.
 - The simulator really loses, reorders and repeats messages and crashes nodes, and each option
   reaches it.
-- The rest of reading scripts, and turning answers, rows and totals into the printed text, including
-  the order of `--answers`.
+- The rest of reading scripts, including gathering a group's lines.
+- Turning answers, rows and totals into the printed text, including the order of the catalog and of
+  `--answers`.
 
 Overflow, out-of-range indexes and the few `require` and `panic` lines are checked at run time where
 the compiler couldn't rule them out. No claim says that a step never panics.
