@@ -760,3 +760,16 @@ test "a list takes one word, can't be in a group, and is named among the request
       == CommandResult { exit_code: 1, stderr: "parts: {message}\n" }
   })
 }
+
+test "a misplaced field is a mistake in the script" with scenarios {
+  line = each(
+    "edit B-1 description=M8 bolt supplier=bolton",
+    "add B-2 supplier=acme description=nut",
+    "add B-2 supplier=acme nut",
+  )
+  with_tool(() => {
+    refusal = run_command("", input: "ann: add B-1 acme\nann: {line}\n")
+    expect refusal.exit_code == 1 and refusal.stdout.is_empty()
+    expect refusal.stderr.starts_with("parts: line 2: ") and refusal.stderr.contains("field")
+  })
+}
