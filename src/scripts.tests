@@ -227,3 +227,57 @@ test "how a script was saved doesn't change its meaning" (lines: List<(Sample, S
 
   expect parse(saved, layout) == parse(plain, layout)
 }
+
+// Each has a `_` at one of the places where a script can have that kind of word.
+const number_places: List<Text> = [
+  "ann: lookup _",
+  "ann: add _ acme",
+  "ann: edit _ supplier=acme",
+  "ann: edit B-1 number=_",
+]
+
+const supplier_places: List<Text> = [
+  "ann: list _",
+  "ann: add B-1 _",
+  "ann: add B-1 _ bolt",
+  "ann: edit B-1 supplier=_",
+  "ann: edit B-1 supplier=_ number=B-2",
+  "merge _ bolton",
+  "merge acme _",
+  "ann: begin\nann: add B-1 _\nann: end",
+]
+
+const description_places: List<Text> = [
+  "ann: add B-1 acme _",
+  "ann: add B-1 acme hex\t_ bolt",
+  "ann: add B-1 acme hex\u{a0}_",
+  "ann: edit B-1 description=_",
+  "ann: edit B-1 description= _",
+  "ann: edit B-1 number=B-2 description=hex _ bolt",
+  "ann: begin\nann: edit B-1 description=hex _\nann: end",
+]
+
+// Why a script is refused with this word in that place. It has to be for the word's own line.
+fn refusal_of(place: Str, word: Str) -> BadLine? {
+  _ = parse(place.replace("_", word), layout) catch bad {
+    expect bad.line_number == place.cut('_').0.count("\n") + 1
+    return bad
+  }
+
+  none
+}
+
+test "no number, supplier or word of a description begins with a field" (rest: u16?) {
+  field = each("supplier=", "number=", "description=")
+  word = if rest is some(value) { "{field}{value}" } else { "{field}" }
+  for place in number_places + supplier_places + description_places {
+    expect refusal_of(place, word) is some(bad) and "{bad.problem.message}".contains("field")
+  }
+}
+
+test "any of them may be another word, however like a field" {
+  word = each("pitch=1.25", "number", "numbers=2", "Supplier=x", "x-number=1", "a=description=b")
+  for place in number_places + supplier_places + description_places {
+    expect refusal_of(place, word) is none
+  }
+}
