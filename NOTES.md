@@ -38,6 +38,8 @@ Rules 1 to 8 hold with groups too.
 - A crashed node always comes back, with all that it had saved. Whatever needs it waits for it.
 - Numbers, suppliers and buyers are single words, compared exactly, so `b-1` isn't `B-1`. Runs of
   spaces in a description become one.
+- In looking for a misplaced field, any white space ends a word of a description, even a no-break
+  space.
 - A move that's abandoned is tried again by its desk, so a request never fails because of a fault.
 - A move that's stuck, as when a shard is down, is abandoned so that lookups can reach the part.
   Each new try waits, and then rests, twice as long as the one before. That starts over with each

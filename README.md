@@ -46,6 +46,9 @@ with other buyers' and with mergers. A line that starts with `#` is a comment.
 A part number may hold only the ASCII characters `!` to `~`. Any other is a mistake in the script.
 Suppliers, buyers and descriptions have no such limit, so `Würth` works.
 
+A part number, a supplier or a word of a description can't begin with `supplier=`, `number=` or
+`description=`. That's a misplaced field, and a mistake in the script. `pitch=1.25` is fine.
+
 ### Lists
     list acme: found B-100 (acme, shard-3), "hex bolt"
     list acme: found W-7 (acme, shard-3), "washer"

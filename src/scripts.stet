@@ -1,4 +1,5 @@
 // Reads a script, which has one step on each line. README.md describes the language.
+import unicode
 import ./groups { Group, Line }
 import ./networks { Node }
 import ./parts { Layout, Part }
@@ -10,6 +11,8 @@ import ./simulations { Simulation, Ticks, keep_log }
 pub const merger_desk = "mergers"
 
 const max_group_lines = 100
+
+const fields: List<Text> = ["supplier=", "number=", "description="]
 
 pub type Step = submit(desk: Text, Request) | crash(Node, downtime: Ticks) | advance(Ticks) | settle
 
@@ -34,6 +37,7 @@ pub table Problem | message: LogLine {
   bad_add         | "expected add NUMBER SUPPLIER [DESCRIPTION]"
   bad_edit        | "expected edit NUMBER and some of supplier=NAME number=NUMBER description=TEXT"
   bad_number      | "a part number may hold only the ASCII characters from ! to ~"
+  misplaced_field | "a field belongs in an edit, ahead of the description and not in another field"
   bad_merge       | "expected merge FROM INTO, with two different suppliers"
   closed_supplier | "an earlier merge has closed one of these suppliers"
   bad_crash       | "expected crash NODE TICKS"
@@ -168,11 +172,16 @@ fn parse_step(words: [Str], layout: Layout, closed: Set<Text>) -> Step {
     ["wait", ..] => fail Problem.bad_ticks
     ["crash", node, ticks] => Step.crash(parse_node(node, layout), parse_ticks(ticks))
     ["crash", ..] => fail Problem.bad_crash
-    ["merge", from, into] if closed.has(from) or closed.has(into) => fail Problem.closed_supplier
-    ["merge", from, into] if from != into => Step.submit(merger_desk, :merge(from, into))
-    ["merge", ..] => fail Problem.bad_merge
+    ["merge", ..] => Step.submit(merger_desk, parse_merge(words[1..], closed))
     else => Step.submit(parse_buyer(words[0]), parse_request(words[1..]))
   }
+}
+
+fn parse_merge(words: [Str], closed: Set<Text>) -> Request {
+  [from, into] = words.map(word => parse_supplier(word)) else fail Problem.bad_merge
+  if closed.has(from) or closed.has(into) { fail Problem.closed_supplier }
+  if from == into { fail Problem.bad_merge }
+  :merge(from, into)
 }
 
 fn parse_ticks(word: Str) -> Ticks {
@@ -223,10 +232,13 @@ fn parse_request(words: [Str]) -> Request {
   match words {
     ["lookup", number] => :look_up(number)
     ["lookup", ..] => fail Problem.bad_lookup
-    ["list", supplier] => :list(supplier)
+    ["list", supplier] => :list(parse_supplier(supplier))
     ["list", ..] => fail Problem.bad_list
-    ["add", number, supplier, ..] =>
-      :add(Part { number, supplier, description: words[3..].join(" ") })
+    ["add", number, supplier, ..] => :add(Part {
+      number,
+      supplier: parse_supplier(supplier),
+      description: parse_description(words[3..].join(" ")),
+    })
     ["add", ..] => fail Problem.bad_add
     ["edit", number, _, ..] => :change(number, parse_change(words[2..]))
     ["edit", ..] => fail Problem.bad_edit
@@ -235,7 +247,23 @@ fn parse_request(words: [Str]) -> Request {
 }
 
 fn check_number(word: Str) {
+  check_not_field(word)
   if not word.bytes.all(byte => byte is '!'..='~') { fail Problem.bad_number }
+}
+
+fn parse_supplier(word: Str) -> Text {
+  check_not_field(word)
+  word
+}
+
+// A no-break space is kept, but what follows it looks like any other word, and so is checked.
+fn parse_description(text: Str) -> Text {
+  for word in unicode.words(text) { check_not_field(word) }
+  text
+}
+
+fn check_not_field(word: Str) {
+  if fields.any(field => word.starts_with(field)) { fail Problem.misplaced_field }
 }
 
 // A description takes the rest of the line.
@@ -244,13 +272,15 @@ fn parse_change(words: [Str]) -> Change {
   for at, word in words {
     (field, some(value)) = word.cut('=') else fail Problem.bad_edit
     match field {
-      "supplier" if change.supplier is none and not value.is_empty() => change.supplier = value
+      "supplier" if change.supplier is none and not value.is_empty() =>
+        change.supplier = parse_supplier(value)
       "number" if change.number is none and not value.is_empty() => {
         check_number(value)
         change.number = value
       }
       "description" => {
-        change.description = words[at..].join(" ").trim_prefix("description=").trim()
+        change.description =
+          parse_description(words[at..].join(" ").trim_prefix("description=").trim())
         break
       }
       else => fail Problem.bad_edit
