@@ -773,3 +773,41 @@ test "a misplaced field is a mistake in the script" with scenarios {
     expect refusal.stderr.starts_with("parts: line 2: ") and refusal.stderr.contains("field")
   })
 }
+
+test "a name with an invisible character is a mistake, which gives its code" with scenarios {
+  (script, line, code) = each(
+    ("ann: add B-1 acme\u{a0} bolt\nwait\nmerge acme bolton\n", 1, "U+00A0"),
+    ("ann: add B-1 acme\n\u{200b}ann: edit B-1 number=B-2\n", 2, "U+200B"),
+  )
+  with_tool(() => {
+    refusal = run_command("", input: script)
+    expect refusal.exit_code == 1 and refusal.stdout.is_empty()
+    expect refusal.stderr.starts_with("parts: line {line}: ") and refusal.stderr.contains(code)
+  })
+}
+
+test "a name is the same however its accent was typed" with scenarios {
+  script = """
+    zo\u{eb}: add B-1 W\u{fc}rth M8\u{a0}bolt
+    zoe\u{308}: add B-2 Wu\u{308}rth nut
+    zoe\u{308}: edit B-2 description=nut pitch=1.25
+    zo\u{eb}: list Wu\u{308}rth
+    wait
+    merge W\u{fc}rth bolton
+    """
+  output = """
+    zoë: add B-1: done, B-1 (Würth, shard-1)
+    zoë: add B-2: done, B-2 (Würth, shard-1)
+    zoë: edit B-2: done, B-2 (Würth, shard-1)
+    zoë: list Würth: found B-1 (Würth, shard-1), "M8\u{a0}bolt"
+    zoë: list Würth: found B-2 (Würth, shard-1), "nut pitch=1.25"
+    zoë: list Würth: done, 2 parts
+    mergers: merge Würth into bolton: done, 2 parts moved
+
+    NUMBER  SUPPLIER  SHARD    DESCRIPTION
+    B-1     bolton    shard-2  M8\u{a0}bolt
+    B-2     bolton    shard-2  nut pitch=1.25
+
+    """
+  check_output("--answers", script, output)
+}
