@@ -281,3 +281,93 @@ test "any of them may be another word, however like a field" {
     expect refusal_of(place, word) is none
   }
 }
+
+const buyer_places: List<Text> = [
+  "_: lookup B-1",
+  "_: begin\n_: add B-1 acme\n_: end",
+  "crash _ 5\n_: lookup B-1",
+]
+
+// The first and last of each run of characters that Unicode calls White_Space or
+// Default_Ignorable_Code_Point. A space, a tab and a line feed end a name, so they're left out.
+const invisible_runs: List<(Int, Int)> = [
+  (0xb, 0xd),
+  (0x85, 0x85),
+  (0xa0, 0xa0),
+  (0xad, 0xad),
+  (0x34f, 0x34f),
+  (0x61c, 0x61c),
+  (0x115f, 0x1160),
+  (0x1680, 0x1680),
+  (0x17b4, 0x17b5),
+  (0x180b, 0x180f),
+  (0x2000, 0x200f),
+  (0x2028, 0x202f),
+  (0x205f, 0x206f),
+  (0x3000, 0x3000),
+  (0x3164, 0x3164),
+  (0xfe00, 0xfe0f),
+  (0xfeff, 0xfeff),
+  (0xffa0, 0xffa0),
+  (0xfff0, 0xfff8),
+  (0x1bca0, 0x1bca3),
+  (0x1d173, 0x1d17a),
+  (0xe0000, 0xe0fff),
+]
+
+fn check_in_name(code: Int) {
+  character = Char.of(u32(code)) else return
+  is_invisible = invisible_runs.any(((first, last)) => first <= code <= last)
+  if not is_invisible and (character == ' ' or character.is_unsafe_to_print()) { return }
+  for place in supplier_places + buyer_places {
+    expect (refusal_of(place, "a{character}z") is not none) == is_invisible
+  }
+}
+
+test "no name may hold an invisible character" {
+  (first, last) = each(invisible_runs)
+  for code in first - 1..=last + 1 { check_in_name(code) }
+}
+
+test "a name may hold any other that's safe to print" (character: Char) {
+  check_in_name(Int(character))
+}
+
+// A piece of a name in its composed form, and two other ways to type it.
+table Letter | composed: Str    | split: Str                 | other: Str {
+  plain      | "x"              | "x"                        | "x"
+  umlaut     | "\u{fc}"         | "u\u{308}"                 | "u\u{308}"
+  ring       | "\u{c5}"         | "A\u{30a}"                 | "\u{212b}"
+  two_marks  | "\u{1ec7}"       | "e\u{323}\u{302}"          | "e\u{302}\u{323}"
+  hangul     | "\u{d55c}"       | "\u{1112}\u{1161}\u{11ab}" | "\u{d558}\u{11ab}"
+  nukta      | "\u{915}\u{93c}" | "\u{915}\u{93c}"           | "\u{958}"
+}
+
+test "every spelling of a name is read as its composed form" (letters: List<(Letter, Bool)>) {
+  var composed = "n", typed = "n"
+  for (letter, is_split) in letters {
+    composed.add(letter.composed)
+    typed.add(if is_split { letter.split } else { letter.other })
+  }
+
+  for place in supplier_places + buyer_places {
+    expect parse(place.replace("_", typed), layout) == parse(place.replace("_", composed), layout)
+  }
+
+  expect parse("{typed}: list {typed}", layout).steps == [:submit(composed, :list(composed))]
+}
+
+test "so two spellings are one name to the rules for mergers, groups and crashes" {
+  (one, other) = each(("\u{fc}", "u\u{308}"), ("u\u{308}", "\u{fc}"))
+  expect problem_of("merge {one} {other}") == :bad_merge
+  expect refusal_of("merge {one} acme\nmerge bolton _", other)?.problem == :closed_supplier
+  expect parse("crash {other} 5\n{one}: begin\n{other}: add B s\n{other}: end", layout).desk_names
+    == ["\u{fc}"]
+}
+
+test "a description stays as it was typed, and other look-alikes stay different names" {
+  typed = "u\u{308}\u{200b}\u{a0}\u{fb01}"
+  expect parse("\u{430}nn: add B-1 \u{fb01}x {typed}", layout).steps == [
+    :submit("\u{430}nn", :add(Part { number: "B-1", supplier: "\u{fb01}x", description: typed })),
+  ]
+}
