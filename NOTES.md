@@ -27,6 +27,8 @@
 10. A group never makes a number look missing or free if it's in use both before and after.
 11. A list changes nothing in the catalog.
 12. A list shows no other supplier's part, and none twice.
+13. No supplier or buyer has two spellings that differ only by invisible characters or by how an
+    accent was typed.
 
 Rules 1 to 8 hold with groups too.
 
@@ -36,8 +38,10 @@ Rules 1 to 8 hold with groups too.
   collide, and nor can a merger.
 - A part can't be deleted. Once a renumbering commits, the old number is "missing", and is free.
 - A crashed node always comes back, with all that it had saved. Whatever needs it waits for it.
-- Numbers, suppliers and buyers are single words, compared exactly, so `b-1` isn't `B-1`. Runs of
+- Numbers, suppliers and buyers are single words, and case matters, so `b-1` isn't `B-1`. Runs of
   spaces in a description become one.
+- The node in a `crash` line is read as a name is, and so is a line's first word, unless that's
+  `wait`, `crash` or `merge`. So an invisible character there is reported by its code too.
 - In looking for a misplaced field, any white space ends a word of a description, even a no-break
   space.
 - A move that's abandoned is tried again by its desk, so a request never fails because of a fault.

@@ -46,6 +46,12 @@ with other buyers' and with mergers. A line that starts with `#` is a comment.
 A part number may hold only the ASCII characters `!` to `~`. Any other is a mistake in the script.
 Suppliers, buyers and descriptions have no such limit, so `Würth` works.
 
+A supplier's or a buyer's name can't hold a character that Unicode calls white space or
+default-ignorable, such as a no-break or zero-width space. The mistake gives its code, as `U+00A0`.
+Names with the same composed form (NFC) are one name, and are printed in that form, so it doesn't
+matter how an accent was typed. Other look-alikes, such as a Cyrillic `а` for a Latin `a`, remain
+different names. Descriptions stay as they were typed.
+
 A part number, a supplier or a word of a description can't begin with `supplier=`, `number=` or
 `description=`. That's a misplaced field, and a mistake in the script. `pitch=1.25` is fine.
 

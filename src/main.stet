@@ -75,8 +75,7 @@ fn main() -> u8 {
   }
 
   script = scripts.parse(input, options.layout()) catch bad {
-    context: LogLine = if bad.is_unreadable_in_group { "in a group: " } else { "" }
-    return io.report(1, "parts: line {bad.line_number}: {context}{bad.problem.message}")
+    return io.report(1, "parts: {bad.message()}")
   }
 
   play(script, options)

@@ -31,6 +31,7 @@ pub table Problem | message: LogLine {
   not_text        | "the line isn't UTF-8, or has a control character"
   unknown_step    | "expected BUYER: REQUEST, merge, crash or wait"
   bad_buyer       | "a buyer's name can't be empty, or be that of another kind of node"
+  bad_name        | "a name can't hold white space or an invisible character"
   unknown_request | "expected lookup, list, add, edit, begin or end after the buyer's name"
   bad_lookup      | "expected lookup NUMBER"
   bad_list        | "expected list SUPPLIER"
@@ -55,7 +56,16 @@ pub data BadLine {
   line_number: Int,
   problem: Problem,
   is_unreadable_in_group: Bool = false,  // Its problem's message then doesn't mention the group.
+  character: Char? = none,               // The one that's to blame for a bad name.
 }
+
+pub fn BadLine.message(self) -> LogLine {
+  context: LogLine = if @is_unreadable_in_group { "in a group: " } else { "" }
+  code: LogLine = if @character is some(c) { ": U+{Int(c).hex(4).upper_ascii()}" } else { "" }
+  "line {@line_number}: {context}{@problem.message}{code}"
+}
+
+data BadName { character: Char }
 
 // What one line says.
 type Item = step(Step) | begin(desk: Text) | end(desk: Text)
@@ -67,8 +77,18 @@ pub fn parse(input: [u8], layout: Layout) -> Script {
   var desk_names = Set<Text>(), numbered_steps = List<(Int, Step)>(), closed = Set<Text>()
   var draft: Draft? = none
   for index, line in input.split('\n').list() {
-    parsed = parse_line(line, layout, closed) catch problem {
-      fail BadLine { line_number: index + 1, problem, is_unreadable_in_group: draft is not none }
+    parsed = parse_line(line, layout, closed) catch mistake {
+      (problem, character): (Problem, Char?) = match mistake {
+        Problem(other) => (other, none)
+        BadName(name) => (:bad_name, name.character)
+      }
+
+      fail BadLine {
+        line_number: index + 1,
+        problem,
+        is_unreadable_in_group: draft is not none,
+        character,
+      }
     }
 
     item = parsed else continue
@@ -145,11 +165,11 @@ fn parse_line(line: [u8], layout: Layout, closed: Set<Text>) -> Item? {
   is_utf8 = line.utf8() is not none
   if is_utf8 and (text.is_empty() or text.starts_with("#")) { return none }
 
-  // A bad character that's in a number is reported as that, so the line is read before it's
-  // refused.
+  // A bad character that's in a number or a name is reported as that, so the line is read before
+  // it's refused.
   is_text = is_utf8 and text.char_list().all(c => c == '\t' or not c.is_unsafe_to_print())
   words = text.split_in(ascii_set(" \t")).filter(word => not word.is_empty())
-  item = parse_item(words, layout, closed) catch problem {
+  item = parse_item(words, layout, closed) catch Problem(problem) {
     fail if is_text or problem is :bad_number { problem } else { Problem.not_text }
   }
 
@@ -189,14 +209,28 @@ fn parse_ticks(word: Str) -> Ticks {
   Ticks.of(ticks) else fail Problem.bad_ticks
 }
 
-fn parse_node(name: Str, layout: Layout) -> Node {
+fn parse_node(word: Str, layout: Layout) -> Node {
+  name = parse_name(word)
   places = layout.places()
   if places.first_where(place => place.name() == name) is some(place) { return :store(place) }
   :desk(name)
 }
 
+// Every supplier and buyer is read by this, so that none has two spellings.
+fn parse_name(word: Str) -> Text {
+  for character in word.chars {
+    if character.is_space() or unicode.is_default_ignorable(character) {
+      fail BadName { character }
+    }
+  }
+
+  unicode.nfc(word)
+}
+
 fn parse_buyer(word: Str) -> Text {
-  name = word.strip_suffix(":") else fail Problem.unknown_step
+  // A stray character may hide the colon, so it's looked for first.
+  label = parse_name(word)
+  name = label.strip_suffix(":") else fail Problem.unknown_step
   if name.is_empty()
       or name == merger_desk
       or name.starts_with("shard-")
@@ -253,7 +287,7 @@ fn check_number(word: Str) {
 
 fn parse_supplier(word: Str) -> Text {
   check_not_field(word)
-  word
+  parse_name(word)
 }
 
 // A no-break space is kept, but what follows it looks like any other word, and so is checked.

@@ -139,6 +139,7 @@ test "a merge can't name a supplier that an earlier one closes" {
     line_number: 4,
     problem: :closed_supplier,
     is_unreadable_in_group: false,
+    character: none,
   }
 }
 
@@ -320,13 +321,29 @@ fn check_in_name(code: Int) {
   is_invisible = invisible_runs.any(((first, last)) => first <= code <= last)
   if not is_invisible and (character == ' ' or character.is_unsafe_to_print()) { return }
   for place in supplier_places + buyer_places {
-    expect (refusal_of(place, "a{character}z") is not none) == is_invisible
+    match refusal_of(place, "a{character}z") {
+      some(bad) => expect is_invisible and bad.problem == :bad_name and bad.character == character
+      none => expect not is_invisible
+    }
   }
 }
 
 test "no name may hold an invisible character" {
   (first, last) = each(invisible_runs)
   for code in first - 1..=last + 1 { check_in_name(code) }
+}
+
+test "one is named wherever it stands, even if it hides a colon or joins two words" {
+  (line, code) = each(
+    ("\u{a0} ann: lookup B-1", "U+00A0"),
+    ("ann:\u{a0}lookup B-1", "U+00A0"),
+    ("merge acme\u{a0}bolton", "U+00A0"),
+    ("ann: list acme\u{200e}", "U+200E"),
+    ("ann: list \u{e0041}", "U+E0041"),
+    ("\u{feff}\u{feff}ann: lookup B-1", "U+FEFF"),
+    (" \u{feff}ann: lookup B-1", "U+FEFF"),
+  )
+  expect refusal_of("_", line) is some(bad) and bad.message().unquoted().ends_with(": {code}")
 }
 
 test "a name may hold any other that's safe to print" (character: Char) {
