@@ -811,3 +811,34 @@ test "a name is the same however its accent was typed" with scenarios {
     """
   check_output("--answers", script, output)
 }
+
+test "a wait doesn't sit out the crash of a desk whose move is over" with scenarios {
+  script = """
+    ann: add B-1 acme
+    wait 7
+    crash ann 1000
+    wait
+    ann: add B-2 bolton
+    bob: add B-2 acme
+    """
+  output = """
+    ann: add B-1: done, B-1 (acme, shard-3)
+    ann: add B-2: refused, B-2 is taken
+    bob: add B-2: done, B-2 (acme, shard-3)
+
+    NUMBER  SUPPLIER  SHARD    DESCRIPTION
+    B-1     acme      shard-3
+    B-2     acme      shard-3
+
+    """
+  check_output("--answers", script, output)
+}
+
+// The shard has made its write, but Ann's desk is down when it says so.
+test "nor does the end of a run, or that of the move's shard" with scenarios {
+  crashes = each("crash ann 1000", "crash ann 2\ncrash shard-3 1000\nwait 5")
+  with_tool(() => {
+    output = run_command("", input: "ann: add B-1 acme\nwait 7\n{crashes}\n").stdout
+    expect output.contains("B-1     acme") and not output.contains("1007")
+  })
+}
