@@ -93,7 +93,9 @@ Rules 1 to 8 hold with groups too.
 - The whole script is checked before any of it runs. A `wait` or a `crash` lasts from 1 to 1,000,000
   ticks, and a buyer can't be named `mergers` or have a name that starts with `shard-` or `index-`.
 - A desk exists only if the script gives it a request, so `crash mergers 5` needs a `merge`.
-- A run doesn't wait for a crashed node that nothing needs, so it may end with no "restarted" line.
+- Once every request is answered and every marker is gone, a `wait` or a run's end still lets the
+  desks hear that their writes were made, which may take a few ticks. It doesn't if that needs a node
+  that's down, so a run may end with no "restarted" line.
 - The count of lost messages includes those to a node that's down, and the first question of a
   request that's given to an idle desk while it's down.
 - A script's lines may end in CR LF, and a byte-order mark at the start of any line is ignored.

@@ -41,7 +41,7 @@ with other buyers' and with mergers. A line that starts with `#` is a comment.
 | `merge acme bolton` | Closes Acme for good, and moves all of its parts to Bolton. No later `merge` may name Acme. |
 | `crash shard-2 50` | Takes a node down for 50 ticks: `shard-N`, `index-N`, a buyer's desk or `mergers`. |
 | `wait 7` | Lets 7 ticks pass. |
-| `wait` | Waits until every request is answered and every marker is gone. |
+| `wait` | Waits until every request is answered and every marker is gone. It then waits for no node that's down, and nor does the script's end. |
 
 A part number may hold only the ASCII characters `!` to `~`. Any other is a mistake in the script.
 Suppliers, buyers and descriptions have no such limit, so `Würth` works.

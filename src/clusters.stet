@@ -328,7 +328,8 @@ pub fn Cluster.nodes(self) -> List<Node> {
 
 // Whether every request has been answered, and every marker is gone.
 pub fn Cluster.is_settled(self) -> Bool {
-  @desks.all((_, desk) => desk.is_idle()) and @stores.all((_, store) => store.markers.is_empty())
+  @desks.all((_, desk) => desk.requests.is_empty())
+    and @stores.all((_, store) => store.markers.is_empty())
 }
 
 // The rows on the shards, by number.

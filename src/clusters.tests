@@ -17,6 +17,10 @@ fn Cluster.deliver_oldest(edit self) -> Report {
   report
 }
 
+fn is_idle(desk: Desk) -> Bool {
+  desk.requests.is_empty() and desk.coordinator.decided.is_empty()
+}
+
 // Runs the cluster on a perfect network until it's quiet, and returns the requests' outcomes.
 fn Cluster.settle(edit self) -> List<Outcome> {
   var outcomes = List<Outcome>()
@@ -29,7 +33,10 @@ fn Cluster.settle(edit self) -> List<Outcome> {
       }
     }
 
-    if @network.in_flight.is_empty() and @is_settled() { return outcomes }
+    if @network.in_flight.is_empty() and @is_settled() and @desks.all((_, desk) => is_idle(desk)) {
+      return outcomes
+    }
+
     for node in @nodes() { _ = @fire_timer(node) }
   }
 }
@@ -349,10 +356,10 @@ test "a request waits only for a shard that it needs, however its parts have mov
     message => message is :to_store(:look_up(query, _) | :list(query, _) | :read_rows(query, _, _))
       and query.desk == "bob"
   )
-  expect cluster.desks["ann"].is_idle()
+  expect is_idle(cluster.desks["ann"])
 
   down = Place.shard(each(1..=3))
   may_wait = cluster.needs(request, down)
   cluster.run_losing(message => message.receiver() == :store(down))
-  expect may_wait or cluster.desks["bob"].is_idle()
+  expect may_wait or is_idle(cluster.desks["bob"])
 }

@@ -221,8 +221,6 @@ pub fn Desk.new(name: Str, layout: Layout) -> Desk {
   Desk { coordinator: Coordinator(name, layout) }
 }
 
-pub fn Desk.is_idle(self) -> Bool { @requests.is_empty() and @coordinator.decided.is_empty() }
-
 pub fn Desk.submit(edit self, request: Request) -> Output {
   claim keeps_queue(old self, self, [request], result.news)
   claim serves_buyer(old self, self, none, result)

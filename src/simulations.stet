@@ -87,21 +87,42 @@ pub fn Simulation.advance(edit self, ticks: Ticks, after_tick: fn(edit Simulatio
 
 // Runs until every request is answered and every marker is gone. Old messages may still be out.
 pub fn Simulation.settle(edit self, after_tick: fn(edit Simulation) = keep_log) {
-  while not @cluster.is_settled() {
+  while not @is_quiet() {
     @tick()
     after_tick(edit self)
   }
 }
 
-// Runs until nothing is left to happen.
+// Runs until nothing is left to happen, unless a node comes back.
 pub fn Simulation.finish(edit self, after_tick: fn(edit Simulation) = keep_log) {
   claim @cluster.is_settled()
 
-  while not (@cluster.network.in_flight.is_empty() and @cluster.is_settled()) {
+  while not (@cluster.network.in_flight.is_empty() and @is_quiet()) {
     @tick()
     after_tick(edit self)
   }
 }
+
+fn Simulation.is_quiet(self) -> Bool { @cluster.is_settled() and not @expects_confirmation() }
+
+// Whether a desk has yet to hear that a write was made, and can do so with no node coming back. A
+// store that's down may have said so before it crashed.
+fn Simulation.expects_confirmation(self) -> Bool {
+  can_ask = @cluster.desks.any(
+    (name, desk) => desk.coordinator.decided.any(
+      marker => @is_up(:desk(name)) and @is_up(:store(marker.write.place))
+    )
+  )
+
+  can_ask
+    or @cluster.network.in_flight.any(
+      (_, message) => message is :to_desk(:applied(marker))
+        and @is_up(message.receiver())
+        and @cluster.desks[marker.move.desk].coordinator.decided.has(marker)
+    )
+}
+
+fn Simulation.is_up(self, node: Node) -> Bool { not @down_until.has(node) }
 
 // Longer than a round trip, so that a node seldom repeats itself while a reply is on its way.
 fn Simulation.timer_period(self) -> Int { 2 * @faults.max_delay + 1 }
