@@ -842,3 +842,33 @@ test "nor does the end of a run, or that of the move's shard" with scenarios {
     expect output.contains("B-1     acme") and not output.contains("1007")
   })
 }
+
+test "a move whose marker was cleared doesn't hold anyone up again" with scenarios {
+  script = """
+    ann: add B-1 acme
+    ann: add B-2 acme
+    ann: edit B-1 number=B-2
+    wait
+    crash ann 1000
+    wait 50
+    bob: list acme
+    wait 100
+    cy: add B-3 acme
+    """
+  output = """
+    ann: add B-1: done, B-1 (acme, shard-3)
+    ann: add B-2: done, B-2 (acme, shard-3)
+    ann: edit B-1: refused, B-2 is taken
+    bob: list acme: found B-1 (acme, shard-3), ""
+    bob: list acme: found B-2 (acme, shard-3), ""
+    bob: list acme: done, 2 parts
+    cy: add B-3: done, B-3 (acme, shard-3)
+
+    NUMBER  SUPPLIER  SHARD    DESCRIPTION
+    B-1     acme      shard-3
+    B-2     acme      shard-3
+    B-3     acme      shard-3
+
+    """
+  check_output("--answers --repeats 20", script, output)
+}
