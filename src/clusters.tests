@@ -134,7 +134,12 @@ test "a list changes no store, so its supplier stays open" {
   var cluster = stocked()
   _ = cluster.submit("bob", :list("acme"))
   expect cluster.settle() == [:listed([bolt])]
-  expect cluster.stores == stocked().stores
+  for place, before in stocked().stores {
+    after = cluster.stores[place]
+    expect after.entries == before.entries and after.versions == before.versions
+    expect after.markers == before.markers and after.next_ticket == before.next_ticket
+    expect after.closed == before.closed
+  }
 }
 
 test "once a group is done, a list shows all of it, however few of its writes have arrived" {

@@ -16,6 +16,8 @@ pub type Store {
   pub readonly versions: Map<Text, Int> = Map(),
   // Markers with a lower ticket were already here at the last sweep.
   first_young_ticket: Int = 0,
+  // The moves that have had a marker here cleared or written.
+  pub readonly finished: ProofOnly<SpecSet<MoveId>> = proof_only(SpecSet<MoveId>()),
 }
   claim every number, marker in @markers {
     marker.write.place == @place and marker.write.number == number and marker.ticket < @next_ticket
@@ -24,6 +26,16 @@ pub type Store {
   claim every number, marker in @markers { @entries.get(number) == marker.write.before }
   claim every _, marker in @markers {
     if marker.is_after_closing { @is_closed_to(marker.write) }
+  }
+  // Once one of a move's markers is gone, that move never gets another here, under any number.
+  claim every method {
+    @finished.has_all(old @finished) and every marker: Marker {
+      if (old self).holds(marker) {
+        @holds(marker) or @finished.has(marker.move)
+      } else {
+        not (@holds(marker) and @finished.has(marker.move))
+      }
+    }
   }
 
 pub type Reaction = reply(ToDesk) | cleared(Marker) | nothing
@@ -262,7 +274,7 @@ fn Store.mark(edit self, move: MoveId, write: Write) -> Reaction {
 fn Store.commit(edit self, marker: Marker) -> Reaction {
   if @holds(marker) {
     number = marker.write.number
-    @markers.swap_remove(number)
+    @remove(marker)
     if marker.write.before is some(:row(part)) { @versions.get_or_insert(part.supplier, 0) += 1 }
     if marker.write.after is some(:row(part)) { @versions.get_or_insert(part.supplier, 0) += 1 }
     match marker.write.after {
@@ -276,6 +288,13 @@ fn Store.commit(edit self, marker: Marker) -> Reaction {
 
 fn Store.release(edit self, marker: Marker) -> Reaction {
   if not @holds(marker) { return :nothing }
-  @markers.swap_remove(marker.write.number)
+  @remove(marker)
   :cleared(marker)
+}
+
+fn Store.remove(edit self, marker: Marker) {
+  proved require @holds(marker)
+
+  @markers.swap_remove(marker.write.number)
+  @finished = proof_only(@finished.with_key(marker.move))
 }
