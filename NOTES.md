@@ -1,11 +1,12 @@
 # Notes
 
 ## Open questions about the spec
-- **May a list wait for a change to its supplier's parts?** The ticket has it answered even while
-  the other nodes are down. But if one of the supplier's rows is marked, only the desk that marked
-  it knows whether the change was made. A guess could show half of a group, leave out a part whose
-  add is "done", or show one that now has another supplier, against rules 4, 9 and 12. So those win:
-  the list says "wait" until that marker is gone, and so waits for that desk if it's down.
+- **If a move has two markers at one store, should the end of one end the other?** The ticket says
+  that once a store has cleared a move's marker or made its write, that move should never hold anyone
+  up there again. I took that to mean that it gets no new marker there. One that's already there
+  still waits for its own word from the desk, so it holds people up if that word is lost and the desk
+  goes down. The ticket accepts waiting for a change's desk, and ending them together would change
+  the order of cleanup lines with the default options, which it says must stay.
 
 ## Rules that must always hold
 1. No two live parts share a number, even when renumberings race.
@@ -29,6 +30,8 @@
 12. A list shows no other supplier's part, and none twice.
 13. No supplier or buyer has two spellings that differ only by invisible characters or by how an
     accent was typed.
+14. A marker that's gone never comes back for the same move. Once a store has cleared a move's marker
+    or made its write, that move gets no new marker there.
 
 Rules 1 to 8 hold with groups too.
 
@@ -89,7 +92,7 @@ Rules 1 to 8 hold with groups too.
   101st, the `end` of an empty group, or a `begin` that has no `end`. Its message says "group".
 - `--answers` changes only what's printed, and not the run.
 - A cleanup line is printed for every marker that's dropped without its write, whether its move was
-  abandoned or refused, or a late copy of a message left it.
+  abandoned or refused, or a late message left it at a store that didn't know the move was over.
 - The whole script is checked before any of it runs. A `wait` or a `crash` lasts from 1 to 1,000,000
   ticks, and a buyer can't be named `mergers` or have a name that starts with `shard-` or `index-`.
 - A desk exists only if the script gives it a request, so `crash mergers 5` needs a `merge`.

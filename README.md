@@ -90,6 +90,8 @@ src/coordinators.stet). The shards and index nodes are *stores* (src/stores.stet
 3. With every marker in place, it saves its decision, and the stores make the writes.
 4. A store asks about any marker that gets old. If the desk has moved on with no decision saved for
    that marker, as after a crash, the store clears it.
+5. A store remembers each desk's latest move to have a marker there cleared or written. It puts no
+   more markers for that move or an earlier one, however late a message comes.
 
 A group is one such commit for all of its parts (src/groups.stet). Its desk first looks up each part
 and each new number. It then marks the original rows, and then the new numbers, each in the numbers'

@@ -108,14 +108,13 @@ test "an edit may name the closed supplier that its part already has" with scena
   })
 }
 
-// These are the totals from before suppliers could close.
-test "a late copy of an add's message does the same at a closed supplier" with scenarios {
+test "a late copy of an add's message leaves no marker at a closed supplier" with scenarios {
   script = "ann: add B-1 acme\nann: add B-2 acme\nwait\nmerge acme bolton\n"
   with_tool(() => {
     output = run_command("--repeats 70", input: script).stdout
-    expect output.contains("56  shard-3  cleanup: cleared the marker on B-1 (ann, move 1)\n")
+    expect output.contains("markers cleared: 0, markers left: 0\n")
     expect output.contains(
-      "ticks: 269, crashes: 0\nmessages delivered: 861, lost: 0, repeated: 590\n"
+      "ticks: 295, crashes: 0\nmessages delivered: 794, lost: 0, repeated: 545\n"
     )
   })
 }

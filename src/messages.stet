@@ -4,8 +4,8 @@ import ./parts { Part, Place, Write }
 // One try at a move. A desk never uses a serial number twice.
 pub data MoveId { desk: Text, serial: Int }
 
-// A write that a store has promised to make if its move commits. A store never gives out a ticket
-// twice, so if a late message has it mark the same write again, the old commit won't match.
+// A write that a store has promised to make if its move commits. A store's tickets go up, so they
+// say which of its markers are older.
 pub data Marker {
   move: MoveId,
   write: Write,

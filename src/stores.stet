@@ -16,6 +16,8 @@ pub type Store {
   pub readonly versions: Map<Text, Int> = Map(),
   // Markers with a lower ticket were already here at the last sweep.
   first_young_ticket: Int = 0,
+  // For each desk, the serial number of its latest move to have a marker here cleared or written.
+  last_finished: Map<Text, Int> = Map(),
   // The moves that have had a marker here cleared or written.
   pub readonly finished: ProofOnly<SpecSet<MoveId>> = proof_only(SpecSet<MoveId>()),
 }
@@ -26,6 +28,9 @@ pub type Store {
   claim every number, marker in @markers { @entries.get(number) == marker.write.before }
   claim every _, marker in @markers {
     if marker.is_after_closing { @is_closed_to(marker.write) }
+  }
+  claim every move: MoveId {
+    if @finished.has(move) { @knows_is_over(move) }
   }
   // Once one of a move's markers is gone, that move never gets another here, under any number.
   claim every method {
@@ -253,6 +258,11 @@ fn Store.rows_of(self, supplier: Str) -> List<Part> {
   rows
 }
 
+// A desk makes one move at a time, so those before a finished one are over too.
+fn Store.knows_is_over(self, move: MoveId) -> Bool {
+  @last_finished.get(move.desk) is some(serial) and move.serial <= serial
+}
+
 // If another move has the number, there's no reply, and the desk will ask again.
 fn Store.mark(edit self, move: MoveId, write: Write) -> Reaction {
   require write.place == @place
@@ -262,6 +272,7 @@ fn Store.mark(edit self, move: MoveId, write: Write) -> Reaction {
   }
 
   if @entries.get(write.number) != write.before { return :reply(:conflict(move, write)) }
+  if @knows_is_over(move) { return :nothing }  // This message is late, and nobody awaits a reply.
 
   // A closed supplier's row is marked like any other. Only the desk knows whether the part is new
   // to that supplier, or whether this is a late copy of a message, so it's the desk that refuses.
@@ -296,5 +307,6 @@ fn Store.remove(edit self, marker: Marker) {
   proved require @holds(marker)
 
   @markers.swap_remove(marker.write.number)
+  if not @knows_is_over(marker.move) { @last_finished[marker.move.desk] = marker.move.serial }
   @finished = proof_only(@finished.with_key(marker.move))
 }

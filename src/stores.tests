@@ -55,9 +55,23 @@ test "replaying an old mark and its commit doesn't bring back a row that has lef
   var shard = Store(:shard(1), layout)
   first = shard.written(1, add_bolt)
   _ = shard.written(2, remove_bolt)
-  stray = shard.marked(1, add_bolt)
+  expect shard.receive(:mark(move(1), add_bolt)) == :nothing
   _ = shard.receive(:commit(first))
-  expect shard.entries.is_empty() and shard.holds(stray)
+  expect shard.entries.is_empty() and shard.markers.is_empty()
+}
+
+test "a finished move can mark nothing more, but a later one or another desk's can" {
+  var shard = Store(:shard(1), layout)
+  earlier = shard.marked(4, adding(Part { ..bolt, number: "B-3" }))
+  marker = shard.marked(5, add_bolt)
+  _ = shard.receive(each(ToStore.commit(marker), ToStore.release(marker)))
+  _ = shard.receive(:release(earlier))
+
+  add_nut = adding(Part { ..bolt, number: "B-2" })
+  for write in [add_bolt, add_nut] { _ = shard.receive(:mark(move(5), write)) }
+  expect shard.markers.is_empty()
+  next = each(move(6), MoveId { desk: "bob", serial: 1 })
+  expect shard.receive(:mark(next, add_nut)) is :reply(:marked(_))
 }
 
 test "a sweep asks only about markers that the sweep before it saw" {
@@ -84,8 +98,8 @@ fn adding(part: Part) -> Write {
 test "a supplier's rows are given by number, without those of others on its shard" {
   var shard = Store(:shard(1), layout)
   parts = ["a-1", "B-9", "B-10"].map(number => Part { ..bolt, number })
-  for part in parts { _ = shard.written(1, adding(part)) }
-  _ = shard.written(1, adding(Part { ..bolt, supplier: "Acme" }))
+  for at, part in parts { _ = shard.written(at + 1, adding(part)) }
+  _ = shard.written(4, adding(Part { ..bolt, supplier: "Acme" }))
   expect shard.read_rows("acme", none) == :found([parts[2], parts[1], parts[0]])
   expect shard.read_rows("bolton", none) == :found([])
 }
