@@ -871,3 +871,35 @@ test "a move whose marker was cleared doesn't hold anyone up again" with scenari
     """
   check_output("--answers --repeats 20", script, output)
 }
+
+test "a long crash doesn't make a stuck move wait, or rest, for as long" with scenarios {
+  set_time_limit(120s)
+  script = """
+    ann: add B-1 acme
+    wait
+    crash shard-2 1000000
+    ann: edit B-1 supplier=bolton
+    wait 790000
+    bob: list acme
+    cy: lookup B-1
+    wait
+    crash shard-3 600000
+    ann: edit B-1 supplier=acme
+    wait 605100
+    cy: lookup B-1
+    """
+  output = """
+    ann: add B-1: done, B-1 (acme, shard-3)
+    ann: edit B-1: done, B-1 (acme, shard-3) -> B-1 (bolton, shard-2)
+    bob: list acme: found B-1 (acme, shard-3), ""
+    bob: list acme: done, 1 part
+    cy: lookup B-1: found B-1 (acme, shard-3), ""
+    ann: edit B-1: done, B-1 (bolton, shard-2) -> B-1 (acme, shard-3)
+    cy: lookup B-1: found B-1 (acme, shard-3), ""
+
+    NUMBER  SUPPLIER  SHARD    DESCRIPTION
+    B-1     acme      shard-3
+
+    """
+  check_output("--answers", script, output)
+}
