@@ -1,5 +1,5 @@
 import ./groups { Group, Line }
-import ./parts { Move, Part }
+import ./parts { Move, Part, Place }
 import ./requests { Change }
 
 const layout = Layout { shards: 3, indexes: 2 }
@@ -324,4 +324,52 @@ test "nor do stuck moves that take turns" {
   simulation.submit("bob", :list("acme"))
   simulation.advance(100)
   expect simulation.news_for_bob().last() == :news(:answered(:list("acme"), :listed([bolt, nut])))
+}
+
+// The most ticks that any of this buyer's requests took, from its submission to its answer.
+fn slowest_answer(buyer: Str, log: [Record]) -> Int {
+  var asked = Deque<Int>(), slowest = 0
+  for record in log {
+    if record.node != :desk(buyer) { continue }
+    if record.event is :submitted(_) { asked.push_back(record.tick) }
+    if record.event is :news(:answered(_, _)) and asked.pop_front() is some(tick) {
+      slowest = max(slowest, record.tick - tick)
+    }
+  }
+
+  expect asked.is_empty()
+  slowest
+}
+
+// Each request needs Bolton's shard and the index node of B-4. The readers of B-1 need neither.
+test "a stuck request costs 5,000 delays at most, however long the crash" (seed: Int) {
+  set_time_limit(120s)
+  var rng = random.stream(seed, 1)
+  max_delay = rng.between(1, 3)
+  var simulation = stocked_with(["B-1"], Faults { max_delay }, seed)
+  change = Change { number: "B-4", supplier: "bolton" }
+  request = each(
+    Request.add(Part { ..moved_bolt, number: "B-4" }),
+    Request.change("B-1", change),
+    Request.group(Group([:change("B-1", change), :add(Part { ..bolt, number: "B-2" })])),
+  )
+  simulation.submit("ann", request)
+  for _ in 0..rng.below(10 * max_delay) { simulation.advance(1) }
+
+  downtime = rng.between(1, 60_000) * max_delay
+  back_at = simulation.now + downtime
+  simulation.crash(:store(each(Place.shard(2), Place.index(1))), downtime)
+  while simulation.now < back_at {
+    simulation.submit("bob", :look_up("B-1"))
+    simulation.submit("cy", :list("acme"))
+    simulation.advance(rng.between(1, 1000) * max_delay)
+  }
+
+  simulation.finish()
+  log = simulation.take_log()
+  for reader in ["bob", "cy"] { expect slowest_answer(reader, log) <= 5000 * max_delay }
+  expect log.any(
+    record => record.event is :news(:answered(_, :done(_) | :group_done(_)))
+      and record.tick <= back_at + 5000 * max_delay
+  )
 }
