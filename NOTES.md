@@ -32,6 +32,9 @@
     accent was typed.
 14. A marker that's gone never comes back for the same move. Once a store has cleared a move's marker
     or made its write, that move gets no new marker there.
+15. With one request stuck on a shard or an index node, and no other fault, however long the crash,
+    another buyer's lookup or list that doesn't need that node is answered within 5,000 times
+    `--delay` ticks. A stuck add, edit or group is answered within as long of the node's return.
 
 Rules 1 to 8 hold with groups too.
 
@@ -49,8 +52,9 @@ Rules 1 to 8 hold with groups too.
   space.
 - A move that's abandoned is tried again by its desk, so a request never fails because of a fault.
 - A move that's stuck, as when a shard is down, is abandoned so that lookups can reach the part.
-  Each new try waits, and then rests, twice as long as the one before. That starts over with each
-  request or part of a merger, and after a crash of the desk.
+  Each new try waits, and then rests, twice as long as the one before, up to 1,024 periods of the
+  timer, each of twice `--delay` ticks plus one. That starts over with each request or part of a
+  merger, and after a crash of the desk.
 - A request needs a shard only if it names a supplier or a part that's on it now. It needs the index
   node of each number that it names, and a merger needs that of each number on its list.
 - While a desk is down, lookups of the part that it was moving wait for it. A request that's given

@@ -80,6 +80,19 @@ two lines may edit one number, or leave their parts with the same one.
 Each line prints its usual "done", and then comes `group: done, 2 parts`. Or else nothing changes,
 and the answer is one line, such as `group: refused, L-1 is missing`.
 
+### What can hold a request up
+A move is *stuck* if it needs a shard or an index node that's down. Its desk keeps abandoning it and
+trying again, so that others can reach the part. With one stuck request and no other fault, however
+long the crash, another buyer's lookup or list is answered within 5,000 times `--delay` ticks, if it
+doesn't need that node too. A stuck add, edit or group is answered within as long of the node's
+return.
+
+**These waits have no such limit:**
+- A list may wait for a change to its supplier's parts, and so for that change's desk, for as long
+  as that's down. So may a lookup or an edit of the part that's changing.
+- A run of other buyers' changes can hold up a list, an edit or a group until it ends, even with no
+  fault at all.
+
 ## How a part moves
 Each buyer has a node, a *desk*, which runs a two-phase commit (src/desks.stet and
 src/coordinators.stet). The shards and index nodes are *stores* (src/stores.stet).
@@ -123,6 +136,8 @@ it costs a store nothing, and a desk only its open move and its progress on the 
   commit changes nothing.
 - So a number that's in use before and after a group is in use throughout. No store calls it
   missing, and no other request can take it.
+- Once a store has cleared one of a move's markers or made its write, it never puts another marker
+  for that move, under any number. One that's already there stays until the desk says how it ends.
 - If a part has no markers, its index node points to its shard, and that shard returns it.
 - The catalog and its count are printed only once every request is answered and every marker is
   gone. They're made from just the live parts, each once and with its supplier's shard.
@@ -165,14 +180,15 @@ The proofs cover what a desk answers, and not how that's printed. Nor do they sa
 ever comes. So these are only tested:
 
 - Every request is answered in the end, and every marker is cleared, both in the simulator and after
-  steps in random order. So is the doubling of a stuck move's wait and rest, and that groups which
-  want the same parts are all answered.
+  steps in random order. Groups that want the same parts are all answered, and
+  a group of 100 gets through the worst network.
+- The doubling of a stuck move's wait and rest, and the limit of 5,000 times `--delay` ticks.
+- A `wait`, or the end of a run, sits out a crash only for a request or a marker.
 - Which reason a group gives, if it has several.
 - While its desk is up, a lookup or a list is answered or says "wait" within 10 times `--delay`
   ticks of its turn coming.
 - A list is answered while the other nodes are down, if none of its supplier's rows is marked. A
-  move that's stuck on one of them holds it up until that try ends, which can be the rest of a long
-  crash. REVIEWS.md has examples.
+  move that's stuck on one of them holds it up until that try ends.
 - A request doesn't wait for a shard that it no longer needs, and only a timer makes a node try
   again.
 - Each abandoned move and each cleared marker is reported.
@@ -183,7 +199,8 @@ ever comes. So these are only tested:
 - The hash that picks a supplier's shard and a number's index node.
 - The simulator really loses, reorders and repeats messages and crashes nodes, and each option
   reaches it.
-- The rest of reading scripts, including gathering a group's lines.
+- The rest of reading scripts, including misplaced fields, the spelling of names and gathering a
+  group's lines.
 - Turning answers, rows and totals into the printed text, including the order of the catalog and of
   `--answers`.
 

@@ -10,6 +10,11 @@ import ./requests { Outcome, Request }
 // How many times the timer may fire with no new marker before a move's first try is abandoned.
 const first_patience = 4
 
+// A timer period is at most 3 delays, so the longest wait or rest leaves over 1,900 of the 5,000
+// that a stuck move may cost. The largest group needs 1,400. This can't be much lower: on the worst
+// network one round trip in 100 gets through, and that group needs 400 markers in one try.
+const max_patience = 1024
+
 // An unanswered lookup says to wait when the timer has fired this often. That's after two whole
 // periods, which is time enough to ask an index node and then a shard. A list has as long.
 const lookup_patience = 3
@@ -267,7 +272,8 @@ pub fn Desk.receive(edit self, message: ToDesk) -> Output {
 }
 
 // Repeats whatever hasn't been answered. A move that's stuck is abandoned, and the desk rests for
-// as long as it had waited, so that others can reach the part. The next try is given twice as long.
+// as long as it had waited, so that others can reach the part. The next try is given twice as long,
+// up to a limit.
 pub fn Desk.on_timer(edit self) -> Output {
   claim keeps_queue(old self, self, [], result.news)
   claim serves_buyer(old self, self, none, result)
@@ -281,7 +287,7 @@ pub fn Desk.on_timer(edit self) -> Output {
     @attempt.stalls += 1
     if @attempt.stalls > @attempt.patience {
       @attempt.rest = @attempt.patience
-      @attempt.patience *= 2
+      @attempt.patience = min(2 * @attempt.patience, max_patience)
       @abandon(:timed_out, edit output)
     }
   }

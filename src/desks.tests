@@ -100,9 +100,9 @@ fn Desk.sit_out_try(edit self) -> (Int, Int, Output) {
   (waited, rested, @reply(output, :found(bolt)))
 }
 
-test "each try at a stuck move waits, and then rests, twice as long as the one before" {
+test "each try at a stuck move waits, and then rests, twice as long as the one before, up to a limit" {
   var (desk, _) = start_renumbering()
-  for expected in [4, 8, 16, 32, 64] {
+  for expected in [4, 8, 16, 32, 64, 128, 256, 512, 1024, 1024, 1024] {
     (waited, rested, _) = desk.sit_out_try()
     expect waited == expected and rested == expected
   }
