@@ -2,11 +2,11 @@
 
 ## Open questions about the spec
 - **If a move has two markers at one store, should the end of one end the other?** The ticket says
-  that once a store has cleared a move's marker or made its write, that move should never hold anyone
-  up there again. I took that to mean that it gets no new marker there. One that's already there
-  still waits for its own word from the desk, so it holds people up if that word is lost and the desk
-  goes down. The ticket accepts waiting for a change's desk, and ending them together would change
-  the order of cleanup lines with the default options, which it says must stay.
+  that once a store has cleared a move's marker or made its write, that move should never hold
+  anyone up there again. I took that to mean that it gets no new marker there. One that's already
+  there still waits for its own word from the desk, so it holds people up if the desk goes down
+  before that word gets through. The ticket accepts waiting for a change's desk, and ending them
+  together would change the order of cleanup lines with the default options, which must stay.
 
 ## Rules that must always hold
 1. No two live parts share a number, even when renumberings race.

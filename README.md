@@ -44,7 +44,7 @@ with other buyers' and with mergers. A line that starts with `#` is a comment.
 | `wait` | Waits until every request is answered and every marker is gone. It then waits for no node that's down, and nor does the script's end. |
 
 A part number may hold only the ASCII characters `!` to `~`. Any other is a mistake in the script.
-Suppliers, buyers and descriptions have no such limit, so `Würth` works.
+Suppliers, buyers and descriptions needn't be ASCII, so `Würth` works.
 
 A supplier's or a buyer's name can't hold a character that Unicode calls white space or
 default-ignorable, such as a no-break or zero-width space. The mistake gives its code, as `U+00A0`.
@@ -180,8 +180,8 @@ The proofs cover what a desk answers, and not how that's printed. Nor do they sa
 ever comes. So these are only tested:
 
 - Every request is answered in the end, and every marker is cleared, both in the simulator and after
-  steps in random order. Groups that want the same parts are all answered, and
-  a group of 100 gets through the worst network.
+  steps in random order. Groups that want the same parts are all answered, and a group of 100 gets
+  through the worst network.
 - The doubling of a stuck move's wait and rest, and the limit of 5,000 times `--delay` ticks.
 - A `wait`, or the end of a run, sits out a crash only for a request or a marker.
 - Which reason a group gives, if it has several.
