@@ -22,14 +22,16 @@ The first run's whole output is in examples/tour.out. Here a crash interrupts a 
         70  ann      edit B-100: done, B-100 (acme, shard-3) -> B-100 (bolton, shard-2)
 
 `--answers` prints just each request's final answer, in the script's order, and then the catalog. So
-two runs can be compared with `diff`, to see whether faults changed anything. It can't go with `-q`.
+two runs can be compared with `diff`, to see whether faults changed anything. It changes only what's
+printed, and not the run. It can't go with `-q`.
 
 It exits with 1 for a mistake in the script, with 2 for a bad option or a file it can't read, and
 with 101 if it can't write its output.
 
 ## Scripts
 Time passes only at a `wait` and at the script's end. Each buyer's requests run in order, and race
-with other buyers' and with mergers. A line that starts with `#` is a comment.
+with other buyers' and with mergers. A line that starts with `#` is a comment. The whole script is
+checked before any of it runs. A crashed node always comes back, with all that it had saved.
 
 | Line | What it does |
 |-|-|
