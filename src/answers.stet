@@ -157,8 +157,8 @@ spec fn is_stale(desk: Desk, query: Query) -> Bool { query.serial < desk.query_s
 // The desk on whose behalf a message was sent, if the message can affect what its buyer is told.
 spec fn asker(message: Message) -> Text? {
   match message {
-    :to_store(:look_up(query, _) | :list(query, _) | :read_rows(query, _, _)) => query.desk
-    :to_desk(:answer(query, _) | :listed(query, _) | :rows(query, :found(_))) => query.desk
+    :to_store(:look_up(query, _) | :close(query, _) | :read_rows(query, _, _)) => query.desk
+    :to_desk(:answer(query, _) | :remaining(query, _) | :rows(query, :found(_))) => query.desk
     :to_store(:mark(move, write)) | :to_desk(:conflict(move, write)) if write.takes_number() =>
       move.desk
     else => none
@@ -171,8 +171,8 @@ spec fn is_apt_for(past: [Snapshot], desk: Desk, message: Message) -> Bool {
   match message {
     :to_store(:look_up(query, number)) =>
       is_stale(desk, query) or desk.may_ask(:look_up(query, number))
-    :to_store(:list(query, supplier)) =>
-      is_stale(desk, query) or desk.may_ask(:list(query, supplier))
+    :to_store(:close(query, supplier)) =>
+      is_stale(desk, query) or desk.may_ask(:close(query, supplier))
     :to_store(:read_rows(query, supplier, stamp)) =>
       is_stale(desk, query) or desk.may_ask(:read_rows(query, supplier, stamp))
     :to_desk(:rows(query, :found(parts))) => is_stale(desk, query)
@@ -184,10 +184,10 @@ spec fn is_apt_for(past: [Snapshot], desk: Desk, message: Message) -> Bool {
         and desk.turn() is some(turn)
         and desk.number() is some(number)
         and was_true_answer(past, turn, number, answer))
-    :to_desk(:listed(query, numbers)) => is_stale(desk, query)
+    :to_desk(:remaining(query, numbers)) => is_stale(desk, query)
       or (query.serial == desk.query_serial
         and desk.turn() is some(turn)
-        and desk.supplier_to_list() is some(supplier)
+        and desk.supplier_to_close() is some(supplier)
         and (numbers.size > 0 or had_no_parts(past, turn, supplier)))
     :to_store(:mark(move, write)) =>
       move.serial < desk.coordinator.serial or desk.may_ask(:mark(move, write))
@@ -213,8 +213,8 @@ pub proof fn time_keeps_apt(past: [Snapshot], now: Snapshot) {
   }
 }
 
-// A store's reply is apt if the question was, and the reply is true now. A list need only be true
-// if it's from the supplier's own shard, since a desk asks no other.
+// A store's reply is apt if the question was, and the reply is true now. That no parts remain need
+// only be true if it's from the supplier's own shard, since a desk asks no other.
 pub proof fn reply_is_apt(
   layout: Layout,
   past: [Snapshot],
@@ -228,7 +228,7 @@ pub proof fn reply_is_apt(
   require match reply {
     :answer(query, answer) =>
       asked is :look_up(same, number) and same == query and is_true_answer(live, number, answer)
-    :listed(query, numbers) => asked is :list(same, supplier)
+    :remaining(query, numbers) => asked is :close(same, supplier)
       and same == query
       and (numbers.size > 0
         or query.place != layout.shard_of(supplier)

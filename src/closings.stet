@@ -29,15 +29,15 @@ pub spec fn is_shut(layout: Layout, stores: Stores, supplier: Text) -> Bool {
     }
 }
 
-// A list is only asked for once its merger has begun, and an empty one that a desk may still act on
-// is of a supplier that's gone.
+// A shard is only asked to close a supplier once its merger has begun. If a desk may still act on a
+// reply that no parts remain, then that supplier is gone.
 pub spec fn is_backed(begun: Suppliers, gone: Suppliers, desks: Desks, message: Message) -> Bool {
   match message {
-    :to_store(:list(_, supplier)) => begun.has(supplier)
-    :to_desk(:listed(query, [])) => desks.get(query.desk) is some(desk)
+    :to_store(:close(_, supplier)) => begun.has(supplier)
+    :to_desk(:remaining(query, [])) => desks.get(query.desk) is some(desk)
       and (query.serial < desk.query_serial
         or (query.serial == desk.query_serial
-          and desk.supplier_to_list() is some(supplier)
+          and desk.supplier_to_close() is some(supplier)
           and gone.has(supplier)))
     else => true
   }

@@ -40,7 +40,7 @@ pub type Cluster {
   pub readonly past: ProofOnly<List<Snapshot>> = proof_only([]),
   // The suppliers whose mergers have begun.
   pub readonly begun: ProofOnly<Suppliers> = proof_only(SpecSet<Text>()),
-  // The suppliers whose shards have listed no parts, which is what a merger needs to say "done".
+  // The suppliers whose shards have said that no parts remain, which a merger needs to say "done".
   pub readonly merged: ProofOnly<Suppliers> = proof_only(SpecSet<Text>()),
 }
   claim every place, store in @stores { store.place == place and store.layout == @layout }
@@ -281,7 +281,7 @@ fn Cluster.step_store(edit self, message: ToStore) -> Report {
   proved require is_apt(@past, @desks, :to_store(message)), ends_with(@past, @live, @desks)
   proved require is_backed(@begun, @merged, @desks, :to_store(message))
 
-  proof if message is :list(_, supplier) { empty_lists_are_true(self, supplier) }
+  proof if message is :close(_, supplier) { none_remaining_is_true(self, supplier) }
   reaction = @stores[message.place()].receive(message)
   proof stamps.store_keeps_sound(
     @layout,
@@ -305,9 +305,9 @@ fn Cluster.step_store(edit self, message: ToStore) -> Report {
       }
 
       @merged = proof_only(
-        if message is :list(query, supplier)
+        if message is :close(query, supplier)
             and query.place == @layout.shard_of(supplier)
-            and reply is :listed(_, []) {
+            and reply is :remaining(_, []) {
           @merged.with_key(supplier)
         } else {
           @merged
@@ -448,23 +448,23 @@ pub proof fn unmarked_parts_are_found(cluster: Cluster, part: Part) {
   claim cluster.stores.get(shard) is some(store) and store.look_up(part.number) == :found(part)
 }
 
-// A supplier's shard lists all of its live parts, so an empty list means that it has none.
-pub proof fn lists_are_complete(cluster: Cluster, part: Part) {
+// A shard tells a merger of all its supplier's live parts, so "none remain" can be trusted.
+pub proof fn remaining_parts_are_complete(cluster: Cluster, part: Part) {
   require cluster.live.get(part.number) == part
 
   claim cluster.stores.get(cluster.layout.shard_of(part.supplier)) is some(store)
-    and store.numbers_of(part.supplier).has(part.number)
+    and store.remaining_numbers(part.supplier).has(part.number)
 }
 
-proof fn empty_lists_are_true(cluster: Cluster, supplier: Text) {
+proof fn none_remaining_is_true(cluster: Cluster, supplier: Text) {
   claim if cluster.stores.get(cluster.layout.shard_of(supplier)) is some(store) {
-    store.numbers_of(supplier).size > 0 or has_no_parts(cluster.live, supplier)
+    store.remaining_numbers(supplier).size > 0 or has_no_parts(cluster.live, supplier)
   }
 
   prove every number: Text {
     if cluster.live.get(number) is some(part) and part.supplier == supplier {
       cluster.stores.get(cluster.layout.shard_of(supplier)) is some(store)
-        and store.numbers_of(supplier).has(number)
+        and store.remaining_numbers(supplier).has(number)
     }
   }
 }

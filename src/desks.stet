@@ -1,7 +1,7 @@
 // The rules of a desk, which is the node that serves one buyer. It takes requests in order. Each
 // begins with a lookup, and one that changes a part goes on to a move. A merger does that for each
-// of its supplier's parts, until the shard lists none. A group looks up all of its numbers, and
-// then makes its parts' moves as one. A buyer's list needs no lookup, and just reads one shard.
+// of its supplier's parts, until the shard says that none remain. A group looks up all of its
+// numbers, and then makes its parts' moves as one. A list needs no lookup, and reads one shard.
 import ./coordinators { Coordinator, is_desk_step }
 import ./messages { Answer, Marker, MoveId, Query, Rows, Stamp, ToDesk, ToStore }
 import ./parts { Layout, Move, Part, Place, Write, are_apart }
@@ -109,7 +109,7 @@ pub spec fn Desk.stamp(self) -> Stamp? { @attempt.stamp }
 pub spec fn keeps_question(before: Desk, after: Desk) -> Bool {
   is_same = after.turn() == before.turn()
     and after.number() == before.number()
-    and after.supplier_to_list() == before.supplier_to_list()
+    and after.supplier_to_close() == before.supplier_to_close()
     and after.stamp() == before.stamp()
 
   after.query_serial > before.query_serial
@@ -146,10 +146,10 @@ pub spec fn Desk.may_ask(self, message: ToStore) -> Bool {
   match message {
     :look_up(query, number) =>
       query.desk == @coordinator.desk and query.serial == @query_serial and @number() == number
-    :list(query, supplier) => query.place == @coordinator.layout.shard_of(supplier)
+    :close(query, supplier) => query.place == @coordinator.layout.shard_of(supplier)
       and query.desk == @coordinator.desk
       and query.serial == @query_serial
-      and @supplier_to_list() == supplier
+      and @supplier_to_close() == supplier
     :read_rows(query, supplier, stamp) => query.place == @coordinator.layout.shard_of(supplier)
       and query.desk == @coordinator.desk
       and query.serial == @query_serial
@@ -172,7 +172,7 @@ spec fn Desk.may_answer(self, heard: ToDesk?, request: Request, outcome: Outcome
       and heard is some(:answer(query, :missing))
       and @awaits(query)
     :listed(parts) => heard is some(:rows(query, :found(rows))) and rows == parts and @awaits(query)
-    :merged(_) => heard is some(:listed(query, [])) and @awaits(query)
+    :merged(_) => heard is some(:remaining(query, [])) and @awaits(query)
     :done(move) =>
       heard is some(:marked(_)) and request is not :merge(_, _) and request.calls_for(move)
     :group_done(moves) =>
@@ -254,7 +254,7 @@ pub fn Desk.receive(edit self, message: ToDesk) -> Output {
   var output = Output {}
   match message {
     :answer(query, answer) => if @awaits(query) { @hear_answer(answer, edit output) }
-    :listed(query, numbers) => if @awaits(query) { @hear_listed(numbers, edit output) }
+    :remaining(query, numbers) => if @awaits(query) { @hear_remaining(numbers, edit output) }
     :rows(query, rows) => if @awaits(query) { @hear_rows(rows, edit output) }
     :marked(marker) => if @coordinator.awaits(marker.move, marker.write) {
       @hear_marked(marker, edit output)
@@ -328,8 +328,8 @@ pub fn Desk.number(self) -> Str? {
   }
 }
 
-// The supplier whose parts have to be listed before the first request can go on.
-pub fn Desk.supplier_to_list(self) -> Str? {
+// The supplier whose shard a merger has to ask next. That closes it, and says which parts remain.
+pub fn Desk.supplier_to_close(self) -> Str? {
   if @requests.first() is some(:merge(from, _)) and @merger.to_move.is_empty() {
     from
   } else {
@@ -345,7 +345,7 @@ fn Desk.supplier_to_read(self) -> Str? {
 // The question that this desk is waiting to have answered, if any.
 fn Desk.query(self) -> Query? {
   if @coordinator.open is not none { return none }
-  place = match @supplier_to_list() else @supplier_to_read() {
+  place = match @supplier_to_close() else @supplier_to_read() {
     some(supplier) => @coordinator.layout.shard_of(supplier)
     none => @attempt.shard else @coordinator.layout.index_of(try @number())
   }
@@ -366,7 +366,7 @@ fn Desk.ask(self, edit output: Output) {
   if @coordinator.next_mark() is some(mark) { output.sent.push(mark) }
   query = @query() else return
   if @number() is some(number) { output.sent.push(:look_up(query, number)) }
-  if @supplier_to_list() is some(supplier) { output.sent.push(:list(query, supplier)) }
+  if @supplier_to_close() is some(supplier) { output.sent.push(:close(query, supplier)) }
   if @supplier_to_read() is some(supplier) {
     output.sent.push(:read_rows(query, supplier, @attempt.stamp))
   }
@@ -404,8 +404,8 @@ fn Desk.hear_answer(edit self, answer: Answer, edit output: Output) {
     }
   }
 
-  // A merger that has passed over its last part may get the same list again, so the timer asks.
-  if @supplier_to_list() is none { @ask(edit output) }
+  // A merger that has passed over its last part may hear of it again, so the timer asks.
+  if @supplier_to_close() is none { @ask(edit output) }
 }
 
 fn Desk.tell_to_wait(edit self, edit output: Output) {
@@ -416,7 +416,7 @@ fn Desk.tell_to_wait(edit self, edit output: Output) {
   @attempt.has_waited = true
 }
 
-fn Desk.hear_listed(edit self, numbers: [Text], edit output: Output) {
+fn Desk.hear_remaining(edit self, numbers: [Text], edit output: Output) {
   proved require @coordinator.open is none
 
   if numbers.is_empty() {
@@ -457,7 +457,7 @@ fn Desk.act_on(edit self, current: Part?, edit output: Output) {
     (:change(_, change), some(part)) => @begin([Move { before: part, after: change.apply(part) }])
     (:merge(from, into), some(part)) if part.supplier == from =>
       @begin([Move { before: part, after: Part { ..part, supplier: into } }])
-    // Someone else has moved or renumbered it. If it's still this supplier's, the next list has it.
+    // Someone else has moved or renumbered it. If it's still this supplier's, it will remain.
     (:merge(_, _), _) => @go_to_next_part()
     (:group(_), _) => @go_on_with_survey(current, edit output)
     (:list(_), _) => panic("a list looks up no number")

@@ -37,7 +37,7 @@ pub type Rows =
 
 pub type ToStore =
   | look_up(Query, number: Text)
-  | list(Query, supplier: Text)  // Only a merger asks this, and it closes the supplier for good.
+  | close(Query, supplier: Text)  // A merger closes it for good, and asks which parts remain.
   | read_rows(Query, supplier: Text, Stamp?)  // A buyer's list asks this, and it changes nothing.
   | mark(MoveId, Write)
   | commit(Marker)
@@ -45,7 +45,7 @@ pub type ToStore =
 
 pub type ToDesk =
   | answer(Query, Answer)
-  | listed(Query, numbers: List<Text>)
+  | remaining(Query, numbers: List<Text>)  // The parts that a closed supplier may still have.
   | rows(Query, Rows)
   | marked(Marker)
   | conflict(MoveId, Write)  // The store doesn't hold what this write would replace.
@@ -54,7 +54,7 @@ pub type ToDesk =
 
 pub fn ToStore.place(self) -> Place {
   match self {
-    :look_up(query, _) | :list(query, _) | :read_rows(query, _, _) => query.place
+    :look_up(query, _) | :close(query, _) | :read_rows(query, _, _) => query.place
     :mark(_, write) => write.place
     :commit(marker) | :release(marker) => marker.write.place
   }
@@ -62,7 +62,7 @@ pub fn ToStore.place(self) -> Place {
 
 pub fn ToDesk.desk(self) -> Str {
   match self {
-    :answer(query, _) | :listed(query, _) | :rows(query, _) => query.desk
+    :answer(query, _) | :remaining(query, _) | :rows(query, _) => query.desk
     :conflict(move, _) => move.desk
     :marked(marker) | :applied(marker) | :inquire(marker) => marker.move.desk
   }

@@ -164,8 +164,8 @@ pub spec fn Layout.covers(
 
 // The order in which writes are marked. Original rows come first, so that they're known to be
 // current when a collision is found. New numbers come next. Moves compete only for those two, and
-// all mark them by number, so no two wait for each other. New rows come last, so that a part isn't
-// listed at its new supplier until nothing can collide.
+// all mark them by number, so no two wait for each other. New rows come last, so that a part
+// doesn't count as its new supplier's until nothing can collide.
 type Stage = original_row | new_number | old_number | new_row
 
 table stage(place: Place, before: Entry?) -> Stage {

@@ -202,7 +202,7 @@ test "a merger doesn't wait for the shard of a part that someone else has taken 
   simulation.settle()
   simulation.submit("bob", :merge("acme", "bolton"))
   simulation.submit("ann", :change("B-2", Change { supplier: "crane" }))
-  simulation.advance(11)  // By now B-2 is on Crane's shard, and still on the merger's list.
+  simulation.advance(11)  // By now B-2 is on Crane's shard, and the merger still means to move it.
   simulation.crash(:store(:shard(1)), 1000)
   simulation.advance(30)
   expect simulation.take_log().last()?.event

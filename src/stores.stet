@@ -10,7 +10,7 @@ pub type Store {
   // While a number has a marker, its entry may be out of date, and nobody else may read or mark it.
   pub readonly markers: Map<Text, Marker> = Map(),
   pub readonly next_ticket: Int = 0,
-  // The suppliers that a merger has asked this shard to list.
+  // The suppliers that a merger has asked this shard to close.
   pub readonly closed: Set<Text> = Set(),
   // A supplier's goes up with each write to one of its rows.
   pub readonly versions: Map<Text, Int> = Map(),
@@ -71,9 +71,9 @@ pub spec fn is_store_step(before: Store, after: Store, message: ToStore) -> Bool
     }
   }
 
-  only_lists_close = every supplier: Text {
+  only_mergers_close = every supplier: Text {
     after.closed.has(supplier)
-      == (before.closed.has(supplier) or (message is :list(_, listed) and listed == supplier))
+      == (before.closed.has(supplier) or (message is :close(_, named) and named == supplier))
   }
 
   after.place == before.place
@@ -82,7 +82,7 @@ pub spec fn is_store_step(before: Store, after: Store, message: ToStore) -> Bool
     and markers_are_new
     and markers_stay
     and only_commits_write
-    and only_lists_close
+    and only_mergers_close
 }
 
 pub spec fn keeps_versions(before: Store, after: Store, message: ToStore) -> Bool {
@@ -103,8 +103,8 @@ pub fn Store.receive(edit self, message: ToStore) -> Reaction {
     result == :reply(:answer(query, (old self).look_up(number)))
   }
 
-  claim if message is :list(query, supplier) {
-    result == :reply(:listed(query, (old self).numbers_of(supplier)))
+  claim if message is :close(query, supplier) {
+    result == :reply(:remaining(query, (old self).remaining_numbers(supplier)))
   }
 
   // A buyer's list leaves no trace: it marks nothing, and closes nothing.
@@ -127,10 +127,10 @@ pub fn Store.receive(edit self, message: ToStore) -> Reaction {
 
   match message {
     :look_up(query, number) => :reply(:answer(query, @look_up(number)))
-    :list(query, supplier) => {
-      numbers = @numbers_of(supplier)
+    :close(query, supplier) => {
+      numbers = @remaining_numbers(supplier)
       @closed.add(supplier)
-      :reply(:listed(query, numbers))
+      :reply(:remaining(query, numbers))
     }
     :read_rows(query, supplier, last_try) => :reply(:rows(query, @read_rows(supplier, last_try)))
     :mark(move, write) => @mark(move, write)
@@ -165,8 +165,9 @@ pub fn Store.look_up(self, number: Str) -> Answer {
   }
 }
 
-// A row that's still arriving is listed too, since its move may already have committed.
-pub fn Store.numbers_of(self, supplier: Str) -> List<Text> {
+// What a merger has left to move. A row that's still arriving counts too, since its move may
+// already have committed.
+pub fn Store.remaining_numbers(self, supplier: Str) -> List<Text> {
   claim every number, entry in @entries {
     if entry is :row(part) and part.supplier == supplier { result.has(number) }
   }

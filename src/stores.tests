@@ -82,13 +82,13 @@ test "a sweep asks only about markers that the sweep before it saw" {
   expect shard.holds(marker)
 }
 
-test "a supplier's list has the rows that are arriving, and those that are leaving" {
+test "a merger's remaining parts include those that are arriving, and those that are leaving" {
   var shard = Store(:shard(1), layout)
   marker = shard.marked(1, add_bolt)
-  expect shard.numbers_of("acme") == ["B-1"] and shard.numbers_of("bolton").is_empty()
+  expect shard.remaining_numbers("acme") == ["B-1"] and shard.remaining_numbers("bolton").is_empty()
   _ = shard.receive(:commit(marker))
   _ = shard.marked(2, remove_bolt)
-  expect shard.numbers_of("acme") == ["B-1"] and shard.numbers_of("bolton").is_empty()
+  expect shard.remaining_numbers("acme") == ["B-1"] and shard.remaining_numbers("bolton").is_empty()
 }
 
 fn adding(part: Part) -> Write {
