@@ -3,12 +3,12 @@
 import ./desks { Desk, News, Output, Turn, serves_buyer }
 import ./groups { Group, Line }
 import ./invariants {
-  Catalog, Desks, Stores, can_make, current_entry, is_by_number, is_counted_on, is_decided, is_held,
-  nodes_keep, promises_are_kept,
+  Catalog, Desks, Stores, can_make, current_entry, is_keyed_by_number, is_counted_on, is_decided,
+  is_held, nodes_keep, promises_are_kept,
 }
-import ./messages { Answer, MoveId, Query, Rows, Stamp, ToDesk, ToStore }
+import ./messages { Answer, Listing, MoveId, Query, Stamp, ToDesk, ToStore }
 import ./networks { Message }
-import ./parts { Layout, Move, Part, Write, are_by_number, part_after, part_before }
+import ./parts { Layout, Move, Part, Write, are_sorted_by_number, part_after, part_before }
 import ./requests { Outcome, Request }
 
 pub spec fn has_no_parts(catalog: Catalog, supplier: Text) -> Bool {
@@ -27,7 +27,7 @@ pub spec fn is_list_of(catalog: Catalog, supplier: Text, parts: [Part]) -> Bool 
     if catalog.get(number) is some(part) and part.supplier == supplier { parts.has(part) }
   }
 
-  are_theirs and are_all and are_by_number(parts)
+  are_theirs and are_all and are_sorted_by_number(parts)
 }
 
 spec fn has_parts(catalog: Catalog, group: Group) -> Bool {
@@ -157,8 +157,8 @@ spec fn is_stale(desk: Desk, query: Query) -> Bool { query.serial < desk.query_s
 // The desk on whose behalf a message was sent, if the message can affect what its buyer is told.
 spec fn asker(message: Message) -> Text? {
   match message {
-    :to_store(:look_up(query, _) | :close(query, _) | :read_rows(query, _, _)) => query.desk
-    :to_desk(:answer(query, _) | :remaining(query, _) | :rows(query, :found(_))) => query.desk
+    :to_store(:look_up(query, _) | :close(query, _) | :list(query, _, _)) => query.desk
+    :to_desk(:answer(query, _) | :remaining(query, _) | :listing(query, :found(_))) => query.desk
     :to_store(:mark(move, write)) | :to_desk(:conflict(move, write)) if write.takes_number() =>
       move.desk
     else => none
@@ -173,9 +173,9 @@ spec fn is_apt_for(past: [Snapshot], desk: Desk, message: Message) -> Bool {
       is_stale(desk, query) or desk.may_ask(:look_up(query, number))
     :to_store(:close(query, supplier)) =>
       is_stale(desk, query) or desk.may_ask(:close(query, supplier))
-    :to_store(:read_rows(query, supplier, stamp)) =>
-      is_stale(desk, query) or desk.may_ask(:read_rows(query, supplier, stamp))
-    :to_desk(:rows(query, :found(parts))) => is_stale(desk, query)
+    :to_store(:list(query, supplier, stamp)) =>
+      is_stale(desk, query) or desk.may_ask(:list(query, supplier, stamp))
+    :to_desk(:listing(query, :found(parts))) => is_stale(desk, query)
       or (query.serial == desk.query_serial
         and desk.turn() is some(turn)
         and was_right(past, turn, :listed(parts)))
@@ -233,7 +233,7 @@ pub proof fn reply_is_apt(
       and (numbers.size > 0
         or query.place != layout.shard_of(supplier)
         or has_no_parts(live, supplier))
-    :conflict(_, _) | :rows(_, _) => false
+    :conflict(_, _) | :listing(_, _) => false
     else => true
   }
 
@@ -241,19 +241,19 @@ pub proof fn reply_is_apt(
 }
 
 // A list's question is the desk's latest or a stale one, and rows that were right are an apt reply.
-pub proof fn read_is_apt(
+pub proof fn listing_is_apt(
   past: [Snapshot],
   desks: Desks,
   query: Query,
   supplier: Text,
   stamp: Stamp?,
-  reply: Rows,
+  reply: Listing,
 ) {
-  require is_apt(past, desks, :to_store(:read_rows(query, supplier, stamp)))
+  require is_apt(past, desks, :to_store(:list(query, supplier, stamp)))
 
   claim desks.get(query.desk) is some(desk)
-    and (query.serial < desk.query_serial or desk.may_ask(:read_rows(query, supplier, stamp)))
-  claim is_apt(past, desks, :to_desk(:rows(query, reply)))
+    and (query.serial < desk.query_serial or desk.may_ask(:list(query, supplier, stamp)))
+  claim is_apt(past, desks, :to_desk(:listing(query, reply)))
     or (reply is :found(parts)
       and desks.get(query.desk) is some(desk)
       and query.serial == desk.query_serial
@@ -344,7 +344,7 @@ pub proof fn conflict_is_apt(
   move: MoveId,
   write: Write,
 ) {
-  require is_by_number(live),
+  require is_keyed_by_number(live),
     nodes_keep(layout, stores, desks, live),
     promises_are_kept(stores, desks)
   require every name, desk in desks {
@@ -393,7 +393,7 @@ proof fn original_is_live(
   move: Move,
   part: Part,
 ) {
-  require is_by_number(live),
+  require is_keyed_by_number(live),
     nodes_keep(layout, stores, desks, live),
     promises_are_kept(stores, desks)
   require desks.has(name),

@@ -4,8 +4,8 @@ import ./answers { Snapshot, are_right, ends_with, has_no_parts, is_apt }
 import ./closings { Suppliers, is_backed, is_shut, merging }
 import ./desks { Desk, News, keeps_queue, reports_truly }
 import ./invariants {
-  Catalog, Desks, after_moves, can_make, changes_only, current_entry, is_by_number, is_reliable,
-  nodes_keep, promises_are_kept,
+  Catalog, Desks, after_moves, can_make, changes_only, current_entry, is_keyed_by_number,
+  is_reliable, nodes_keep, promises_are_kept,
 }
 import ./messages { Marker, ToDesk, ToStore }
 import ./networks { Network, Node }
@@ -47,7 +47,7 @@ pub type Cluster {
   claim every name, desk in @desks {
     desk.coordinator.desk == name and desk.coordinator.layout == @layout
   }
-  claim is_by_number(@live)
+  claim is_keyed_by_number(@live)
   claim nodes_keep(@layout, @stores, @desks, @live)
   claim promises_are_kept(@stores, @desks)
   claim every _, message in @network.in_flight { is_reliable(@stores, @desks, message) }
@@ -296,9 +296,9 @@ fn Cluster.step_store(edit self, message: ToStore) -> Report {
     :reply(reply) => {
       proof if reply is :conflict(move, write) {
         answers.conflict_is_apt(@layout, old @stores, @past, @live, @desks, move, write)
-      } else if message is :read_rows(query, supplier, last_try) and reply is :rows(_, rows) {
+      } else if message is :list(query, supplier, last_try) and reply is :listing(_, listing) {
         stamps.reply_is_sound(
-          @layout, @past, @stores, @desks, @live, query, supplier, last_try, rows,
+          @layout, @past, @stores, @desks, @live, query, supplier, last_try, listing,
         )
       } else {
         answers.reply_is_apt(@layout, @past, @live, @desks, message, reply)

@@ -358,7 +358,7 @@ test "a request waits only for a shard that it needs, however its parts have mov
   // Bob's next question is lost while Ann moves parts about.
   for _ in 0..4 { _ = cluster.submit("ann", random_request(edit rng)) }
   cluster.run_losing(
-    message => message is :to_store(:look_up(query, _) | :close(query, _) | :read_rows(query, _, _))
+    message => message is :to_store(:look_up(query, _) | :close(query, _) | :list(query, _, _))
       and query.desk == "bob"
   )
   expect is_idle(cluster.desks["ann"])

@@ -84,7 +84,7 @@ pub spec fn Coordinator.may_send(self, message: ToStore) -> Bool {
     :commit(marker) => @decided.has(marker)
     :release(marker) =>
       marker.move.desk == @desk and marker.move.serial < @serial and not @decided.has(marker)
-    :look_up(_, _) | :close(_, _) | :read_rows(_, _, _) | :mark(_, _) => true
+    :look_up(_, _) | :close(_, _) | :list(_, _, _) | :mark(_, _) => true
   }
 }
 

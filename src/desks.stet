@@ -3,7 +3,7 @@
 // of its supplier's parts, until the shard says that none remain. A group looks up all of its
 // numbers, and then makes its parts' moves as one. A list needs no lookup, and reads one shard.
 import ./coordinators { Coordinator, is_desk_step }
-import ./messages { Answer, Marker, MoveId, Query, Rows, Stamp, ToDesk, ToStore }
+import ./messages { Answer, Listing, Marker, MoveId, Query, Stamp, ToDesk, ToStore }
 import ./parts { Layout, Move, Part, Place, Write, are_apart }
 import ./requests { Outcome, Request }
 
@@ -135,7 +135,7 @@ spec fn keeps_move(before: Desk, after: Desk) -> Bool {
 // A stamp comes from the reply to the latest question, and is only kept for that request.
 pub spec fn keeps_stamp(before: Desk, after: Desk, heard: ToDesk?) -> Bool {
   stamp = after.stamp() else return true
-  is_heard = heard is some(:rows(query, :wait(given)))
+  is_heard = heard is some(:listing(query, :wait(given)))
     and given == stamp
     and query.serial == before.query_serial
   (before.stamp() == stamp or is_heard) and (before.turn() is none or after.turn() == before.turn())
@@ -150,7 +150,7 @@ pub spec fn Desk.may_ask(self, message: ToStore) -> Bool {
       and query.desk == @coordinator.desk
       and query.serial == @query_serial
       and @supplier_to_close() == supplier
-    :read_rows(query, supplier, stamp) => query.place == @coordinator.layout.shard_of(supplier)
+    :list(query, supplier, stamp) => query.place == @coordinator.layout.shard_of(supplier)
       and query.desk == @coordinator.desk
       and query.serial == @query_serial
       and @requests.first() == Request.list(supplier)
@@ -171,7 +171,8 @@ spec fn Desk.may_answer(self, heard: ToDesk?, request: Request, outcome: Outcome
     :missing => request is :look_up(_) | :change(_, _)
       and heard is some(:answer(query, :missing))
       and @awaits(query)
-    :listed(parts) => heard is some(:rows(query, :found(rows))) and rows == parts and @awaits(query)
+    :listed(parts) =>
+      heard is some(:listing(query, :found(rows))) and rows == parts and @awaits(query)
     :merged(_) => heard is some(:remaining(query, [])) and @awaits(query)
     :done(move) =>
       heard is some(:marked(_)) and request is not :merge(_, _) and request.calls_for(move)
@@ -202,7 +203,7 @@ pub spec fn Desk.may_report(self, heard: ToDesk?, news: News) -> Bool {
       and @requests.first() is some(request)
       and request is :merge(_, _)
       and request.calls_for(move)
-    :told_to_wait(request) => heard is none | some(:answer(_, :wait) | :rows(_, :wait(_)))
+    :told_to_wait(request) => heard is none | some(:answer(_, :wait) | :listing(_, :wait(_)))
       and @requests.first() == request
       and request.only_reads()
     :abandoned(_, _, _) => true
@@ -255,7 +256,7 @@ pub fn Desk.receive(edit self, message: ToDesk) -> Output {
   match message {
     :answer(query, answer) => if @awaits(query) { @hear_answer(answer, edit output) }
     :remaining(query, numbers) => if @awaits(query) { @hear_remaining(numbers, edit output) }
-    :rows(query, rows) => if @awaits(query) { @hear_rows(rows, edit output) }
+    :listing(query, listing) => if @awaits(query) { @hear_listing(listing, edit output) }
     :marked(marker) => if @coordinator.awaits(marker.move, marker.write) {
       @hear_marked(marker, edit output)
     }
@@ -337,15 +338,15 @@ pub fn Desk.supplier_to_close(self) -> Str? {
   }
 }
 
-// The supplier whose rows the first request has to read. Unlike a merger, that closes nothing.
-fn Desk.supplier_to_read(self) -> Str? {
+// The supplier that a buyer's list is of.
+fn Desk.supplier_to_list(self) -> Str? {
   if @requests.first() is some(:list(supplier)) { supplier } else { none }
 }
 
 // The question that this desk is waiting to have answered, if any.
 fn Desk.query(self) -> Query? {
   if @coordinator.open is not none { return none }
-  place = match @supplier_to_close() else @supplier_to_read() {
+  place = match @supplier_to_close() else @supplier_to_list() {
     some(supplier) => @coordinator.layout.shard_of(supplier)
     none => @attempt.shard else @coordinator.layout.index_of(try @number())
   }
@@ -367,8 +368,8 @@ fn Desk.ask(self, edit output: Output) {
   query = @query() else return
   if @number() is some(number) { output.sent.push(:look_up(query, number)) }
   if @supplier_to_close() is some(supplier) { output.sent.push(:close(query, supplier)) }
-  if @supplier_to_read() is some(supplier) {
-    output.sent.push(:read_rows(query, supplier, @attempt.stamp))
+  if @supplier_to_list() is some(supplier) {
+    output.sent.push(:list(query, supplier, @attempt.stamp))
   }
 }
 
@@ -429,10 +430,10 @@ fn Desk.hear_remaining(edit self, numbers: [Text], edit output: Output) {
   @ask(edit output)
 }
 
-fn Desk.hear_rows(edit self, rows: Rows, edit output: Output) {
+fn Desk.hear_listing(edit self, listing: Listing, edit output: Output) {
   proved require @coordinator.open is none
 
-  match rows {
+  match listing {
     :found(parts) => {
       @finish(:listed(parts), edit output)
       @ask(edit output)

@@ -140,23 +140,23 @@ test "a lookup says to wait only once, and once more after a crash" {
   }
 }
 
-fn Desk.reply_rows(edit self, asked: Output, rows: Rows) -> Output {
-  [:read_rows(query, "acme", _)] = asked.sent else panic("it didn't just ask for Acme's rows")
+fn Desk.reply_to_list(edit self, asked: Output, listing: Listing) -> Output {
+  [:list(query, "acme", _)] = asked.sent else panic("it didn't just ask for Acme's rows")
   expect query.place == :shard(3)
-  @receive(:rows(query, rows))
+  @receive(:listing(query, listing))
 }
 
 test "a list says to wait only once, asks again on its timer, and ignores late replies" {
   var desk = Desk("ann", layout)
   stamp = Stamp { version: 2, next_ticket: 5 }
   first = desk.submit(:list("acme"))
-  expect desk.reply_rows(first, :wait(stamp)) == Output { news: [:told_to_wait(:list("acme"))] }
+  expect desk.reply_to_list(first, :wait(stamp)) == Output { news: [:told_to_wait(:list("acme"))] }
   second = desk.on_timer()
-  expect desk.reply_rows(second, :wait(stamp)) == Output {}
+  expect desk.reply_to_list(second, :wait(stamp)) == Output {}
   third = desk.on_timer()
-  expect desk.reply_rows(third, :found([bolt]))
+  expect desk.reply_to_list(third, :found([bolt]))
     == Output { news: [:answered(:list("acme"), :listed([bolt]))] }
 
-  expect desk.submit(:list("acme")).sent is [:read_rows(_, "acme", none)]
-  expect desk.reply_rows(third, :found([bolt])) == Output {}
+  expect desk.submit(:list("acme")).sent is [:list(_, "acme", none)]
+  expect desk.reply_to_list(third, :found([bolt])) == Output {}
 }

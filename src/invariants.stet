@@ -14,7 +14,8 @@ pub type Desks = Map<Text, Desk>
 // The live parts, by number.
 pub type Catalog = SpecMap<Text, Part>
 
-pub spec fn is_by_number(catalog: Catalog) -> Bool {
+// Each part is kept under its own number.
+pub spec fn is_keyed_by_number(catalog: Catalog) -> Bool {
   every number: Text {
     if catalog.get(number) is some(part) { part.number == number }
   }
@@ -87,7 +88,7 @@ pub proof fn moves_are_made(catalog: Catalog, moves: [Move]) {
   require are_apart(moves)
 
   claim changes_only(catalog, after_moves(catalog, moves), moves)
-  claim if is_by_number(catalog) { is_by_number(after_moves(catalog, moves)) }
+  claim if is_keyed_by_number(catalog) { is_keyed_by_number(after_moves(catalog, moves)) }
   claim if moves.is_empty() { identical(after_moves(catalog, moves), catalog) }
   claim every number: Text {
     after_moves(catalog, moves).get(number)
@@ -219,7 +220,7 @@ pub proof fn desk_keeps_reliable(
 // If every write of a plan finds what it expects, then the move is a valid one, and its writes
 // make just the changes that it calls for.
 pub proof fn plan_makes_move(layout: Layout, catalog: Catalog, moves: [Move], writes: [Write]) {
-  require layout.is_plan(moves, writes), is_by_number(catalog)
+  require layout.is_plan(moves, writes), is_keyed_by_number(catalog)
   require every write in writes {
     write.before == layout.entry_for(write.place, catalog.get(write.number))
   }
@@ -262,7 +263,7 @@ pub proof fn last_marker_is_current(
 ) {
   spec name = last.move.desk
 
-  require is_by_number(catalog), nodes_keep(layout, stores, desks, catalog)
+  require is_keyed_by_number(catalog), nodes_keep(layout, stores, desks, catalog)
   require promises_are_kept(stores, desks), is_reliable(stores, desks, :to_desk(:marked(last)))
   require desks.has(name), desks[name].coordinator.layout == layout
   require desks[name].coordinator.desk == name,
@@ -299,7 +300,7 @@ pub proof fn commit_keeps(
 ) {
   spec name = last.move.desk
 
-  require moves.size > 0, is_by_number(catalog), nodes_keep(layout, stores, before, catalog)
+  require moves.size > 0, is_keyed_by_number(catalog), nodes_keep(layout, stores, before, catalog)
   require promises_are_kept(stores, before), is_reliable(stores, before, :to_desk(:marked(last)))
   require before.has(name), after.has(name), before[name].coordinator.layout == layout
   require before[name].coordinator.desk == name,

@@ -31,14 +31,15 @@ pub fn Stamp.waits_for(self, marker: Marker, supplier: Str) -> Bool {
   marker.ticket < @next_ticket and marker.write.changes_row_of(supplier)
 }
 
-pub type Rows =
+// A shard's reply to a list.
+pub type Listing =
   | found(List<Part>)
   | wait(Stamp)  // They may be changing, so ask again with this.
 
 pub type ToStore =
   | look_up(Query, number: Text)
   | close(Query, supplier: Text)  // A merger closes it for good, and asks which parts remain.
-  | read_rows(Query, supplier: Text, Stamp?)  // A buyer's list asks this, and it changes nothing.
+  | list(Query, supplier: Text, Stamp?)  // A buyer's list asks this, and it changes nothing.
   | mark(MoveId, Write)
   | commit(Marker)
   | release(Marker)  // This marker's write will never be made.
@@ -46,7 +47,7 @@ pub type ToStore =
 pub type ToDesk =
   | answer(Query, Answer)
   | remaining(Query, numbers: List<Text>)  // The parts that a closed supplier may still have.
-  | rows(Query, Rows)
+  | listing(Query, Listing)
   | marked(Marker)
   | conflict(MoveId, Write)  // The store doesn't hold what this write would replace.
   | applied(Marker)
@@ -54,7 +55,7 @@ pub type ToDesk =
 
 pub fn ToStore.place(self) -> Place {
   match self {
-    :look_up(query, _) | :close(query, _) | :read_rows(query, _, _) => query.place
+    :look_up(query, _) | :close(query, _) | :list(query, _, _) => query.place
     :mark(_, write) => write.place
     :commit(marker) | :release(marker) => marker.write.place
   }
@@ -62,7 +63,7 @@ pub fn ToStore.place(self) -> Place {
 
 pub fn ToDesk.desk(self) -> Str {
   match self {
-    :answer(query, _) | :remaining(query, _) | :rows(query, _) => query.desk
+    :answer(query, _) | :remaining(query, _) | :listing(query, _) => query.desk
     :conflict(move, _) => move.desk
     :marked(marker) | :applied(marker) | :inquire(marker) => marker.move.desk
   }

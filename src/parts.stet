@@ -4,7 +4,7 @@ import crc
 pub data Part { number: Text, supplier: Text, description: Text }
 
 // They're in the order of their numbers, and no number comes twice.
-pub spec fn are_by_number(parts: [Part]) -> Bool {
+pub spec fn are_sorted_by_number(parts: [Part]) -> Bool {
   every i in 0..parts.size {
     every j in 0..i { parts[j].number < parts[i].number }
   }

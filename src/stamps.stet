@@ -3,16 +3,17 @@
 import ./answers { Snapshot, ends_with, is_apt, is_list_of, was_right }
 import ./desks { Output, Turn, serves_buyer }
 import ./invariants {
-  Catalog, Desks, Stores, current_entry, is_by_number, is_decided, is_held, is_reliable, nodes_keep,
+  Catalog, Desks, Stores, current_entry, is_keyed_by_number, is_decided, is_held, is_reliable,
+  nodes_keep,
 }
-import ./messages { Marker, Query, Rows, Stamp, ToDesk, ToStore }
+import ./messages { Listing, Marker, Query, Stamp, ToDesk, ToStore }
 import ./networks { Message }
 import ./parts { Entry, Layout, Part, Place }
 import ./stores { Store, is_store_step, keeps_versions }
 
 // The store's rows for this supplier, leaving its markers aside, are the catalog's.
 spec fn shows(store: Store, catalog: Catalog, supplier: Text) -> Bool {
-  is_by_number(catalog) and every number: Text {
+  is_keyed_by_number(catalog) and every number: Text {
     store.row(supplier, number)
       == if catalog.get(number) is some(part) and part.supplier == supplier { part } else { none }
   }
@@ -71,7 +72,7 @@ pub spec fn brings_sound_stamp(
   desks: Desks,
   message: Message,
 ) -> Bool {
-  if message is :to_desk(:rows(query, :wait(stamp))) {
+  if message is :to_desk(:listing(query, :wait(stamp))) {
     desks.get(query.desk) is some(desk)
       and (query.serial < desk.query_serial
         or (query.serial == desk.query_serial
@@ -187,7 +188,7 @@ pub proof fn store_keeps_sound(
 }
 
 // A shard's reply to a list is a sound stamp, or else rows that were right during the list's turn.
-proof fn read_is_right(
+proof fn listing_is_right(
   layout: Layout,
   past: [Snapshot],
   stores: Stores,
@@ -196,14 +197,16 @@ proof fn read_is_right(
   turn: Turn,
   supplier: Text,
   last_try: Stamp?,
-  reply: Rows,
+  reply: Listing,
 ) {
   spec shard = layout.shard_of(supplier)
 
-  require is_by_number(live), nodes_keep(layout, stores, desks, live), ends_with(past, live, desks)
+  require is_keyed_by_number(live),
+    nodes_keep(layout, stores, desks, live),
+    ends_with(past, live, desks)
   require turn.request == :list(supplier), past[past.size - 1].is_during(turn)
   require if last_try is some(stamp) { is_sound(layout, past, stores, desks, turn, stamp) }
-  require stores.has(shard), stores[shard].may_read(supplier, last_try, reply)
+  require stores.has(shard), stores[shard].may_list(supplier, last_try, reply)
 
   claim match reply {
     :found(parts) => was_right(past, turn, :listed(parts))
@@ -233,22 +236,24 @@ pub proof fn reply_is_sound(
   query: Query,
   supplier: Text,
   last_try: Stamp?,
-  reply: Rows,
+  reply: Listing,
 ) {
-  require is_by_number(live), nodes_keep(layout, stores, desks, live), ends_with(past, live, desks)
+  require is_keyed_by_number(live),
+    nodes_keep(layout, stores, desks, live),
+    ends_with(past, live, desks)
   require every name, desk in desks {
     desk.coordinator.desk == name and desk.coordinator.layout == layout
   }
 
   require desks_are_sound(layout, past, stores, desks)
-  require is_apt(past, desks, :to_store(:read_rows(query, supplier, last_try)))
-  require stores.has(query.place), stores[query.place].may_read(supplier, last_try, reply)
+  require is_apt(past, desks, :to_store(:list(query, supplier, last_try)))
+  require stores.has(query.place), stores[query.place].may_list(supplier, last_try, reply)
 
-  claim is_apt(past, desks, :to_desk(:rows(query, reply)))
-  claim brings_sound_stamp(layout, past, stores, desks, :to_desk(:rows(query, reply)))
+  claim is_apt(past, desks, :to_desk(:listing(query, reply)))
+  claim brings_sound_stamp(layout, past, stores, desks, :to_desk(:listing(query, reply)))
 
-  answers.read_is_apt(past, desks, query, supplier, last_try, reply)
+  answers.listing_is_apt(past, desks, query, supplier, last_try, reply)
   if desks[query.desk].query_serial == query.serial and desks[query.desk].turn() is some(turn) {
-    read_is_right(layout, past, stores, desks, live, turn, supplier, last_try, reply)
+    listing_is_right(layout, past, stores, desks, live, turn, supplier, last_try, reply)
   }
 }

@@ -1,7 +1,7 @@
 // The rules of a shard or an index node. A store saves each change before it replies, so all that
 // a crash costs it is the messages that it misses.
-import ./messages { Answer, Marker, MoveId, Rows, Stamp, ToDesk, ToStore }
-import ./parts { Entry, Layout, Part, Place, Write, are_by_number }
+import ./messages { Answer, Listing, Marker, MoveId, Stamp, ToDesk, ToStore }
+import ./parts { Entry, Layout, Part, Place, Write, are_sorted_by_number }
 
 pub type Store {
   pub readonly place: Place,
@@ -108,11 +108,11 @@ pub fn Store.receive(edit self, message: ToStore) -> Reaction {
   }
 
   // A buyer's list leaves no trace: it marks nothing, and closes nothing.
-  claim if message is :read_rows(query, supplier, last_try) {
+  claim if message is :list(query, supplier, last_try) {
     identical(self, old self)
-      and result is :reply(:rows(same, rows))
+      and result is :reply(:listing(same, listing))
       and same == query
-      and @may_read(supplier, last_try, rows)
+      and @may_list(supplier, last_try, listing)
   }
 
   claim if result is :reply(:conflict(move, write)) {
@@ -132,7 +132,7 @@ pub fn Store.receive(edit self, message: ToStore) -> Reaction {
       @closed.add(supplier)
       :reply(:remaining(query, numbers))
     }
-    :read_rows(query, supplier, last_try) => :reply(:rows(query, @read_rows(supplier, last_try)))
+    :list(query, supplier, last_try) => :reply(:listing(query, @list(supplier, last_try)))
     :mark(move, write) => @mark(move, write)
     :commit(marker) => @commit(marker)
     :release(marker) => @release(marker)
@@ -198,8 +198,8 @@ pub fn Store.stamp(self, supplier: Str) -> Stamp {
 // has committed, so an answer could be out of date, or show half of a group. But if those from its
 // last try have all gone with the rows unchanged, none had committed, and the rows were right then.
 // So it needn't wait for newer ones, which stuck moves may keep making.
-pub fn Store.read_rows(self, supplier: Str, last_try: Stamp?) -> Rows {
-  claim @may_read(supplier, last_try, result)
+pub fn Store.list(self, supplier: Str, last_try: Stamp?) -> Listing {
+  claim @may_list(supplier, last_try, result)
 
   now = @stamp(supplier)
   since = if last_try is some(stamp) and stamp.version == now.version { stamp } else { now }
@@ -207,7 +207,7 @@ pub fn Store.read_rows(self, supplier: Str, last_try: Stamp?) -> Rows {
   :found(@rows_of(supplier))
 }
 
-pub spec fn Store.may_read(self, supplier: Text, last_try: Stamp?, reply: Rows) -> Bool {
+pub spec fn Store.may_list(self, supplier: Text, last_try: Stamp?, reply: Listing) -> Bool {
   now = @stamp(supplier)
   since = if last_try is some(stamp) and stamp.version == now.version { stamp } else { now }
   is_held_up = any _, marker in @markers { since.waits_for(marker, supplier) }
@@ -228,10 +228,10 @@ pub spec fn Store.are_rows(self, supplier: Text, parts: [Part]) -> Bool {
     if @row(supplier, number) is some(part) { parts.has(part) }
   }
 
-  not @is_by_number(supplier) or (are_theirs and are_all and are_by_number(parts))
+  not @is_keyed_by_number(supplier) or (are_theirs and are_all and are_sorted_by_number(parts))
 }
 
-pub spec fn Store.is_by_number(self, supplier: Text) -> Bool {
+pub spec fn Store.is_keyed_by_number(self, supplier: Text) -> Bool {
   every number: Text {
     if @row(supplier, number) is some(part) { part.number == number }
   }
@@ -242,7 +242,7 @@ fn Store.rows_of(self, supplier: Str) -> List<Part> {
 
   var rows = List<Part>()
   for _, entry in @entries {
-    invariant if @is_by_number(supplier) {
+    invariant if @is_keyed_by_number(supplier) {
       rows.all_distinct(part => part.number) and every part in rows {
         @row(supplier, part.number) == part and not _rest.has(part.number)
       }
