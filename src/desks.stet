@@ -5,22 +5,11 @@
 // What each step is proved to do is in desk_contract.stet.
 part desk_contract
 
+import ./attempts { Attempt, Survey }
 import ./coordinators { Coordinator, is_desk_step }
 import ./messages { Answer, Listing, Marker, MoveId, Query, Stamp, ToDesk, ToStore }
 import ./parts { Layout, Move, Part, Place, Write, are_apart }
 import ./requests { Outcome, Request }
-
-// How many times the timer may fire with no new marker before a move's first try is abandoned.
-const first_patience = 4
-
-// A timer period is at most 3 delays, so the longest wait or rest leaves over 1,900 of the 5,000
-// that a stuck move may cost. The largest group needs 1,400. This can't be much lower: on the worst
-// network one round trip in 100 gets through, and that group needs 400 markers in one try.
-const max_patience = 1024
-
-// An unanswered lookup says to wait when the timer has fired this often. That's after two whole
-// periods, which is time enough to ask an index node and then a shard. A list has as long.
-const lookup_patience = 3
 
 pub type Cause = crashed | timed_out | outdated
 
@@ -32,21 +21,6 @@ pub type News =
 
 // What one step of a desk sends and reports.
 pub data Output { sent: List<ToStore> = [], news: List<News> = [], committed: List<Move> = [] }
-
-// How many of a group's numbers have been looked up for its next try, and the parts that had them.
-data Survey { count: Size = 0, found: List<Part> = [] }
-
-// How far the first request has got. A crash loses this, and the request starts again.
-data Attempt {
-  shard: Place? = none,  // Where the index said to look.
-  stamp: Stamp? = none,  // When the shard held up a list.
-  has_waited: Bool = false,
-  age: Int = 0,  // How many times the timer has fired during a lookup or a list.
-  stalls: Int = 0,
-  patience: Int = first_patience,
-  rest: Int = 0,  // How many more times the timer fires before the next try.
-  survey: Survey = Survey {},
-}
 
 // How far a merger has got.
 data Merger { to_move: Deque<Text> = Deque(), moved: Int = 0 }
@@ -61,6 +35,7 @@ pub type Desk {
   pub readonly query_serial: Int = 0,
   // Saved.
   merger: Merger = Merger {},
+  // Lost in a crash.
   attempt: Attempt = Attempt {},
 }
   // The only move that a desk tries is one that its first request calls for.
@@ -109,30 +84,14 @@ pub fn Desk.receive(edit self, message: ToDesk) -> Output {
   output
 }
 
-// Repeats whatever hasn't been answered. A move that's stuck is abandoned, and the desk rests for
-// as long as it had waited, so that others can reach the part. The next try is given twice as long,
-// up to a limit.
+// Repeats the commits that haven't been confirmed, and keeps the first request going.
 pub fn Desk.on_timer(edit self) -> Output {
   claim keeps_contract(old self, self, [], none, result)
 
   var output = Output { sent: @coordinator.commits() }
-  if @attempt.rest > 0 { @attempt.rest -= 1 }
-  if @coordinator.open is not none {
-    @attempt.stalls += 1
-    if @attempt.stalls > @attempt.patience {
-      @attempt.rest = @attempt.patience
-      @attempt.patience = min(2 * @attempt.patience, max_patience)
-      @abandon(:timed_out, edit output)
-    }
-  }
-
-  if @requests.first() is some(request) and request.only_reads() {
-    @attempt.age += 1
-    if @attempt.age == lookup_patience { @tell_to_wait(edit output) }
-  }
-
-  if @attempt.rest == 0 { @ask(edit output) }
-  @ask_index_again(edit output)
+  @abandon_if_stuck(edit output)
+  @tell_to_wait_if_slow(edit output)
+  @ask_again(edit output)
   output
 }
 
@@ -202,6 +161,11 @@ fn Desk.ask(self, edit output: Output) {
   }
 }
 
+fn Desk.ask_again(self, edit output: Output) {
+  if not @attempt.backoff.is_resting() { @ask(edit output) }
+  @ask_index_again(edit output)
+}
+
 // A shard that hasn't answered may be down, and the part may have left it.
 fn Desk.ask_index_again(self, edit output: Output) {
   if @attempt.shard is not none and @query() is some(query) and @number() is some(number) {
@@ -238,12 +202,16 @@ fn Desk.hear_answer(edit self, answer: Answer, edit output: Output) {
   if @supplier_to_close() is none { @ask(edit output) }
 }
 
+fn Desk.tell_to_wait_if_slow(edit self, edit output: Output) {
+  if @requests.first() is some(request) and request.only_reads() {
+    if @attempt.notice.count_firing() { @tell_to_wait(edit output) }
+  }
+}
+
 fn Desk.tell_to_wait(edit self, edit output: Output) {
-  if not @attempt.has_waited and @requests[0].only_reads() {
+  if @requests[0].only_reads() and @attempt.notice.give() {
     output.news.push(:told_to_wait(@requests[0]))
   }
-
-  @attempt.has_waited = true
 }
 
 fn Desk.hear_remaining(edit self, numbers: [Text], edit output: Output) {
@@ -321,12 +289,12 @@ fn Desk.begin(edit self, take moves: List<Move>, suspect: Text? = none) {
   proved require are_apart(moves)
 
   @coordinator.begin(moves, suspect)
-  @attempt.stalls = 0
+  @attempt.backoff.note_progress()
   @next_query(none)
 }
 
 fn Desk.hear_marked(edit self, marker: Marker, edit output: Output) {
-  @attempt.stalls = 0
+  @attempt.backoff.note_progress()
   if @coordinator.closed_supplier(marker) is some(supplier) {
     output.sent.extend(@coordinator.abandon())
     output.sent.push(:release(marker))
@@ -359,6 +327,11 @@ fn Desk.hear_conflict(edit self, write: Write, edit output: Output) {
   }
 
   @ask(edit output)
+}
+
+fn Desk.abandon_if_stuck(edit self, edit output: Output) {
+  is_stuck = @attempt.backoff.count_firing(has_open_move: @coordinator.open is not none)
+  if is_stuck { @abandon(:timed_out, edit output) }
 }
 
 fn Desk.abandon(edit self, cause: Cause, edit output: Output) {

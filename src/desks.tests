@@ -1,4 +1,5 @@
 // These tests play the stores' side by hand.
+import ./attempts { first_patience }
 import ./requests { Change }
 
 const layout = Layout { shards: 3, indexes: 2 }
