@@ -181,16 +181,8 @@ fn Desk.hear_answer(edit self, answer: Answer, edit output: Output) {
   match answer {
     :found(part) => @act_on(part, edit output)
     :missing => @act_on(none, edit output)
-    // The group will be refused, unless this number is freed while the group's own parts are
-    // marked.
-    :see(_)
-      if @requests[0] is :group(group) and @number() is some(number) and not group.edits(number) =>
-        @begin_group(suspect: number)
     :see(shard) if @attempt.shard == shard => return  // It has already been asked.
-    :see(shard)
-      if @requests[0] is :merge(from, _) and shard != @coordinator.layout.shard_of(from) =>
-        @go_to_next_part()  // Someone else has taken it from this supplier.
-    :see(shard) => @next_query(shard)
+    :see(shard) => @act_on_pointer(shard)
     :wait => {
       @tell_to_wait(edit output)
       @next_query(none)
@@ -202,44 +194,17 @@ fn Desk.hear_answer(edit self, answer: Answer, edit output: Output) {
   if @supplier_to_close() is none { @ask(edit output) }
 }
 
-fn Desk.tell_to_wait_if_slow(edit self, edit output: Output) {
-  if @requests.first() is some(request) and request.only_reads() {
-    if @attempt.notice.count_firing() { @tell_to_wait(edit output) }
-  }
-}
-
-fn Desk.tell_to_wait(edit self, edit output: Output) {
-  if @requests[0].only_reads() and @attempt.notice.give() {
-    output.news.push(:told_to_wait(@requests[0]))
-  }
-}
-
-fn Desk.hear_remaining(edit self, numbers: [Text], edit output: Output) {
+// Goes on with the first request, now that the index has said which shard has its number.
+fn Desk.act_on_pointer(edit self, shard: Place) {
   proved require @coordinator.open is none
 
-  if numbers.is_empty() {
-    @finish(:merged(@merger.moved), edit output)
+  if @number_to_take() is some(number) {
+    // The group will be refused, unless this number is freed while its own parts are marked.
+    @begin_group(suspect: number)
+  } else if @has_left_merger(shard) {
+    @go_to_next_part()
   } else {
-    @merger.to_move = Deque.of(numbers)
-    @next_query(none)
-  }
-
-  @ask(edit output)
-}
-
-fn Desk.hear_listing(edit self, listing: Listing, edit output: Output) {
-  proved require @coordinator.open is none
-
-  match listing {
-    :found(parts) => {
-      @finish(:listed(parts), edit output)
-      @ask(edit output)
-    }
-    :wait(stamp) => {
-      @tell_to_wait(edit output)
-      @attempt.stamp = stamp
-      @next_query(none)  // The timer asks again.
-    }
+    @next_query(shard)
   }
 }
 
@@ -260,6 +225,63 @@ fn Desk.act_on(edit self, current: Part?, edit output: Output) {
     (:group(_), _) => @go_on_with_survey(current, edit output)
     (:list(_), _) => panic("a list looks up no number")
   }
+}
+
+fn Desk.tell_to_wait_if_slow(edit self, edit output: Output) {
+  if @requests.first() is some(request) and request.only_reads() {
+    if @attempt.notice.count_firing() { @tell_to_wait(edit output) }
+  }
+}
+
+fn Desk.tell_to_wait(edit self, edit output: Output) {
+  if @requests[0].only_reads() and @attempt.notice.give() {
+    output.news.push(:told_to_wait(@requests[0]))
+  }
+}
+
+fn Desk.hear_listing(edit self, listing: Listing, edit output: Output) {
+  proved require @coordinator.open is none
+
+  match listing {
+    :found(parts) => {
+      @finish(:listed(parts), edit output)
+      @ask(edit output)
+    }
+    :wait(stamp) => {
+      @tell_to_wait(edit output)
+      @attempt.stamp = stamp
+      @next_query(none)  // The timer asks again.
+    }
+  }
+}
+
+fn Desk.hear_remaining(edit self, numbers: [Text], edit output: Output) {
+  proved require @coordinator.open is none
+
+  if numbers.is_empty() {
+    @finish(:merged(@merger.moved), edit output)
+  } else {
+    @merger.to_move = Deque.of(numbers)
+    @next_query(none)
+  }
+
+  @ask(edit output)
+}
+
+// Whether a merger's part is now on this other shard, because someone else has taken it away.
+fn Desk.has_left_merger(self, shard: Place) -> Bool {
+  @requests[0] is :merge(from, _) and shard != @coordinator.layout.shard_of(from)
+}
+
+fn Desk.go_to_next_part(edit self) {
+  @merger.to_move.pop_front()
+  @start_afresh()
+}
+
+// The number that a group is looking up, if it has to be free because none of its parts has it.
+fn Desk.number_to_take(self) -> Str? {
+  number = try @number()
+  if @requests[0] is :group(group) and not group.edits(number) { number } else { none }
 }
 
 fn Desk.go_on_with_survey(edit self, current: Part?, edit output: Output) {
@@ -343,11 +365,6 @@ fn Desk.report_abandoned(self, cause: Cause, edit output: Output) {
   if @coordinator.open is some(open) {
     output.news.push(:abandoned(@coordinator.move_id(), open.moves[0], cause))
   }
-}
-
-fn Desk.go_to_next_part(edit self) {
-  @merger.to_move.pop_front()
-  @start_afresh()
 }
 
 fn Desk.finish(edit self, outcome: Outcome, edit output: Output) {
