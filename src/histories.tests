@@ -4,8 +4,9 @@ import random
 import ./groups { Group, Line }
 import ./parts { Entry, Layout, Move, Part }
 import ./requests { Change, Outcome, Request }
-import ./scripts { Step, merger_desk }
+import ./scripts { merger_desk }
 import ./simulations { Faults, Record, Simulation }
+import ./steps { Step }
 
 // With so few names, requests often race. Acme and Elgin share one of three shards.
 const desk_names: List<Text> = ["ann", "bob", "cy", merger_desk]

@@ -4,7 +4,8 @@ import ./groups { Group, Line }
 import ./networks { Node }
 import ./parts { Layout, Part }
 import ./requests { Change, Request }
-import ./simulations { Simulation, Ticks, keep_log }
+import ./simulations { Ticks }
+import ./steps { Step }
 
 // One desk takes every merger in turn. Two that ran at once could pass parts back and forth
 // forever.
@@ -13,17 +14,6 @@ pub const merger_desk = "mergers"
 const max_group_lines = 100
 
 const fields: List<Text> = ["supplier=", "number=", "description="]
-
-pub type Step = submit(desk: Text, Request) | crash(Node, downtime: Ticks) | advance(Ticks) | settle
-
-pub fn Step.run(self, edit simulation: Simulation, after_tick: fn(edit Simulation) = keep_log) {
-  match self {
-    :submit(desk, request) => simulation.submit(desk, request)
-    :crash(node, downtime) => simulation.crash(node, downtime)
-    :advance(ticks) => simulation.advance(ticks, after_tick)
-    :settle => simulation.settle(after_tick)
-  }
-}
 
 pub data Script { desk_names: List<Text>, steps: List<Step> }
 
