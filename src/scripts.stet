@@ -1,6 +1,7 @@
 // Reads a script, which has one step on each line. README.md describes the language.
 import unicode
 import ./groups { Group, Line }
+import ./mistakes { BadLine, Problem }
 import ./networks { Node }
 import ./parts { Layout, Part }
 import ./requests { Change, Request }
@@ -17,46 +18,6 @@ const fields: List<Text> = ["supplier=", "number=", "description="]
 
 pub data Script { desk_names: List<Text>, steps: List<Step> }
 
-pub table Problem | message: LogLine {
-  not_text        | "the line isn't UTF-8, or has a control character"
-  unknown_step    | "expected BUYER: REQUEST, merge, crash or wait"
-  bad_buyer       | "a buyer's name can't be empty, or be that of another kind of node"
-  bad_name        | "a name can't hold white space or an invisible character"
-  unknown_request | "expected lookup, list, add, edit, begin or end after the buyer's name"
-  bad_lookup      | "expected lookup NUMBER"
-  bad_list        | "expected list SUPPLIER"
-  bad_add         | "expected add NUMBER SUPPLIER [DESCRIPTION]"
-  bad_edit        | "expected edit NUMBER and some of supplier=NAME number=NUMBER description=TEXT"
-  bad_number      | "a part number may hold only the ASCII characters from ! to ~"
-  misplaced_field | "a field belongs in an edit, ahead of the description and not in another field"
-  bad_merge       | "expected merge FROM INTO, with two different suppliers"
-  closed_supplier | "an earlier merge has closed one of these suppliers"
-  bad_crash       | "expected crash NODE TICKS"
-  unknown_node    | "there's no such node"
-  bad_ticks       | "expected a number of ticks from 1 to 1000000"
-  not_for_group   | "a group may hold only its own buyer's adds and edits"
-  no_begin        | "this end has no begin, so there's no group to end"
-  no_end          | "this group has no end"
-  bad_group_size  | "a group holds from 1 to 100 adds and edits"
-  same_part       | "an earlier line of this group edits the same number"
-  same_number     | "an earlier line of this group leaves its part with the same number"
-}
-
-pub data BadLine {
-  line_number: Int,
-  problem: Problem,
-  is_unreadable_in_group: Bool = false,  // Its problem's message then doesn't mention the group.
-  character: Char? = none,               // The one that's to blame for a bad name.
-}
-
-pub fn BadLine.message(self) -> LogLine {
-  context: LogLine = if @is_unreadable_in_group { "in a group: " } else { "" }
-  code: LogLine = if @character is some(c) { ": U+{Int(c).hex(4).upper_ascii()}" } else { "" }
-  "line {@line_number}: {context}{@problem.message}{code}"
-}
-
-data BadName { character: Char }
-
 // What one line says.
 type Item = step(Step) | begin(desk: Text) | end(desk: Text)
 
@@ -67,17 +28,10 @@ pub fn parse(input: [u8], layout: Layout) -> Script {
   var desk_names = Set<Text>(), numbered_steps = List<(Int, Step)>(), closed = Set<Text>()
   var draft: Draft? = none
   for index, line in input.split('\n').list() {
-    parsed = parse_line(line, layout, closed) catch mistake {
-      (problem, character): (Problem, Char?) = match mistake {
-        Problem(other) => (other, none)
-        BadName(name) => (:bad_name, name.character)
-      }
-
+    parsed = parse_line(line, layout, closed) catch problem {
       fail BadLine {
         line_number: index + 1,
-        problem,
-        is_unreadable_in_group: draft is not none,
-        character,
+        problem: if draft is none { problem } else { :in_group(problem) },
       }
     }
 
@@ -155,16 +109,20 @@ fn parse_line(line: [u8], layout: Layout, closed: Set<Text>) -> Item? {
   is_utf8 = line.utf8() is not none
   if is_utf8 and (text.is_empty() or text.starts_with("#")) { return none }
 
-  // A bad character that's in a number or a name is reported as that, so the line is read before
-  // it's refused.
   is_text = is_utf8 and text.char_list().all(c => c == '\t' or not c.is_unsafe_to_print())
   words = text.split_in(ascii_set(" \t")).filter(word => not word.is_empty())
-  item = parse_item(words, layout, closed) catch Problem(problem) {
-    fail if is_text or problem is :bad_number { problem } else { Problem.not_text }
+  if not is_text { fail problem_of_non_text(words, layout, closed) }
+  parse_item(words, layout, closed)
+}
+
+// Decides which mistake wins in a line that isn't UTF-8, or has a control character. If the first
+// one in its words is a bad number or name, that does, since it says where to look. No other does.
+fn problem_of_non_text(words: [Str], layout: Layout, closed: Set<Text>) -> Problem {
+  _ = parse_item(words, layout, closed) catch problem {
+    if problem is :bad_number | :bad_name(_) { return problem }
   }
 
-  if not is_text { fail Problem.not_text }
-  item
+  :not_text
 }
 
 fn parse_item(words: [Str], layout: Layout, closed: Set<Text>) -> Item {
@@ -210,7 +168,7 @@ fn parse_node(word: Str, layout: Layout) -> Node {
 fn parse_name(word: Str) -> Text {
   for character in word.chars {
     if character.is_space() or unicode.is_default_ignorable(character) {
-      fail BadName { character }
+      fail Problem.bad_name(character)
     }
   }
 
