@@ -24,40 +24,60 @@ type Item = step(Step) | begin(desk: Text) | end(desk: Text)
 // A group whose `end` hasn't been read yet.
 data Draft { desk: Text, line_number: Int, lines: List<Line> = [] }
 
+// What the lines so far have said.
+data Reader {
+  layout: Layout,
+  numbered_steps: List<(Int, Step)> = [],
+  desk_names: Set<Text> = Set(),
+  closed: Set<Text> = Set(),  // The suppliers that earlier merges close.
+  draft: Draft? = none,
+}
+
+// A script is refused for its first line that's wrong, given those before it. The two mistakes that
+// only its end can show come after all of those, in this order.
 pub fn parse(input: [u8], layout: Layout) -> Script {
-  var desk_names = Set<Text>(), numbered_steps = List<(Int, Step)>(), closed = Set<Text>()
-  var draft: Draft? = none
+  var reader = Reader { layout }
   for index, line in input.split('\n').list() {
-    parsed = parse_line(line, layout, closed) catch problem {
-      fail BadLine {
-        line_number: index + 1,
-        problem: if draft is none { problem } else { :in_group(problem) },
-      }
-    }
-
-    item = parsed else continue
-    gathered = gather(edit draft, item, index + 1) catch problem {
-      fail BadLine { line_number: index + 1, problem }
-    }
-
-    step = gathered else continue
-    if step is :submit(desk, _) { desk_names.add(desk) }
-    if step is :submit(_, :merge(from, _)) { closed.add(from) }
-    numbered_steps.push((index + 1, step))
+    reader.read(line, index + 1) catch problem { fail BadLine { line_number: index + 1, problem } }
   }
 
-  if draft is some(open) {
+  reader.check_group_is_ended()
+  reader.check_crashed_desks_exist()
+  Script {
+    desk_names: reader.desk_names.keys(),
+    steps: reader.numbered_steps.map(((_, step)) => step),
+  }
+}
+
+// A line has to be right in itself before it's asked whether it fits in a group.
+fn Reader.read(edit self, line: [u8], line_number: Int) {
+  parsed = parse_line(line, @layout, @closed) catch problem {
+    fail if @draft is none { problem } else { Problem.in_group(problem) }
+  }
+
+  item = parsed else return
+  if gather(edit @draft, item, line_number) is some(step) { @push(step, line_number) }
+}
+
+fn Reader.push(edit self, take step: Step, line_number: Int) {
+  if step is :submit(desk, _) { @desk_names.add(desk) }
+  if step is :submit(_, :merge(from, _)) { @closed.add(from) }
+  @numbered_steps.push((line_number, step))
+}
+
+fn Reader.check_group_is_ended(self) {
+  if @draft is some(open) {
     fail BadLine { line_number: open.line_number, problem: :no_end }
   }
+}
 
-  // A desk may crash before its first request, so this waits until all of them are known.
-  for (line_number, step) in numbered_steps {
-    if step is :crash(:desk(name), _) and not desk_names.has(name) {
+// A desk may crash before its first request, so this waits until all of them are known.
+fn Reader.check_crashed_desks_exist(self) {
+  for (line_number, step) in @numbered_steps {
+    if step is :crash(:desk(name), _) and not @desk_names.has(name) {
       fail BadLine { line_number, problem: :unknown_node }
     }
   }
-
-  Script { desk_names: desk_names.keys(), steps: numbered_steps.map(((_, step)) => step) }
 }
 
 // Returns the step that this line completes, if any.
