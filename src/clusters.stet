@@ -326,33 +326,34 @@ pub fn Cluster.nodes(self) -> List<Node> {
   @stores.map((place, _) => Node.store(place)) + @desks.map((name, _) => Node.desk(name))
 }
 
-// Whether every request has been answered, and every marker is gone.
-pub fn Cluster.is_settled(self) -> Bool {
+// Whether every request has been answered, and every marker is gone. The rows are then the catalog,
+// though a desk may not have heard yet that its writes were made.
+pub fn Cluster.has_no_requests_or_markers(self) -> Bool {
   @desks.all((_, desk) => desk.requests.is_empty())
     and @stores.all((_, store) => store.markers.is_empty())
 }
 
 // The rows on the shards, by number.
 pub fn Cluster.rows(self) -> List<(Part, Place)> {
-  // Once the cluster has settled, these are the live parts, each once and on its supplier's shard.
-  claim if @is_settled() {
+  // With no request or marker left, these are the live parts, each once and on its own shard.
+  claim if @has_no_requests_or_markers() {
     every row in result { @is_live_row(row) }
   }
 
-  claim if @is_settled() {
+  claim if @has_no_requests_or_markers() {
     every number: Text {
       if @live.get(number) is some(part) { result.has((part, @layout.shard_of(part.supplier))) }
     }
   }
 
-  claim if @is_settled() {
+  claim if @has_no_requests_or_markers() {
     result.all_distinct(row => row.0.number) and result.size == @live.size()
   }
 
-  proof settled_rows_are_live(self)
+  proof unmarked_rows_are_live(self)
   var rows = List<(Part, Place)>()
   for place, store in @stores {
-    invariant if @is_settled() {
+    invariant if @has_no_requests_or_markers() {
       rows.all_distinct(row => row.0.number)
         and every row in rows { @is_live_row(row) and not _rest.has(row.1) }
     }
@@ -365,7 +366,7 @@ pub fn Cluster.rows(self) -> List<(Part, Place)> {
 
     spec earlier = rows
     for _, entry in store.entries {
-      invariant if @is_settled() {
+      invariant if @has_no_requests_or_markers() {
         rows.all_distinct(row => row.0.number) and every row in rows {
           @is_live_row(row)
             and (earlier.has(row) or (row.1 == place and not _rest.has(row.0.number)))
@@ -384,7 +385,7 @@ pub fn Cluster.rows(self) -> List<(Part, Place)> {
   spec unsorted = rows
   rows.sort_by(row => row.0.number[..])
   proof permutation_distinct(unsorted, rows, row => row.0.number)
-  proof if @is_settled() {
+  proof if @has_no_requests_or_markers() {
     pigeonhole(rows, row => row.0.number, @live.keys())
     prove every number in @live.keys() { rows.map(row => row.0.number).has(number) }
     pigeonhole(@live.keys(), number => number, rows.map(row => row.0.number))
@@ -397,8 +398,8 @@ pub spec fn Cluster.is_live_row(self, row: (Part, Place)) -> Bool {
   @live.get(row.0.number) == row.0 and row.1 == @layout.shard_of(row.0.supplier)
 }
 
-proof fn settled_rows_are_live(cluster: Cluster) {
-  claim if cluster.is_settled() {
+proof fn unmarked_rows_are_live(cluster: Cluster) {
+  claim if cluster.has_no_requests_or_markers() {
     every place, store in cluster.stores {
       every number, entry in store.entries {
         if entry is :row(part) { part.number == number and cluster.is_live_row((part, place)) }
@@ -406,7 +407,7 @@ proof fn settled_rows_are_live(cluster: Cluster) {
     }
   }
 
-  claim if cluster.is_settled() {
+  claim if cluster.has_no_requests_or_markers() {
     every number: Text {
       if cluster.live.get(number) is some(part) {
         cluster.stores.get(cluster.layout.shard_of(part.supplier)) is some(store)

@@ -21,7 +21,7 @@ fn is_idle(desk: Desk) -> Bool {
   desk.requests.is_empty() and desk.coordinator.decided.is_empty()
 }
 
-// Runs the cluster on a perfect network until it's quiet, and returns the requests' outcomes.
+// Runs the cluster on a perfect network until it's idle, and returns the requests' outcomes.
 fn Cluster.settle(edit self) -> List<Outcome> {
   var outcomes = List<Outcome>()
   loop {
@@ -33,7 +33,9 @@ fn Cluster.settle(edit self) -> List<Outcome> {
       }
     }
 
-    if @network.in_flight.is_empty() and @is_settled() and @desks.all((_, desk) => is_idle(desk)) {
+    if @network.in_flight.is_empty()
+        and @has_no_requests_or_markers()
+        and @desks.all((_, desk) => is_idle(desk)) {
       return outcomes
     }
 

@@ -29,8 +29,8 @@ fn Options.faults(self) -> Faults {
 }
 
 fn play(script: Script, options: Options) {
-  // The count of live parts is only right once the cluster has settled.
-  claim before Tally.summary(_, ended) { ended.cluster.is_settled() }
+  // The count of live parts is only right once every request and marker is gone.
+  claim before Tally.summary(_, ended) { ended.cluster.has_no_requests_or_markers() }
 
   // Time never passes with events unreported, so they can't pile up, however long a wait lasts.
   claim before Simulation.tick(running) { running.log.is_empty() }

@@ -124,10 +124,10 @@ fn locate(part: Part, layout: Layout) -> Text {
   "{part.number} ({part.supplier}, {layout.shard_of(part.supplier).name()})"
 }
 
-// The rows as the shards really hold them. Until the cluster settles, a moving part may have two
-// rows or none.
+// The rows as the shards really hold them. While it has markers, a moving part may have two rows or
+// none.
 pub fn catalog(simulation: Simulation) -> Text {
-  proved require simulation.cluster.is_settled()
+  proved require simulation.cluster.has_no_requests_or_markers()
 
   var rows: List<List<Text>> = [["NUMBER", "SUPPLIER", "SHARD", "DESCRIPTION"]]
   for (part, place) in simulation.cluster.rows() {

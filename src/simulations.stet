@@ -85,9 +85,10 @@ pub fn Simulation.advance(edit self, ticks: Ticks, after_tick: fn(edit Simulatio
   }
 }
 
-// Runs until every request is answered and every marker is gone. Old messages may still be out.
+// Runs until every request is answered and every marker is gone. It then waits for each write to be
+// confirmed to its desk, except where that needs a node that's down. Old messages may still be out.
 pub fn Simulation.settle(edit self, after_tick: fn(edit Simulation) = keep_log) {
-  while not @is_quiet() {
+  while not @is_wait_over() {
     @tick()
     after_tick(edit self)
   }
@@ -95,19 +96,28 @@ pub fn Simulation.settle(edit self, after_tick: fn(edit Simulation) = keep_log) 
 
 // Runs until nothing is left to happen, unless a node comes back.
 pub fn Simulation.finish(edit self, after_tick: fn(edit Simulation) = keep_log) {
-  claim @cluster.is_settled()
+  claim @cluster.has_no_requests_or_markers()
 
-  while not (@cluster.network.in_flight.is_empty() and @is_quiet()) {
+  while not @is_run_over() {
     @tick()
     after_tick(edit self)
   }
 }
 
-fn Simulation.is_quiet(self) -> Bool { @cluster.is_settled() and not @expects_confirmation() }
+fn Simulation.is_run_over(self) -> Bool {
+  @cluster.network.in_flight.is_empty() and @is_wait_over()
+}
+
+// The catalog is complete once the requests and markers are gone, but a desk repeats its commits
+// until they're confirmed. Waiting for that too lets the next line start with those desks idle, and
+// every later tick that's printed counts on it. It isn't worth sitting out a crash for.
+fn Simulation.is_wait_over(self) -> Bool {
+  @cluster.has_no_requests_or_markers() and not @can_confirm_a_write()
+}
 
 // Whether a desk has yet to hear that a write was made, and can do so with no node coming back. A
 // store that's down may have said so before it crashed.
-fn Simulation.expects_confirmation(self) -> Bool {
+fn Simulation.can_confirm_a_write(self) -> Bool {
   can_ask = @cluster.desks.any(
     (name, desk) => desk.coordinator.decided.any(
       marker => @is_up(:desk(name)) and @is_up(:store(marker.write.place))
@@ -154,7 +164,7 @@ fn Simulation.crash_at_random(edit self) {
 
 fn Simulation.fire_timers(edit self) {
   for node in copy @nodes {
-    if @down_until.has(node) { continue }
+    if not @is_up(node) { continue }
     report = @cluster.fire_timer(node)
     @finish_step(node, report)
   }
@@ -162,7 +172,7 @@ fn Simulation.fire_timers(edit self) {
 
 fn Simulation.arrive(edit self, packet: Int) {
   node = @cluster.network.in_flight[packet].receiver()
-  if @down_until.has(node) or @happens(@faults.loss) { return @lose(packet) }
+  if not @is_up(node) or @happens(@faults.loss) { return @lose(packet) }
 
   @traffic.delivered += 1
   report = @cluster.deliver(packet)
@@ -181,7 +191,7 @@ fn Simulation.finish_step(edit self, node: Node, report: Report) {
   if report.cleared is some(marker) { @record(node, :cleared(marker)) }
 
   for packet in @first_unscheduled_packet..@cluster.network.next_packet {
-    if @down_until.has(node) { @lose(packet) } else { @schedule(packet, @faults.max_delay) }
+    if @is_up(node) { @schedule(packet, @faults.max_delay) } else { @lose(packet) }
   }
 
   @first_unscheduled_packet = @cluster.network.next_packet
