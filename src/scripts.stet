@@ -27,9 +27,10 @@ data Draft { desk: Text, line_number: Int, lines: List<Line> = [] }
 // What the lines so far have said.
 data Reader {
   layout: Layout,
-  numbered_steps: List<(Int, Step)> = [],
+  steps: List<Step> = [],
   desk_names: Set<Text> = Set(),
-  closed: Set<Text> = Set(),  // The suppliers that earlier merges close.
+  closed: Set<Text> = Set(),              // The suppliers that earlier merges close.
+  crashed_desks: List<(Int, Text)> = [],  // With the number of each `crash` line.
   draft: Draft? = none,
 }
 
@@ -43,10 +44,7 @@ pub fn parse(input: [u8], layout: Layout) -> Script {
 
   reader.check_group_is_ended()
   reader.check_crashed_desks_exist()
-  Script {
-    desk_names: reader.desk_names.keys(),
-    steps: reader.numbered_steps.map(((_, step)) => step),
-  }
+  Script { desk_names: reader.desk_names.keys(), steps: reader.steps }
 }
 
 // A line has to be right in itself before it's asked whether it fits in a group.
@@ -62,7 +60,8 @@ fn Reader.read(edit self, line: [u8], line_number: Int) {
 fn Reader.push(edit self, take step: Step, line_number: Int) {
   if step is :submit(desk, _) { @desk_names.add(desk) }
   if step is :submit(_, :merge(from, _)) { @closed.add(from) }
-  @numbered_steps.push((line_number, step))
+  if step is :crash(:desk(name), _) { @crashed_desks.push((line_number, name)) }
+  @steps.push(step)
 }
 
 fn Reader.check_group_is_ended(self) {
@@ -73,10 +72,8 @@ fn Reader.check_group_is_ended(self) {
 
 // A desk may crash before its first request, so this waits until all of them are known.
 fn Reader.check_crashed_desks_exist(self) {
-  for (line_number, step) in @numbered_steps {
-    if step is :crash(:desk(name), _) and not @desk_names.has(name) {
-      fail BadLine { line_number, problem: :unknown_node }
-    }
+  for (line_number, name) in @crashed_desks {
+    if not @desk_names.has(name) { fail BadLine { line_number, problem: :unknown_node } }
   }
 }
 
@@ -129,7 +126,7 @@ fn parse_line(line: [u8], layout: Layout, closed: Set<Text>) -> Item? {
   is_utf8 = line.utf8() is not none
   if is_utf8 and (text.is_empty() or text.starts_with("#")) { return none }
 
-  is_text = is_utf8 and text.char_list().all(c => c == '\t' or not c.is_unsafe_to_print())
+  is_text = is_utf8 and text.chars.all(c => c == '\t' or not c.is_unsafe_to_print())
   words = text.split_in(ascii_set(" \t")).filter(word => not word.is_empty())
   if not is_text { fail problem_of_non_text(words, layout, closed) }
   parse_item(words, layout, closed)
