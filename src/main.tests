@@ -8,6 +8,21 @@ fn with_tool(scene: fn()) {
   scenarios.run(main, autostart: false, files: [("tour", tour.utf8_lossy())], scene)
 }
 
+// The command succeeds, and prints just this.
+fn check_output(options: Str, script: Str, output: Str) {
+  with_tool(() => {
+    expect run_command(options, input: script) == CommandResult { stdout: output }
+  })
+}
+
+// The command refuses the script with just this message, and runs none of it.
+fn check_refused(script: Str, message: Str) {
+  with_tool(() => {
+    expect run_command("", input: script)
+      == CommandResult { exit_code: 1, stderr: "parts: {message}\n" }
+  })
+}
+
 test "the tour prints lookups, a collision and a cleanup" with scenarios {
   with_tool(() => {
     expected = CommandResult { stdout: tour_output.utf8_lossy() }
@@ -103,9 +118,7 @@ test "an edit may name the closed supplier that its part already has" with scena
     live parts: 2
 
     """
-  with_tool(() => {
-    expect run_command("", input: script) == CommandResult { stdout: output }
-  })
+  check_output("", script, output)
 }
 
 test "a late copy of an add's message leaves no marker at a closed supplier" with scenarios {
@@ -129,9 +142,7 @@ test "a lookup says to wait while its part's shard is down" with scenarios {
     live parts: 1
 
     """
-  with_tool(() => {
-    expect run_command("-q", input: script) == CommandResult { stdout: totals }
-  })
+  check_output("-q", script, totals)
 }
 
 test "so it does while its index node is down" with scenarios {
@@ -144,9 +155,7 @@ test "so it does while its index node is down" with scenarios {
     live parts: 0
 
     """
-  with_tool(() => {
-    expect run_command("-q --indexes 1", input: script) == CommandResult { stdout: totals }
-  })
+  check_output("-q --indexes 1", script, totals)
 }
 
 test "a slow network alone doesn't make a lookup say to wait" with scenarios {
@@ -165,9 +174,7 @@ test "a slow network alone doesn't make a lookup say to wait" with scenarios {
     live parts: 1
 
     """
-  with_tool(() => {
-    expect run_command("--delay 50 --seed 3", input: script) == CommandResult { stdout: output }
-  })
+  check_output("--delay 50 --seed 3", script, output)
 }
 
 test "--quiet prints only the totals" with scenarios {
@@ -199,9 +206,7 @@ test "--answers prints them in the script's order, whatever the faults" with sce
 
     """
   faults = each("", "--loss 40 --repeats 40 --delay 5 --crashes 30")
-  with_tool(() => {
-    expect run_command("--answers {faults}", input: script) == CommandResult { stdout: output }
-  })
+  check_output("--answers {faults}", script, output)
 }
 
 test "--answers can't be used with --quiet" with scenarios {
@@ -211,10 +216,12 @@ test "--answers can't be used with --quiet" with scenarios {
   })
 }
 
-test "a bad script or option is refused before anything runs" with scenarios {
+test "a crash of a buyer who has no request is a mistake in the script" with scenarios {
+  check_refused("ann: add B-1 acme\ncrash bob 5\n", "line 2: there's no such node")
+}
+
+test "a missing file or a bad option is refused before anything runs" with scenarios {
   with_tool(() => {
-    expect run_command("", input: "ann: add B-1 acme\ncrash bob 5\n")
-      == CommandResult { exit_code: 1, stderr: "parts: line 2: there's no such node\n" }
     expect run_command("x")
       == CommandResult { exit_code: 2, stderr: "parts: \"x\": no such file or folder\n" }
     expect run_command(each("tour --loss 91", "tour --shards 0", "tour --delay 0")).exit_code == 2
@@ -226,19 +233,15 @@ test "a merge that names a closed supplier is a mistake in the script" with scen
     ("ann: add B-1 acme\nmerge acme bolton\nwait\nmerge crane acme\n", 4),
     ("merge acme bolton\nmerge acme crane\n", 2),
   )
-  stderr = "parts: line {line}: an earlier merge has closed one of these suppliers\n"
-  with_tool(() => {
-    expect run_command("", input: script) == CommandResult { exit_code: 1, stderr }
-  })
+  check_refused(script, "line {line}: an earlier merge has closed one of these suppliers")
 }
 
 test "a number that only looks like another is a mistake in the script" with scenarios {
   line = each("add B-1\u{200b} acme", "add B-1\u{a0} acme", "edit B-1 number=B\u{2011}2")
-  with_tool(() => {
-    refusal = run_command("", input: "ann: add B-1 acme\nann: {line}\n")
-    expect refusal.exit_code == 1 and refusal.stdout.is_empty()
-    expect refusal.stderr.starts_with("parts: line 2: ") and refusal.stderr.contains("ASCII")
-  })
+  check_refused(
+    "ann: add B-1 acme\nann: {line}\n",
+    "line 2: a part number may hold only the ASCII characters from ! to ~",
+  )
 }
 
 test "a mistake in a group gives its line, and says that it's in a group" with scenarios {
@@ -253,10 +256,7 @@ test "a mistake in a group gives its line, and says that it's in a group" with s
     ),
     ("ann: add B-1 acme\nann: add B-2", "in a group: expected add NUMBER SUPPLIER [DESCRIPTION]"),
   )
-  with_tool(() => {
-    expect run_command("", input: "ann: begin\n{lines}\nann: end\n")
-      == CommandResult { exit_code: 1, stderr: "parts: line 3: {message}\n" }
-  })
+  check_refused("ann: begin\n{lines}\nann: end\n", "line 3: {message}")
 }
 
 test "an empty script leaves an empty catalog" with scenarios {
@@ -298,12 +298,6 @@ test "the seed decides a faulty run, and is 1 by default" with scenarios {
     first = run_command("tour --loss 20 --seed 1")
     expect run_command("tour --loss 20") == first
     expect run_command("tour --loss 20 --seed 2").stdout != first.stdout
-  })
-}
-
-fn check_output(options: Str, script: Str, output: Str) {
-  with_tool(() => {
-    expect run_command(options, input: script) == CommandResult { stdout: output }
   })
 }
 
@@ -754,10 +748,7 @@ test "a list takes one word, can't be in a group, and is named among the request
       "line 1: expected lookup, list, add, edit, begin or end after the buyer's name",
     ),
   )
-  with_tool(() => {
-    expect run_command("", input: script)
-      == CommandResult { exit_code: 1, stderr: "parts: {message}\n" }
-  })
+  check_refused(script, message)
 }
 
 test "a misplaced field is a mistake in the script" with scenarios {
@@ -766,11 +757,10 @@ test "a misplaced field is a mistake in the script" with scenarios {
     "add B-2 supplier=acme description=nut",
     "add B-2 supplier=acme nut",
   )
-  with_tool(() => {
-    refusal = run_command("", input: "ann: add B-1 acme\nann: {line}\n")
-    expect refusal.exit_code == 1 and refusal.stdout.is_empty()
-    expect refusal.stderr.starts_with("parts: line 2: ") and refusal.stderr.contains("field")
-  })
+  check_refused(
+    "ann: add B-1 acme\nann: {line}\n",
+    "line 2: a field belongs in an edit, ahead of the description and not in another field",
+  )
 }
 
 test "a name with an invisible character is a mistake, which gives its code" with scenarios {
@@ -778,11 +768,10 @@ test "a name with an invisible character is a mistake, which gives its code" wit
     ("ann: add B-1 acme\u{a0} bolt\nwait\nmerge acme bolton\n", 1, "U+00A0"),
     ("ann: add B-1 acme\n\u{200b}ann: edit B-1 number=B-2\n", 2, "U+200B"),
   )
-  with_tool(() => {
-    refusal = run_command("", input: script)
-    expect refusal.exit_code == 1 and refusal.stdout.is_empty()
-    expect refusal.stderr.starts_with("parts: line {line}: ") and refusal.stderr.contains(code)
-  })
+  check_refused(
+    script,
+    "line {line}: a name can't hold white space or an invisible character: {code}",
+  )
 }
 
 test "a name is the same however its accent was typed" with scenarios {
@@ -1015,13 +1004,6 @@ test "a file may have byte-order marks, CR LF, tabs and no last line end" with s
   with_tool(() => {
     scenarios.write_file("saved.txt", saved)
     expect run_command("saved.txt --answers") == CommandResult { stdout: output }
-  })
-}
-
-fn check_refused(script: Str, message: Str) {
-  with_tool(() => {
-    expect run_command("", input: script)
-      == CommandResult { exit_code: 1, stderr: "parts: {message}\n" }
   })
 }
 
