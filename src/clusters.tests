@@ -4,6 +4,7 @@ import ./messages { MoveId }
 import ./networks { Message }
 import ./parts { Write }
 import ./requests { Change, Outcome }
+import ./workloads { pick }
 
 const bolt = Part { number: "B-1", supplier: "acme", description: "bolt" }
 const nut = Part { number: "B-2", supplier: "crane", description: "nut" }
@@ -281,8 +282,6 @@ test "so it does when a stray marker keeps a merger asking" { check_recovery(386
 
 // With three shards, each of these has one to itself.
 const suppliers: List<Text> = ["acme", "bolton", "crane"]
-
-fn pick(edit rng: random.Rng, names: [Text]) -> Text { names[rng.below(names.size)] }
 
 fn random_request(edit rng: random.Rng) -> Request {
   number = pick(edit rng, ["B-1", "B-2", "B-3"])
