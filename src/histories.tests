@@ -7,9 +7,16 @@ import ./requests { Change, Outcome, Request }
 import ./simulations { Faults, Record, Simulation }
 import ./workloads { Suppliers, Weather, desk_names, pick, random_group, random_step }
 
-// A request's outcome, or one move of a merger, between two positions in the log. One with no
-// outcome is a merger's closing of its supplier, or a group's finding that its suppliers are open.
-data Operation { request: Request, outcome: Outcome?, start: Int, end: Int }
+// What happens to the plain catalog at one instant.
+type Action =
+  | answer(Request, Outcome)  // Each move of a merger is one of these too.
+  | close(supplier: Text)     // A merger does this before its first line.
+  // A group sees which suppliers are closed. It may commit after one of its own closes, if that row
+  // was marked in time.
+  | see_closed
+
+// An action whose instant lies between two positions in the log.
+data Operation { action: Action, start: Int, end: Int }
 
 // One desk's operations. This also checks that it answers all of its requests, in order.
 fn operations_of(desk: Str, log: [Record]) -> Deque<Operation> {
@@ -17,7 +24,8 @@ fn operations_of(desk: Str, log: [Record]) -> Deque<Operation> {
   for at, record in log {
     if record.node != :desk(desk) { continue }
     if record.event is :news(:moved(_) | :answered(:merge(_, _), _)) and moved == 0 {
-      operations.push_back(Operation { request: waiting[0], outcome: none, start, end: at })
+      :merge(from, _) = waiting[0] else panic("only a merger has such news")
+      operations.push_back(Operation { action: :close(from), start, end: at })
     }
 
     match record.event {
@@ -26,23 +34,17 @@ fn operations_of(desk: Str, log: [Record]) -> Deque<Operation> {
         waiting.push_back(request)
       }
       :news(:moved(move)) => {
-        operations.push_back(Operation {
-          request: waiting[0],
-          outcome: :done(move),
-          start,
-          end: at,
-        })
-
+        operations.push_back(Operation { action: :answer(waiting[0], :done(move)), start, end: at })
         (start, moved) = (at, moved + 1)
       }
       :news(:answered(request, outcome)) => {
         expect waiting.pop_front() == request
         if outcome is :merged(count) { expect count == moved }
         if outcome is :group_done(_) {
-          operations.push_back(Operation { request, outcome: none, start, end: at })
+          operations.push_back(Operation { action: :see_closed, start, end: at })
         }
 
-        operations.push_back(Operation { request, outcome, start, end: at })
+        operations.push_back(Operation { action: :answer(request, outcome), start, end: at })
         (start, moved) = (at, 0)
       }
       else => {}
@@ -129,9 +131,41 @@ data Progress {
   done: List<Int>,
   parts: List<Part> = [],
   closed: List<Text> = [],
-  // What each desk's group found closed. It may commit after one of its suppliers closes, if that
-  // row was marked in time.
-  found_closed: List<List<Text>>,
+  seen_closed: List<List<Text>>,  // By each desk's group, until it's answered.
+}
+
+// Returns none if the model doesn't allow this to be the desk's next action.
+fn Progress.after(self, desk: Int, action: Action) -> Progress? {
+  var next = copy self
+  next.done[desk] += 1
+  next.seen_closed[desk] = []
+  match action {
+    :close(supplier) => next.closed.push(supplier)
+    :see_closed => next.seen_closed[desk] = @closed
+    :answer(request, outcome) => {
+      catalog = Map.of(@parts, part => (part.number, part))
+      closed = if outcome is :group_done(_) { @seen_closed[desk] } else { @closed }
+      if not allows(catalog, closed, request, outcome) { return none }
+      next.parts = parts_after(catalog, outcome)
+    }
+  }
+
+  next
+}
+
+fn parts_after(take catalog: Map<Text, Part>, outcome: Outcome) -> List<Part> {
+  moves: List<Move> = match outcome {
+    :done(move) => [move]
+    :group_done(made) => made
+    else => []
+  }
+
+  for move in moves {
+    if move.before is some(before) { catalog.swap_remove(before.number) }
+  }
+
+  for move in moves { catalog[move.after.number] = move.after }
+  catalog.values().sorted_by(part => part.number[..])
 }
 
 // Searches for an order of the remaining operations that the model allows, and that leaves `rows`.
@@ -147,44 +181,8 @@ fn can_order(
   first_end = next.filter_map(operation => operation?.end).min() else return now.parts == rows
   for desk, candidate in next {
     operation = candidate else continue
-    var catalog = Map.of(now.parts, part => (part.number, part))
     if operation.start > first_end { continue }
-    closed = if operation.outcome is some(:group_done(_)) {
-      now.found_closed[desk]
-    } else {
-      now.closed
-    }
-
-    if operation.outcome is some(outcome)
-        and not allows(catalog, closed, operation.request, outcome) {
-      continue
-    }
-
-    moves: List<Move> = match operation.outcome {
-      some(:done(move)) => [move]
-      some(:group_done(made)) => made
-      else => []
-    }
-
-    for move in moves {
-      if move.before is some(before) { catalog.swap_remove(before.number) }
-    }
-
-    for move in moves { catalog[move.after.number] = move.after }
-
-    var after = Progress { ..now, parts: catalog.values().sorted_by(part => part.number[..]) }
-
-    if operation.outcome is none and operation.request is :merge(from, _) {
-      after.closed.push(from)
-    }
-
-    after.found_closed[desk] = if operation.outcome is none and operation.request is :group(_) {
-      now.closed
-    } else {
-      []
-    }
-
-    after.done[desk] += 1
+    after = now.after(desk, operation.action) else continue
     if can_order(desks, after, rows, edit tried) { return true }
   }
 
@@ -197,7 +195,7 @@ fn is_linearizable(desks: [Deque<Operation>], rows: [Part]) -> Bool {
     desks,
     Progress {
       done: List.filled(desks.size, 0),
-      found_closed: List.filled(desks.size, List<Text>()),
+      seen_closed: List.filled(desks.size, List<Text>()),
     },
     rows,
     edit tried,
@@ -322,16 +320,15 @@ test "the judge refuses a run in which half of a group is seen" {
   parts = ["B-1", "B-2"].map(number => Part { number, supplier: "acme", description: "" })
   request = Request.group(Group([:add(parts[0]), :add(parts[1])]))
   moves = List.filled_by(2, at => Move { before: none, after: parts[at] })
-  group = Operation { request, outcome: :group_done(moves), start: 0, end: 9 }
+  group = Operation { action: :answer(request, :group_done(moves)), start: 0, end: 9 }
   (hit_at, miss_at) = each((1, 3), (3, 1))
   hit = Operation {
-    request: :look_up("B-1"),
-    outcome: :found(parts[0]),
+    action: :answer(:look_up("B-1"), :found(parts[0])),
     start: hit_at,
     end: hit_at + 1,
   }
 
-  miss = Operation { request: :look_up("B-2"), outcome: :missing, start: miss_at, end: miss_at + 1 }
+  miss = Operation { action: :answer(:look_up("B-2"), :missing), start: miss_at, end: miss_at + 1 }
   expect is_linearizable([Deque.of([group]), Deque.of([hit]), Deque.of([miss])], parts)
     == (miss_at < hit_at)
 }
@@ -339,13 +336,12 @@ test "the judge refuses a run in which half of a group is seen" {
 test "the judge refuses a lookup that misses a part, unless it overlaps the add" {
   bolt = Part { number: "B-1", supplier: "acme", description: "bolt" }
   add = Operation {
-    request: :add(bolt),
-    outcome: :done(Move { before: none, after: bolt }),
+    action: :answer(:add(bolt), :done(Move { before: none, after: bolt })),
     start: 0,
     end: 2,
   }
 
-  miss = Operation { request: :look_up("B-1"), outcome: :missing, start: 3, end: 4 }
+  miss = Operation { action: :answer(:look_up("B-1"), :missing), start: 3, end: 4 }
   expect not is_linearizable([Deque.of([add]), Deque.of([miss])], [bolt])
   expect is_linearizable([Deque.of([add]), Deque.of([Operation { ..miss, start: 1 }])], [bolt])
   expect not is_linearizable([Deque.of([add])], [])
@@ -353,10 +349,14 @@ test "the judge refuses a lookup that misses a part, unless it overlaps the add"
 
 test "the judge has a supplier close between its merger's start and its first line" {
   bolt = Part { number: "B-1", supplier: "acme", description: "bolt" }
-  closing = Operation { request: :merge("acme", "bolton"), outcome: none, start: 2, end: 3 }
+  closing = Operation { action: :close("acme"), start: 2, end: 3 }
   (start, is_early) = each((0, true), (4, false))
-  refused = Operation { request: :add(bolt), outcome: :closed("acme"), start, end: start + 1 }
-  added = Operation { ..refused, outcome: :done(Move { before: none, after: bolt }) }
+  refused = Operation { action: :answer(:add(bolt), :closed("acme")), start, end: start + 1 }
+  added = Operation {
+    ..refused,
+    action: :answer(:add(bolt), :done(Move { before: none, after: bolt })),
+  }
+
   expect is_linearizable([Deque.of([closing]), Deque.of([added])], [bolt]) == is_early
   expect is_linearizable([Deque.of([closing]), Deque.of([refused])], []) != is_early
 }
