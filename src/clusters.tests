@@ -77,24 +77,6 @@ test "two parts can't trade numbers" {
   expect cluster.rows() == stocked().rows()
 }
 
-test "a crash at any point of a move leaves it made exactly once" {
-  var cluster = stocked(), outcomes = List<Outcome>()
-  _ = cluster.submit("ann", to_bolton)
-
-  // The move takes 20 messages: two questions, four marks and four commits, each with a reply.
-  for _ in 0..each(0..=20) {
-    if cluster.deliver_oldest().news is [:answered(_, outcome)] { outcomes.push(outcome) }
-  }
-
-  _ = cluster.crash(:desk("ann"))
-  if each(false, true) {
-    for packet in cluster.network.in_flight.keys() { cluster.drop_packet(packet) }
-  }
-
-  expect outcomes + cluster.settle() == [:done(Move { before: bolt, after: moved_bolt })]
-  expect cluster.rows() == [(nut, :shard(1)), (moved_bolt, :shard(2))]
-}
-
 fn renumber(number: Str, wanted: Str) -> Line { :change(number, Change { number: wanted }) }
 
 const trade = Request.group(Group([renumber("B-1", "B-2"), renumber("B-2", "B-1")]))
@@ -104,13 +86,13 @@ const traded: List<Move> = [
   Move { before: nut, after: Part { ..nut, number: "B-1" } },
 ]
 
-test "a crash at any point of a group leaves it made exactly once" {
+// Ann's desk crashes after each count of messages, and those in flight are lost or not. Her request
+// still has just this outcome. Returns the rows that it leaves.
+fn rows_after_crash(request: Request, message_count: Int, outcome: Outcome) -> List<(Part, Place)> {
   var cluster = stocked(), outcomes = List<Outcome>()
-  _ = cluster.submit("ann", trade)
-
-  // It takes 32 messages: four questions, six marks and six commits, each with a reply.
-  for _ in 0..each(0..=32) {
-    if cluster.deliver_oldest().news is [:answered(_, outcome)] { outcomes.push(outcome) }
+  _ = cluster.submit("ann", request)
+  for _ in 0..each(0..=message_count) {
+    if cluster.deliver_oldest().news is [:answered(_, early)] { outcomes.push(early) }
   }
 
   _ = cluster.crash(:desk("ann"))
@@ -118,8 +100,20 @@ test "a crash at any point of a group leaves it made exactly once" {
     for packet in cluster.network.in_flight.keys() { cluster.drop_packet(packet) }
   }
 
-  expect outcomes + cluster.settle() == [:group_done(traded)]
-  expect cluster.rows() == [(traded[1].after, :shard(1)), (traded[0].after, :shard(3))]
+  expect outcomes + cluster.settle() == [outcome]
+  cluster.rows()
+}
+
+// It takes 20 messages: two questions, four marks and four commits, each with a reply.
+test "a crash at any point of a move leaves it made exactly once" {
+  expect rows_after_crash(to_bolton, 20, :done(Move { before: bolt, after: moved_bolt }))
+    == [(nut, :shard(1)), (moved_bolt, :shard(2))]
+}
+
+// It takes 32 messages: four questions, six marks and six commits, each with a reply.
+test "a crash at any point of a group leaves it made exactly once" {
+  expect rows_after_crash(trade, 32, :group_done(traded))
+    == [(traded[1].after, :shard(1)), (traded[0].after, :shard(3))]
 }
 
 test "at no point of a trade is either number missing or free" {
