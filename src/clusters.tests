@@ -69,7 +69,7 @@ test "of two renumberings that race for a number, one is refused with its part i
   expect cluster.rows() == [(nut, :shard(1)), (moved_bolt, :shard(2))]
 }
 
-test "two parts can't trade numbers" {
+test "two parts can't trade numbers by separate edits, outside a group" {
   var cluster = stocked()
   _ = cluster.submit("ann", :change("B-1", Change { number: "B-2" }))
   _ = cluster.submit("bob", :change("B-2", Change { number: "B-1" }))
@@ -270,9 +270,15 @@ test "after any order of steps, a working network answers all and clears every m
   check_recovery(seed)
 }
 
-test "so it does with groups" (seed: Int) { check_recovery(seed, groups: [trade]) }
+test "after any order of steps with groups, a working network answers all and clears every marker" (
+  seed: Int,
+) {
+  check_recovery(seed, groups: [trade])
+}
 
-test "so it does when a stray marker keeps a merger asking" { check_recovery(38654705672) }
+test "a working network answers all and clears every marker, though a stray one keeps a merger asking" {
+  check_recovery(38654705672)
+}
 
 // With three shards, each of these has one to itself.
 const suppliers: List<Text> = ["acme", "bolton", "crane"]

@@ -90,7 +90,7 @@ fn first_closed(moves: [Move], closed: [Text]) -> Text? {
   coordinator.closed_supplier(last)
 }
 
-test "the first move to a closed supplier refuses them all, whenever its row was marked" {
+test "of several moves, the first to a closed supplier refuses all, whenever its row was marked" {
   expect first_closed([add_nut, to_elgin], closed: ["elgin"]) == "elgin"
   expect first_closed([add_nut, to_elgin], closed: ["elgin", "crane"]) == "crane"
   expect first_closed([to_elgin, add_nut], closed: ["elgin", "crane"]) == "elgin"

@@ -119,7 +119,7 @@ test "a move that keeps getting its markers isn't stuck, however long it takes" 
   expect output.committed == [renumbering]
 }
 
-test "the next request starts with the first patience again" {
+test "the request after a stuck one starts with the first patience again" {
   var (desk, _) = start_renumbering()
   _ = desk.submit(renumber)
   (_, _, asked) = desk.sit_out_try()

@@ -275,16 +275,22 @@ test "racing buyers and mergers see one plain catalog" (seed: Int, weather: Weat
   check_run(Layout { shards: 3, indexes: 2 }, weather.faults, seed)
 }
 
-test "so they do when every write goes to one of two nodes" (seed: Int, weather: Weather) {
+test "racing buyers and mergers see one plain catalog on one shard and one index node" (
+  seed: Int,
+  weather: Weather,
+) {
   check_run(Layout { shards: 1, indexes: 1 }, weather.faults, seed)
 }
 
-test "so they do when groups race with them too" (seed: Int, weather: Weather) {
+test "racing buyers, mergers and groups see one plain catalog" (seed: Int, weather: Weather) {
   layout = each(Layout { shards: 3, indexes: 2 }, Layout { shards: 1, indexes: 1 })
   check_run(layout, weather.faults, seed, has_groups: true)
 }
 
-test "so they do when lists race with all of those" (seed: Int, weather: Weather) {
+test "racing buyers, mergers, groups and lists see one plain catalog" (
+  seed: Int,
+  weather: Weather,
+) {
   layout = each(Layout { shards: 3, indexes: 2 }, Layout { shards: 1, indexes: 1 })
   check_run(layout, weather.faults, seed, has_groups: true, has_lists: true)
 }

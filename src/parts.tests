@@ -64,7 +64,7 @@ test "parts that trade numbers leave both in the index, and are marked in one or
   ]
 }
 
-test "on one shard, they only replace each other's rows" {
+test "parts that trade numbers on one shard only replace each other's rows" {
   expect outline_all(trade(bolt, Part { ..bolt, number: "B-4" }))
     == ["replace B-1 on shard-3", "replace B-4 on shard-3"]
 }

@@ -309,7 +309,7 @@ test "a move to a shard that's down doesn't keep its supplier from being listed"
 }
 
 // Each part has two buyers, so one marks it while the other rests, and some row is always marked.
-test "nor do stuck moves that take turns" {
+test "stuck moves that take turns don't keep their supplier from being listed" {
   nut = Part { ..bolt, number: "B-2" }
   var simulation = Simulation(layout, ["ann", "bob", "cy", "di", "ed"], Faults {}, 1)
   for part in [bolt, nut] { simulation.submit("ann", :add(part)) }
