@@ -1,50 +1,98 @@
 # Parts that change shards
 
-A simulated parts catalog. Rows are sharded by supplier, and an index of part numbers is sharded by
-number on other nodes. The command plays a script of lookups, lists, edits, renumberings, groups
-and supplier mergers through crashes and lost, repeated and reordered messages. It prints each
-answer, refused collision, abandoned move and cleanup, and then the catalog and some totals.
+This program simulates a parts catalog that's spread over several machines, called *nodes*. It shows
+that a part can move between them without being lost or sharing its number, even while nodes crash
+and messages go astray. You give it a script of buyers' requests, and it prints what happens.
+
+A part's row is kept on its supplier's *shard*, so a part moves when its supplier changes. *Index
+nodes* say which shard has each part number. Each buyer has a node too, called a *desk*, which
+carries out that buyer's requests. While a desk changes a part, it has a *marker* put on each entry
+that will change, and other buyers have to wait for that entry. Simulated time is counted in
+*ticks*, and by default a message takes one.
+
+## A first run
+In examples/first.txt, Ann adds a bolt and then gives it a new supplier. Seven ticks into that move,
+her desk crashes for 20 ticks, and Bob looks for the bolt.
+
+    ann: add B-1 acme hex bolt
+    wait
+    ann: edit B-1 supplier=bolton
+    wait 7
+    crash ann 20
+    bob: lookup B-1
+
+Build the program, and run that script:
 
     stet build
-    tmp/main examples/tour.txt
+    tmp/main examples/first.txt
+
+It prints each event with its tick and its node, then the catalog, and then some totals:
+
+         6  ann      add B-1: done, B-1 (acme, shard-3)
+        15  ann      crashed
+        15  ann      abandoned move 2 of B-1: lost in the crash
+        17  bob      lookup B-1: wait
+        35  ann      restarted
+        38  shard-3  cleanup: cleared the marker on B-1 (ann, move 2)
+        38  index-2  cleanup: cleared the marker on B-1 (ann, move 2)
+        43  bob      lookup B-1: found B-1 (acme, shard-3), "hex bolt"
+        49  ann      edit B-1: done, B-1 (acme, shard-3) -> B-1 (bolton, shard-2)
+
+    NUMBER  SUPPLIER  SHARD    DESCRIPTION
+    B-1     bolton    shard-2  hex bolt
+
+    ticks: 51, crashes: 1
+    messages delivered: 88, lost: 14, repeated: 0
+    requests: 3, lookups told to wait: 1, collisions refused: 0
+    moves abandoned: 1, markers cleared: 2, markers left: 0
+    live parts: 1
+
+Bob is told to wait, and is never told that the bolt is missing. When Ann's desk is back, the
+markers of its lost move are cleared, and it makes the move again.
+
+examples/tour.txt is a longer script, with a race for a number and two mergers of suppliers. Its
+output is in examples/tour.out.
+
+## Options
+The program reads the script that you name, or else standard input. The network has no faults unless
+you ask for them, like this:
+
     tmp/main examples/tour.txt --loss 20 --repeats 20 --delay 5 --crashes 10 --seed 7
-    tmp/main --help
 
-The first run's whole output is in examples/tour.out. Here a crash interrupts a move, at tick 37:
+| Option | What it does |
+|-|-|
+| `--delay N` | Each message takes from 1 to N ticks, so one can overtake another. N is 1 by default, and at most 1,000. |
+| `--loss N` | N percent of the messages are lost. N is at most 90. |
+| `--repeats N` | N percent of the messages that arrive do so again later. N is at most 90. |
+| `--crashes N` | Nodes crash at random, up to N times in all. Each comes back after a short while. |
+| `--seed N` | This decides every random choice, so the same seed gives the same run. It's 1 by default. |
+| `--shards N`, `--indexes N` | These set how many shards and index nodes there are. The defaults are 3 and 2, and the limit is 1,000 of each. |
+| `-q`, `--quiet` | Only the totals are printed. |
+| `--answers` | Only each request's final answer is printed, in the script's order, and then the catalog. The run itself is the same. It can't go with `-q`. |
 
-        37  ann      crashed
-        37  ann      abandoned move 4 of B-100: lost in the crash
-        39  bob      lookup B-100: wait
-        57  ann      restarted
-        59  shard-3  cleanup: cleared the marker on B-100 (ann, move 4)
-        59  index-2  cleanup: cleared the marker on B-100 (ann, move 4)
-        64  bob      lookup B-100: found B-100 (acme, shard-3), "hex bolt"
-        70  ann      edit B-100: done, B-100 (acme, shard-3) -> B-100 (bolton, shard-2)
+To see whether faults changed anything, compare two runs' `--answers` with `diff`.
 
-`--answers` prints just each request's final answer, in the script's order, and then the catalog. So
-two runs can be compared with `diff`, to see whether faults changed anything. It changes only what's
-printed, and not the run. It can't go with `-q`.
-
-It exits with 1 for a mistake in the script, with 2 for a bad option or a file it can't read, and
-with 101 if it can't write its output.
+The program exits with 1 for a mistake in the script, with 2 for a bad option or a file that it
+can't read, and with 101 if it can't write its output.
 
 ## Scripts
-Time passes only at a `wait` and at the script's end. Each buyer's requests run in order, and race
-with other buyers' and with mergers. A line that starts with `#` is a comment. The whole script is
-checked before any of it runs. A crashed node always comes back, with all that it had saved.
+The whole script is checked before any of it runs. Time passes only at a `wait` and at the script's
+end. Each buyer's requests run in order, and race with other buyers' and with mergers. A line that
+starts with `#` is a comment.
 
 | Line | What it does |
 |-|-|
 | `ann: add B-100 acme hex bolt` | Adds a part, with its number, supplier and description. |
 | `ann: lookup B-100` | Looks one up. If it's held up, it says "wait", and asks again until it has an answer. |
 | `ann: list acme` | Shows all of a supplier's parts. If it's held up, it says "wait" as a lookup does. |
-| `ann: edit B-100 supplier=bolton number=B-7 description=M8 bolt` | Sets any of these at once. A description goes last. |
-| `ann: begin` and `ann: end` | Make the lines between them a group, which happens all at once or not at all. |
-| `merge acme bolton` | Closes Acme for good, and moves all of its parts to Bolton. No later `merge` may name Acme. |
-| `crash shard-2 50` | Takes a node down for 50 ticks: `shard-N`, `index-N`, a buyer's desk or `mergers`. |
+| `ann: edit B-100 supplier=bolton number=B-7 description=M8 bolt` | Sets any of these at once. A description goes last. It's refused if another part has the new number. |
+| `ann: begin` and `ann: end` | Make the lines between them a *group*, which happens all at once or not at all. |
+| `merge acme bolton` | Starts a *merger*, which closes Acme to new parts for good, and moves its parts to Bolton one at a time. No later `merge` may name Acme. |
+| `crash shard-2 50` | Takes a node down for 50 ticks: `shard-N`, `index-N`, a buyer's desk, or `mergers`, which is the desk that runs mergers. It comes back with all that it had saved. |
 | `wait 7` | Lets 7 ticks pass. |
 | `wait` | Waits until every request is answered and every marker is gone. It then waits for no node that's down, and nor does the script's end. |
 
+### Numbers and names
 A part number may hold only the ASCII characters `!` to `~`. Any other is a mistake in the script.
 Suppliers, buyers and descriptions needn't be ASCII, so `Würth` works.
 
@@ -58,6 +106,8 @@ A part number, a supplier or a word of a description can't begin with `supplier=
 `description=`. That's a misplaced field, and a mistake in the script. `pitch=1.25` is fine.
 
 ### Lists
+A list prints a line for each part, and then their count:
+
     list acme: found B-100 (acme, shard-3), "hex bolt"
     list acme: found W-7 (acme, shard-3), "washer"
     list acme: done, 2 parts
@@ -69,6 +119,8 @@ A list asks only its supplier's shard, so other nodes may be down. But it waits 
 of that supplier's parts that's under way, and so for the desk that's making it, if that's down.
 
 ### Groups
+This group has two parts trade their numbers:
+
     ann: begin
     ann: edit L-1 number=R-1
     ann: edit R-1 number=L-1
@@ -83,11 +135,11 @@ Each line prints its usual "done", and then comes `group: done, 2 parts`. Or els
 and the answer is one line, such as `group: refused, L-1 is missing`.
 
 ### What can hold a request up
-A move is *stuck* if it needs a shard or an index node that's down. Its desk keeps abandoning it and
-trying again, so that others can reach the part. With one stuck request and no other fault, however
-long the crash, another buyer's lookup or list is answered within 5,000 times `--delay` ticks, if it
-doesn't need that node too. A stuck add, edit or group is answered within as long of the node's
-return.
+A move is *stuck* if it needs a shard or an index node that's down. Its desk waits a while,
+abandons it, and rests before it tries again, so that others can reach the part. With one stuck
+request and no other fault, however long the crash, another buyer's lookup or list is answered
+within 5,000 times `--delay` ticks, if it doesn't need that node too. A stuck add, edit or group is
+answered within as long of the node's return.
 
 **These waits have no such limit:**
 - A list may wait for a change to its supplier's parts, and so for that change's desk, for as long
@@ -96,13 +148,14 @@ return.
   fault at all.
 
 ## How a part moves
-Each buyer has a node, a *desk*, which runs a two-phase commit (src/desks.stet and
-src/coordinators.stet). The shards and index nodes are *stores* (src/stores.stet).
+A desk makes each move by a two-phase commit (src/desks.stet and src/coordinators.stet). The shards
+and index nodes follow the same rules, and are both called *stores* (src/stores.stet).
 
-1. The desk has a *marker* put on each entry that will change: the original row, the new number, the
+1. The desk has a marker put on each entry that will change: the original row, the new number, the
    old number and the new row. A lookup that meets a marker is told to wait.
 2. If the new number is taken, the desk releases its markers and refuses the edit.
-3. With every marker in place, it saves its decision, and the stores make the writes.
+3. With every marker in place, it saves its decision. The move has now *committed*, and the stores
+   make the writes.
 4. A store asks about any marker that gets old. If the desk has moved on with no decision saved for
    that marker, as after a crash, the store clears it.
 5. A store remembers each desk's latest move to have a marker there cleared or written. It puts no
@@ -113,98 +166,71 @@ and each new number. It then marks the original rows, and then the new numbers, 
 order, so two groups don't wait for each other. It all goes a message at a time, so a group of 100
 takes about 1,000 ticks, and lookups of its parts wait for much of that.
 
-A merger asks the old supplier's shard for its parts, and moves them until the shard lists none. Its
-first question closes the supplier. From then on the shard flags each new marker for a row of that
-supplier, and a desk that would bring it a part releases its markers and says
-`add B-2: refused, acme is closed`. A part that was already arriving is listed, and so is moved.
+A merger asks the old supplier's shard to *close* that supplier and say which of its parts *remain*.
+It moves those, and asks again until none do. Once a supplier is closed, the shard flags each new
+marker for one of its rows, and a desk that would bring it a part releases its markers and says
+`add B-2: refused, acme is closed`. A part that was already arriving counts as remaining, and so is
+moved.
 
-A buyer's list puts no marker on anything. If it meets markers on its supplier's rows, the shard
-gives it a *stamp* to ask again with. Once those markers are gone, with no row of the supplier
-written meanwhile, the shard answers, whatever newer markers it has. Otherwise the list starts over.
+A list puts no marker on anything. If it meets markers on its supplier's rows, the shard gives it a
+*stamp* to ask again with. Once those markers are gone, with no row of the supplier written
+meanwhile, the shard answers, whatever newer markers it has. Otherwise the list starts over.
 
-## What's proved, and what's tested
-These are proved of the nodes' real code, for any layout, any order of steps, and any crashes and
-lost or repeated messages. The main claims are in src/clusters.stet, and their terms in
-src/invariants.stet, src/answers.stet, src/closings.stet and src/stamps.stet.
+## What's proved
+`stet prove` proves these of the nodes' real code, for any number of nodes, any order of steps, and
+any crashes and lost or repeated messages. The main claims are in src/clusters.stet.
 
-No disk is simulated. The proofs take it as given that a crash comes between a node's steps, and that
-it costs a store nothing, and a desk only its open move and its progress on the current request.
+- **No part is lost or doubled, and no two share a number.** Each has one row, on its supplier's
+  shard, and one index entry, counting writes that have committed and are still on their way. If it
+  has no markers, its index node and its shard find it.
+- **A move or a group happens whole, at one instant, or not at all.** It's the one that was asked
+  for, and it's reported just when it commits. An add, an edit or a group is answered in that same
+  step, so it's never made twice, and one that's refused changes no part. A number that's in use
+  before and after a group is in use throughout.
+- **Each buyer's requests are answered in order,** each at most once, and none is dropped.
+- **A lookup's answer, a list, or a reason to refuse was true at some instant during its request.**
+  So a list never shows half of a group, though it may show half of a merger. "is closed" is only
+  said once that supplier's merger has begun. An answer may be out of date when it's printed.
+- **A list has each of its supplier's parts once, in order, and no others.** It changes no part, and
+  leaves the shard just as it was.
+- **A merger changes only the supplier of the old supplier's parts.** From the moment that it says
+  "done", no part has the old supplier, ever again.
+- **A finished move marks nothing more.** Once a store has cleared one of a move's markers or made
+  its write, it puts no new marker for that move. One that's already there stays until the desk says
+  how it ends.
+- **The catalog is made from just the live parts,** each once and with its shard. It and its count
+  are printed only once every request is answered and every marker is gone.
+- **A lookup, add or edit is accepted only if its part numbers hold just `!` to `~`.**
+- **The simulator's log doesn't grow with the length of a run,** since each tick's events are taken
+  before the next. `--answers` still keeps each answer until the earlier ones are out.
 
-**The parts**
-- Each live part has exactly one row, on its supplier's shard, and one index entry that points to
-  it, counting writes that have committed and are still on their way. No two share a number.
-- Parts change only by a whole move or a whole group, at one instant. Each starts from the current
-  parts, and takes no number that another part keeps. No part is lost, and a move that doesn't
-  commit changes nothing.
-- So a number that's in use before and after a group is in use throughout. No store calls it
-  missing, and no other request can take it.
-- Once a store has cleared one of a move's markers or made its write, it never puts another marker
-  for that move, under any number. One that's already there stays until the desk says how it ends.
-- If a part has no markers, its index node points to its shard, and that shard returns it.
-- The catalog and its count are printed only once every request is answered and every marker is
-  gone. They're made from just the live parts, each once and with its supplier's shard.
+The proofs have limits. No disk is simulated, so they take it as given that a crash comes between a
+node's steps. They also assume that it costs a store nothing, and a desk only its open move and its
+progress on the current request. No claim says that a step never panics: overflow, out-of-range
+indexes and the few `require` and `panic` lines are checked at run time where the compiler couldn't
+rule them out.
 
-**The command**
-- A lookup, add or edit line is accepted only if its part numbers hold just `!` to `~`.
-- Each tick's events are taken from the simulator's log before the next tick, so the log doesn't
-  grow with the length of a run. `--answers` still keeps each answer until the earlier ones are out.
-
-**What a desk tells its buyer**
-- Each buyer's requests are answered in order, each at most once, and none is dropped.
-- A lookup's answer is for the number that was asked. The part that it gives was the current one at
-  some instant during that request. If a lookup or an edit ends with "missing", no live part had
-  that number at some such instant.
-- A list has all the parts that its supplier had at some one instant during that request, and no
-  others, each once and in the order of their numbers. So it never shows half of a group. It may
-  show half of a merger, whose parts move one at a time.
-- A list changes no part and closes no supplier. It leaves the shard just as it was.
-- A move commits only if it's the one that was asked for, and it's reported just when it commits.
-  An add or an edit is answered in that same step, so it's never made twice. A merger moves only
-  the old supplier's parts, and changes only their supplier.
-- "is taken" names the number that the add or the edit asked for. At some instant during the request
-  another part had that number, while the part to be edited had its own.
-- "is closed" names the supplier that the add or the edit asked for, and its merger has begun. At
-  some instant during the request no other part had the number that was wanted, and the part to be
-  edited was with another supplier.
-- A group commits just the moves that its lines ask for, and is answered in that same step, so it's
-  never made twice.
-- A group's refusal was true at some instant during its turn. For "is missing", no part had a number
-  that it edits. For "is taken", all of its parts were there, and another had a number that it
-  wanted. For "is closed", nothing was missing or taken, a line would have brought a part to that
-  supplier, and its merger has begun.
-- An add, an edit or a group that's refused changes no part.
-- From the moment a merger says "done", no part has the old supplier, ever again.
-
-An answer that was right at "some instant" may be out of date when it's printed, since another buyer
-may have changed a part meanwhile.
-
+## What's only tested
 The proofs cover what a desk answers, and not how that's printed. Nor do they say that an answer
-ever comes. So these are only tested:
+ever comes. So these are only tested, by `stet test --scripts`:
 
-- Every request is answered in the end, and every marker is cleared, both in the simulator and after
-  steps in random order. Groups that want the same parts are all answered, and a group of 100 gets
-  through the worst network.
-- The doubling of a stuck move's wait and rest, and the limit of 5,000 times `--delay` ticks.
-- A `wait`, or the end of a run, sits out a crash only for a request or a marker.
-- Which reason a group gives, if it has several.
+- Every request is answered in the end, and every marker is cleared. That includes groups that want
+  the same parts, and a group of 100 on the worst network.
+- A stuck move's wait and rest double, and it keeps to the limit of 5,000 times `--delay` ticks.
 - While its desk is up, a lookup or a list is answered or says "wait" within 10 times `--delay`
   ticks of its turn coming.
+- A request doesn't wait for a shard that it no longer needs, and only a timer makes a node try
+  again. A `wait`, or the end of a run, sits out a crash only for a request or a marker.
 - A list is answered while the other nodes are down, if none of its supplier's rows is marked. A
   move that's stuck on one of them holds it up until that try ends.
-- A request doesn't wait for a shard that it no longer needs, and only a timer makes a node try
-  again.
-- Each abandoned move and each cleared marker is reported.
-- The answers of a whole run fit one order, as the simulator logs them. src/histories.tests checks
-  random racing runs against one plain catalog, and also checks a merger's count of parts, and that
-  its supplier closes before its first line. For a group that's done, it only asks that the new
-  suppliers were open at some earlier point of its turn.
-- The hash that picks a supplier's shard and a number's index node.
+- A group that has several reasons to refuse gives the right one.
+- The answers of a whole run fit one order. src/histories.tests checks random racing runs against
+  one plain catalog, and also checks a merger's count of parts, and that its supplier closes before
+  its first line. For a group that's done, it only asks that the new suppliers were open at some
+  earlier point of its turn.
 - The simulator really loses, reorders and repeats messages and crashes nodes, and each option
-  reaches it.
-- The rest of reading scripts, including misplaced fields, the spelling of names and gathering a
+  reaches it. A hash picks each supplier's shard and each number's index node.
+- The rest of a script is read correctly, including misplaced fields, the spelling of names and a
   group's lines.
-- Turning answers, rows and totals into the printed text, including the order of the catalog and of
-  `--answers`.
-
-Overflow, out-of-range indexes and the few `require` and `panic` lines are checked at run time where
-the compiler couldn't rule them out. No claim says that a step never panics.
+- Answers, rows and totals are printed correctly and in order, and each abandoned move and each
+  cleared marker is reported.

@@ -42,7 +42,7 @@ pub const first_patience = 4
 
 // The most timer periods that a stuck move waits, or rests. A delay here is `--delay` ticks.
 //
-// It can't be twice as high. A stuck move may cost a buyer 5,000 delays (NOTES.md, rule 11). A
+// It can't be twice as high. A stuck move may cost a buyer 5,000 delays (see NOTES.md). A
 // period is at most 3 delays, so one wait or rest takes up to 3,072, which leaves about 1,900 for
 // the try itself. The longest try takes 1,400. That's a group of 100 edits of both number and
 // supplier, each with 3 questions and 4 markers, at 2 delays for a round trip.

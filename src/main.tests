@@ -4,6 +4,8 @@ import server/scenarios { CommandResult, run_command }
 
 const tour: [u8] = embed "../examples/tour.txt"
 const tour_output: [u8] = embed "../examples/tour.out"
+const first_script: [u8] = embed "../examples/first.txt"
+const readme: [u8] = embed "../README.md"
 
 pub fn with_tool(scene: fn()) {
   scenarios.run(main, autostart: false, files: [("tour", tour.utf8_lossy())], scene)
@@ -29,6 +31,20 @@ test "the tour prints lookups, a collision and a cleanup" with scenarios {
     expected = CommandResult { stdout: tour_output.utf8_lossy() }
     expect run_command("tour") == expected
     expect run_command("", input: tour.utf8_lossy()) == expected
+  })
+}
+
+// The text as README.md would show it, in an indented block of its own.
+fn as_block(text: Str) -> Text {
+  lines = text.lines().map(line => if line.is_empty() { "\n" } else { "    {line}\n" })
+  "\n\n{lines.join("")}\n"
+}
+
+test "README.md shows its first script, and all that it prints" with scenarios {
+  script = first_script.utf8_lossy()
+  expect readme.contains(as_block(script))
+  with_tool(() => {
+    expect readme.contains(as_block(run_command("", input: script).stdout))
   })
 }
 
