@@ -21,8 +21,8 @@ These hold with groups too.
 9. A marker that's gone never comes back for the same move. Once a store has cleared a move's marker
    or made its write, that move gets no new marker there. A marker that's already at the store waits
    for its own word from the desk.
-10. While my desk is up, my lookup or list soon gives me an answer or tells me to wait, counting from
-    its turn. One that's queued behind my own stuck edit is silent until then.
+10. While my desk is up, my lookup or list soon gives me an answer or tells me to wait, counting
+    from its turn. One that's queued behind my own stuck edit is silent until then.
 11. With one request stuck on a shard or an index node, and no other fault, however long the crash,
     another buyer's lookup or list that doesn't need that node is answered within 5,000 times
     `--delay` ticks. A stuck add, edit or group is answered within as long of the node's return.
@@ -69,15 +69,16 @@ These are the ones that neither SPEC.md nor README.md gives.
   some point between 4 and 10 times `--delay` ticks after its turn came or its desk restarted. It
   prints that only once, and once more after each crash of its desk.
 - Once every request is answered and every marker is gone, a `wait` or a run's end still lets the
-  desks hear that their writes were made, which may take a few ticks. It doesn't if that needs a node
-  that's down, so a run may end with no "restarted" line.
+  desks hear that their writes were made, which may take a few ticks. It doesn't if that needs a
+  node that's down, so a run may end with no "restarted" line.
 
 ### What's printed
 - A cleanup line is printed for every marker that's dropped without its write, whether its move was
   abandoned or refused, or a late message left it at a store that didn't know the move was over.
 - A count of 1,000 parts or more has commas, in a list's "done" as in a merger's.
 - A list or a group is one request, in its buyer's queue and in the totals. A list's "wait" counts
-  among the lookups told to wait. A group's "is taken" is one collision, and "is closed" is never one.
+  among the lookups told to wait. A group's "is taken" is one collision, and "is closed" is never
+  one.
 - The count of lost messages includes those to a node that's down, and the first question of a
   request that's given to an idle desk while it's down.
 
@@ -94,3 +95,6 @@ These are the ones that neither SPEC.md nor README.md gives.
   space.
 - A mistake in a group is reported at the line that shows it: the second of two that clash, the
   101st, the `end` of an empty group, or a `begin` that has no `end`. Its message says "group".
+- Only one mistake is reported: that of the first bad line, or else a `begin` with no `end`, or else
+  a `crash` of a desk that doesn't exist. In a line that isn't UTF-8 or has a control character,
+  that's the mistake, unless the first one in its words is a bad number or a bad name.
